@@ -1,0 +1,25 @@
+# Notes
+
+## Open questions
+- **What does a device select when it's neither addressed nor marked as bypassed?** The spec
+  doesn't say. It selects its identification register, which is then checked. If it has none, it's
+  bypassed, since the update of a write would overwrite any other register.
+- **Should a write check the addressed device's own identity?** The spec asks for a single frame,
+  and in that frame the device has selected the register that's being written. So only the other
+  devices are checked. Reading its identification register checks it.
+- **Can the adapter leave a scan without an update?** A read, and a write that's called off, rely
+  on that. An IEEE 1149.1 port passes through its update state on the way out of a scan, so an
+  adapter for one has to leave by the reset wire.
+- **Are registers wider than 128 bits needed?** The spec speaks of values up to 128 bits, so a
+  longer register is refused. A boundary-scan register is often longer.
+
+## Rules that must always hold
+1. A frame is exactly as long as the selected registers together, with one bit for each bypassed
+   device.
+2. The bits that I extract for a device are exactly the bits that were placed for it.
+3. Update is never pulsed until every bit of the frame has been shifted.
+4. A value that's wider than its register is refused, and is never truncated.
+5. Only the register that I asked to write is written. A read writes nothing, and a dry run sends
+   nothing.
+6. Nothing is written when an identification value in the frame differs from my description.
+7. I'm never told that a write happened, or that it didn't, unless that's so.
