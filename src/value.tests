@@ -1,0 +1,34 @@
+test "reads each radix" {
+  text = each("165", "0165", "0xa5", "0xA5", "0x00a5", "0b1010_0101")
+  expect Value.parse(text, 8).number == U128 { low: 165 }
+}
+
+test "refuses what isn't a number" {
+  text = each("", "0x", "0b", "-1", "+1", "1.0", " 1", "a5", "0b2", "0xg", "_1", "1_", "1__0", "٣")
+  expect Value.parse(text, 128) fails :not_a_number
+}
+
+test "every width takes its largest number, and refuses the next" {
+  width = each(1..=128)
+  expect Value.parse("0b" + "1".repeat(width), width) == Value.ones(width)
+  expect Value.parse("0b1" + "0".repeat(width), width) fails :too_wide
+}
+
+test "a number beyond 128 bits doesn't wrap around" {
+  expect Value.parse("340282366920938463463374607431768211455", 128).number == u128.max_value
+  expect Value.parse("340282366920938463463374607431768211456", 128) fails :too_wide
+  expect Value.parse("0x1_00000000_00000000_00000000_00000001", 8) fails :too_wide
+}
+
+test "leading zeros don't count toward the width" {
+  expect Value.parse("0x" + "0".repeat(100) + "1", 1) == Value.ones(1)
+}
+
+test "is shown with as many digits as its width needs" {
+  expect "{Value.ones(1)} {Value.zeros(8)} {Value.parse("10", 9)}" == "0x1 0x00 0x00a"
+}
+
+test "what's shown reads back the same" (number: U128, width: Width) {
+  value = Value.of(number.shr(max_width - width), width) else panic("it was shifted to fit")
+  expect Value.parse("{value}", width) == value
+}
