@@ -25,6 +25,88 @@ pub fn Value.ones(width: Width) -> Value {
   Value { width, number: u128.max_value.shr(max_width - width) }
 }
 
+fn has_bit_set(number: U128, position: Int) -> Bool {
+  rest = if position < 64 { number.low >> position } else { number.high >> (position - 64) }
+  rest & 1 == 1
+}
+
+// The bits in the order that they're shifted, which is the least significant first.
+pub fn Value.bits(self) -> List<Bool> {
+  claim result.size == @width
+  claim every position, bit in result { bit == has_bit_set(@number, position) }
+
+  List.filled_by(@width, position => has_bit_set(@number, position))
+}
+
+pub fn Value.from_bits(bits: [Bool]) -> Value {
+  require 1 <= bits.size <= max_width
+  claim result.width == bits.size and result.bits() == bits
+
+  var number = u128.zero
+  for position, bit in bits {
+    invariant number.shr(position) == u128.zero
+    invariant every done in 0..position { bits[done] == has_bit_set(number, done) }
+
+    number = with_bit(number, position, bit)
+  }
+
+  Value { width: bits.size, number }
+}
+
+// Adds a bit above all those that the number has so far.
+fn with_bit(number: U128, position: Int, bit: Bool) -> U128 {
+  proved require 0 <= position < max_width, number.shr(position) == u128.zero
+  claim result.shr(position + 1) == u128.zero
+  claim has_bit_set(result, position) == bit
+  claim every other in 0..128 {
+    if other < position { has_bit_set(result, other) == has_bit_set(number, other) }
+  }
+
+  if bit { number.bit_or(U128 { low: 1 }.shl(position)) } else { number }
+}
+
+// No two values have the same bits, so nothing is lost on the way through a frame.
+pub proof fn bits_settle_a_value(a: Value, b: Value) {
+  require a.bits() == b.bits()
+  claim a == b
+
+  prove every position in 0..max_width {
+    has_bit_set(a.number, position) == has_bit_set(b.number, position)
+  } by {
+    if position < a.width {
+      prove a.bits()[position] == b.bits()[position]
+    } else {
+      nothing_above_the_width(a.number, a.width, position)
+      nothing_above_the_width(b.number, b.width, position)
+    }
+  }
+
+  prove every position in 0..64 {
+    has_bit(a.number.high, position) == has_bit(b.number.high, position)
+  } by {
+    prove has_bit_set(a.number, position + 64) == has_bit_set(b.number, position + 64)
+  }
+
+  prove every position in 0..64 {
+    has_bit(a.number.low, position) == has_bit(b.number.low, position)
+  } by {
+    prove has_bit_set(a.number, position) == has_bit_set(b.number, position)
+  }
+
+  bits_settle_a_word(a.number.low, b.number.low)
+  bits_settle_a_word(a.number.high, b.number.high)
+}
+
+proof fn nothing_above_the_width(number: U128, width: Width, position: Int) {
+  require fits(number, width), width <= position < max_width
+  claim not has_bit_set(number, position)
+}
+
+proof fn bits_settle_a_word(a: u64, b: u64) {
+  require every position in 0..64 { has_bit(a, position) == has_bit(b, position) }
+  claim a == b by bits
+}
+
 // Shows every hexadecimal digit that the width has room for, as in 0x00ff.
 pub Value is Shown {
   fn text(self) -> Text { "0x{@number.hex(@width.ceil_div(4))}" }

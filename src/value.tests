@@ -32,3 +32,15 @@ test "what's shown reads back the same" (number: U128, width: Width) {
   value = Value.of(number.shr(max_width - width), width) else panic("it was shifted to fit")
   expect Value.parse("{value}", width) == value
 }
+
+test "the least significant bit comes first" {
+  expect Value.parse("0b0011", 4).bits() == [true, true, false, false]
+  expect "{Value.from_bits([false, true, true, false, true])}" == "0x16"
+}
+
+test "each of the 128 bits has its own place" {
+  position = each(0..128)
+  single = Value.parse("0b1" + "0".repeat(position), 128)
+  expect single.bits() == List.filled_by(128, at => at == position)
+  expect Value.from_bits(single.bits()) == single
+}
