@@ -114,6 +114,13 @@ pub Value is Shown {
 
 pub type BadValue = not_a_number | too_wide
 
+pub fn BadValue.explain(self, text: Str, width: Width) -> Text {
+  match self {
+    :not_a_number => "{text} isn't a number such as 165, 0xa5 or 0b1010_0101"
+    :too_wide => "{text} doesn't fit in {width.with_noun("bit", "bits")}"
+  }
+}
+
 type Radix = Int where 2 <= it <= 16
 
 // Reads a number in decimal, in hexadecimal after 0x, or in binary after 0b. Underscores may

@@ -1,0 +1,29 @@
+// What's known about the devices on a test line.
+import ./value { Value, Width }
+
+// The devices, starting with the one that's nearest the line's output (TDO).
+pub type Chain = List<Device>
+
+pub data Device {
+  name: Text,
+  instruction_length: Width,
+  is_bypassed: Bool = false,
+  registers: List<Register> = [],
+} where every register in registers { register.opcode.width == instruction_length }
+
+// A data register. A device selects it while its instruction register holds `opcode`.
+pub data Register {
+  name: Text,
+  length: Width,
+  opcode: Value,
+  identity: Identity? = none,
+  fields: List<Field> = [],
+} where every field in fields { field.high < length }
+
+// What an identification register has to hold, in the bits that are set in `mask`.
+pub data Identity { expected: Value, mask: Value }
+
+// A run of a register's bits, including both ends. Bit 0 is the least significant.
+pub data Field { name: Text, high: Size, low: Size } where low <= high
+
+pub fn Device.bypass_opcode(self) -> Value { Value.ones(@instruction_length) }

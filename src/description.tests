@@ -1,0 +1,76 @@
+const example: [u8] = embed "../examples/board.chain"
+
+fn complaint(text: Str) -> Text {
+  _ = parse(text) catch problem { return "{problem}" }
+  "accepted"
+}
+
+test "reads the example" {
+  devices = parse(example.utf8_lossy())
+  expect devices.map(device => "{device.name} {device.instruction_length} {device.is_bypassed}")
+    == ["cpu 4 false", "flash 3 true", "fpga 6 false"]
+  expect devices[0].registers[0].identity
+    == Identity { expected: Value.parse("0x4ba00477", 32), mask: Value.parse("0x0fffffff", 32) }
+  expect devices[2].registers[0].identity?.mask == Value.ones(32)
+  expect devices[2].registers[1] == Register {
+    name: "control",
+    length: 12,
+    opcode: Value.parse("2", 6),
+    fields: [
+      Field { name: "divider", high: 11, low: 4 },
+      Field { name: "mode", high: 3, low: 1 },
+      Field { name: "enable", high: 0, low: 0 },
+    ],
+  }
+}
+
+test "accepts tabs, CR LF and a byte-order mark" {
+  expect parse("\u{feff}\tdevice\ta ir 2\r\n\r\n") == [Device { name: "a", instruction_length: 2 }]
+}
+
+test "refuses a file with no devices" {
+  expect complaint(each("", "# device a ir 2\n")) == "it describes no devices"
+}
+
+test "refuses lines that are out of order" {
+  expect complaint("register r length 8 opcode 1") == "line 1: a device line has to come first"
+  expect complaint("device a ir 2\nregister r length 8 opcode 1\ndevice b ir 2\nfield f 0")
+    == "line 4: a register line has to come first"
+}
+
+const good_start = "device a ir 4\nregister r length 8 opcode 1\nfield f 7:0\n"
+
+const bad_lines: List<(Text, Text)> = [
+  ("chip b ir 4", "expected a line that starts with device, register, id or field"),
+  ("device b ir 4 bypas", "expected device NAME ir LENGTH [bypass]"),
+  ("device a ir 4", "the name a is already used"),
+  ("device -b ir 4", "a name has only ASCII letters, digits, _ and -, and can't start with -"),
+  ("device b.c ir 4", "a name has only ASCII letters, digits, _ and -, and can't start with -"),
+  ("device b ir 0", "a length has to be from 1 to 128"),
+  ("device b ir 99999999999999999999", "a length has to be from 1 to 128"),
+  ("register s length 8", "expected register NAME length LENGTH opcode VALUE"),
+  ("register r length 8 opcode 2", "the name r is already used"),
+  ("register s length 129 opcode 2", "a length has to be from 1 to 128"),
+  ("register s length 8 opcode 0x12", "opcode 0x12 doesn't fit in 4 bits"),
+  ("register s length 8 opcode e", "opcode e isn't a number such as 165, 0xa5 or 0b1010_0101"),
+  ("register s length 8 opcode 15", "opcode 15 is all ones, which selects bypass"),
+  ("register s length 8 opcode 0b1", "opcode 0b1 already selects r"),
+  ("id", "expected id VALUE [mask VALUE]"),
+  ("id 256", "id 256 doesn't fit in 8 bits"),
+  ("id 1 mask 0x1ff", "mask 0x1ff doesn't fit in 8 bits"),
+  ("field g", "expected field NAME HIGH:LOW, or field NAME BIT"),
+  ("field f 1", "the name f is already used"),
+  ("field g 8:0", "the bits of r are numbered from 0 to 7"),
+  ("field g 3:-1", "the bits of r are numbered from 0 to 7"),
+  ("field g 3:", "the bits of r are numbered from 0 to 7"),
+  ("field g 0:3", "the higher bit comes first, as in 3:0"),
+]
+
+test "says what's wrong with a line" {
+  (line, message) = each(bad_lines)
+  expect complaint(good_start + line) == "line 4: {message}"
+}
+
+test "refuses a second id for a register" {
+  expect complaint(good_start + "id 1\nid 1") == "line 5: r already has an id"
+}
