@@ -1,4 +1,4 @@
-const example: [u8] = embed "../examples/board.chain"
+import ./samples
 
 fn complaint(text: Str) -> Text {
   _ = parse(text) catch problem { return "{problem}" }
@@ -6,7 +6,7 @@ fn complaint(text: Str) -> Text {
 }
 
 test "reads the example" {
-  devices = parse(example.utf8_lossy())
+  devices = parse(samples.board_text())
   expect devices.map(device => "{device.name} {device.instruction_length} {device.is_bypassed}")
     == ["cpu 4 false", "flash 3 true", "fpga 6 false"]
   expect devices[0].registers[0].identity

@@ -1,0 +1,134 @@
+// Turns a request into the frames that carry it out, or refuses it. Nothing here sends anything.
+import ./chain { Chain, Device, Register }
+import ./frame { Frame }
+import ./value { Value, Width }
+
+// Asks to read a register, or to write it if there's a new value.
+pub data Request { device: Text, register: Text, new_value: Text? = none }
+
+pub type Refusal =
+  | no_such_device(device: Text)
+  | bypassed(device: Text)
+  | no_such_register(device: Text, register: Text)
+  | read_only(register: Text)
+  | bad_value(explanation: Text)
+
+pub Refusal is Shown {
+  fn text(self) -> Text {
+    match self {
+      :no_such_device(device) => "the chain has no device named {device}"
+      :bypassed(device) => "{device} is marked as bypassed, so its registers can't be reached"
+      :no_such_register(device, register) => "{device} has no register named {register}"
+      :read_only(register) => "{register} is an identification register, so it can't be written"
+      :bad_value(explanation) => explanation
+    }
+  }
+}
+
+// One device's place in the data frame. It has no register if the device is in bypass.
+pub data Slot { device: Text, register: Register? }
+
+pub fn Slot.name(self) -> Text { "{@device}.{@register?.name else "(bypass)"}" }
+
+fn Slot.length(self) -> Width { @register?.length else 1 }
+
+// The instruction frame makes each device select its slot's register, and the data frame then goes
+// through those registers. `target` is the position of the device that was asked for.
+pub type Plan {
+  pub readonly slots: List<Slot>,
+  pub readonly target: Size,
+  pub readonly is_write: Bool,
+  pub readonly instructions: Frame,
+  pub readonly data: Frame,
+}
+  claim @target < @slots.size
+  claim @instructions.values.size == @slots.size and @data.values.size == @slots.size
+
+pub fn Plan.new(chain: Chain, request: Request) -> Plan {
+  // The frames are as long as the selected registers, counting one bit for each bypassed device.
+  claim if succeeds {
+    result.instructions.bits.size == chain.sum(device => device.instruction_length)
+      and result.data.bits.size == result.slots.sum(slot => slot.register?.length else 1)
+  }
+
+  // Each device is told to select the register that the data frame has room for. One that's marked
+  // is bypassed, and one that isn't never hides its identity in bypass.
+  claim if succeeds {
+    result.slots.size == chain.size
+      and every at, device in chain { is_laid_out(result, at, device) }
+  }
+
+  // The register that was asked for is selected, and no other that an update could change.
+  claim if succeeds {
+    chain[result.target].name == request.device
+      and result.slots[result.target].register?.name == request.register
+  }
+
+  claim if succeeds {
+    every at, slot in result.slots {
+      if at != result.target and slot.register is some(register) { register.identity is not none }
+    }
+  }
+
+  // A write carries the whole of the value that was given.
+  claim if succeeds { result.is_write == (request.new_value is not none) }
+  claim if succeeds and request.new_value is some(text) {
+    placed = result.data.values[result.target]
+    placed == Value.parse(text, placed.width)
+  }
+
+  target = chain.find_where(device => device.name == request.device)
+    else fail Refusal.no_such_device(request.device)
+  register = find_register(chain[target], request.register)
+
+  var slots = chain.map(device => Slot { device: device.name, register: resting_register(device) })
+  slots[target].register = register
+
+  var values = slots.map(slot => Value.zeros(slot.length()))
+  if request.new_value is some(text) { values[target] = value_to_write(register, text) }
+
+  opcodes =
+    List.filled_by(chain.size, at => slots[at].register?.opcode else chain[at].bypass_opcode())
+  Plan {
+    slots,
+    target,
+    is_write: request.new_value is not none,
+    instructions: Frame.compose(opcodes),
+    data: Frame.compose(values),
+  }
+}
+
+spec fn is_laid_out(plan: Plan, at: Size, device: Device) -> Bool {
+  opcode = plan.instructions.values[at]
+  width = plan.data.values[at].width
+  if plan.slots[at].register is some(register) {
+    not device.is_bypassed
+      and device.registers.has(register)
+      and opcode == register.opcode
+      and width == register.length
+  } else {
+    (device.is_bypassed or device.registers.all(register => register.identity is none))
+      and opcode == Value.ones(device.instruction_length)
+      and width == 1
+  }
+}
+
+fn find_register(device: Device, name: Str) -> Register {
+  if device.is_bypassed { fail Refusal.bypassed(device.name) }
+  device.registers.first_where(register => register.name == name)
+    else fail Refusal.no_such_register(device.name, name)
+}
+
+// What a device selects while another is addressed. A write's update pulse reaches every device,
+// so this is never a register that can be written.
+fn resting_register(device: Device) -> Register? {
+  if device.is_bypassed { return none }
+  device.registers.first_where(register => register.identity is not none)
+}
+
+fn value_to_write(register: Register, text: Str) -> Value {
+  if register.identity is not none { fail Refusal.read_only(register.name) }
+  Value.parse(text, register.length) catch reason {
+    fail Refusal.bad_value(reason.explain(text, register.length))
+  }
+}

@@ -1,0 +1,46 @@
+import ./description
+import ./samples { reading, writing }
+
+fn shown(values: [Value]) -> Text { values.map(placed => "{placed.width}:{placed}").join(" ") }
+
+test "a write selects its register, the other ids and bypass" {
+  plan = writing("fpga", "control", "0xa53")
+  expect plan.slots.map(slot => slot.name()) == ["cpu.idcode", "flash.(bypass)", "fpga.control"]
+  expect shown(plan.instructions.values) == "4:0xe 3:0x7 6:0x02"
+  expect shown(plan.data.values) == "32:0x00000000 1:0x0 12:0xa53"
+  expect plan.data.bits.size == 45 and plan.is_write
+}
+
+test "a read shifts zeros" {
+  plan = reading("cpu", "debug")
+  expect shown(plan.instructions.values) == "4:0xa 3:0x7 6:0x09"
+  expect shown(plan.data.values) == "35:0x000000000 1:0x0 32:0x00000000"
+  expect not plan.is_write
+}
+
+test "another device is bypassed if it's marked, or has no id" {
+  devices = description.parse("""
+    device marked ir 2 bypass
+      register idcode length 8 opcode 1
+        id 7
+    device plain ir 2
+      register setting length 8 opcode 1
+    device target ir 2
+      register setting length 8 opcode 1
+    """)
+  plan = Plan.new(devices, Request { device: "target", register: "setting", new_value: "1" })
+  expect shown(plan.instructions.values) == "2:0x3 2:0x3 2:0x1"
+  expect shown(plan.data.values) == "1:0x0 1:0x0 8:0x01"
+}
+
+test "refuses a register that can't be reached or written" {
+  expect reading("dsp", "idcode") fails :no_such_device("dsp")
+  expect reading("flash", "idcode") fails :bypassed("flash")
+  expect reading("cpu", "control") fails :no_such_register("cpu", "control")
+  expect writing("cpu", "idcode", "0") fails :read_only("idcode")
+}
+
+test "refuses a value that's one bit too wide" {
+  expect writing("fpga", "control", "0xfff").data.values[2] == Value.ones(12)
+  expect writing("fpga", "control", "0x1000") fails :bad_value("0x1000 doesn't fit in 12 bits")
+}

@@ -1,0 +1,18 @@
+// The example board, for the tests of several modules.
+import ./chain { Chain }
+import ./description
+import ./plan { Plan, Request }
+
+const board_file: [u8] = embed "../examples/board.chain"
+
+pub fn board_text() -> Text { board_file.utf8_lossy() }
+
+pub fn board() -> Chain { description.parse(board_text()) }
+
+pub fn reading(device: Str, register: Str) -> Plan {
+  Plan.new(board(), Request { device, register })
+}
+
+pub fn writing(device: Str, register: Str, new_value: Str) -> Plan {
+  Plan.new(board(), Request { device, register, new_value })
+}
