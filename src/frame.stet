@@ -56,3 +56,8 @@ pub proof fn extracts_what_was_placed(values: List<Value>, device: Size) {
   prove is_in_place(composed.bits, values, device)
   value.bits_settle_a_value(composed.extract(composed.bits, device), values[device])
 }
+
+// Writes bits in the order that they're shifted, as in "0110".
+pub fn bits_text(bits: [Bool]) -> Text {
+  bits.map(bit => if bit { "1" } else { "0" }).join("")
+}
