@@ -1,0 +1,98 @@
+// Sends a plan's frames through the adapter. This is the only code that pulses update.
+import ./adapter { Adapter, Baud, FrameKind }
+import ./plan { Plan }
+import ./value { Value }
+
+pub type Fault =
+  | not_written(reason: Text)
+  | unconfirmed(reason: Text)  // The data frame's update was sent, so it may have been written.
+
+const no_answer = "the adapter didn't answer in time"
+
+// Every bit that's been given to the adapter so far.
+spec fn sent_bits() -> [Bool] { Adapter.shift.calls.flat_map(call => call.args.bits) }
+
+spec fn is_every_shift_confirmed() -> Bool {
+  every Adapter.shift(_) returned answer { answer is :shifted(_) }
+}
+
+// Returns what each device's selected register held, before any write.
+pub fn run(plan: Plan, device: Path, baud: Baud) -> List<Value> {
+  // Update is only pulsed once the adapter has confirmed every bit of the frame.
+  claim before Adapter.update(kind) {
+    is_every_shift_confirmed() and match kind {
+      :instruction => sent_bits() == plan.instructions.bits
+      :data => sent_bits() == plan.instructions.bits + plan.data.bits
+    }
+  }
+
+  // No capture wipes out part of a frame, and each frame has begun with one.
+  claim before Adapter.capture(kind) {
+    match kind {
+      :instruction => sent_bits() == []
+      :data => sent_bits() == plan.instructions.bits and Adapter.update(:instruction) returned :done
+    }
+  }
+
+  claim before Adapter.update(kind) { last Adapter.capture(kind) returned :done }
+
+  // A read never updates a data register.
+  claim before Adapter.update(kind) { kind is :instruction or plan.is_write }
+
+  // The result tells the truth about a write.
+  claim if succeeds and plan.is_write { Adapter.update(:data) returned :done }
+  claim if fails Fault.not_written(_) { Adapter.update(:data) never called }
+  claim if succeeds { result.size == plan.slots.size }
+
+  match Adapter.connect(device, baud) {
+    :done => {}
+    :failed(reason) => fail Fault.not_written(reason)
+    else => fail Fault.not_written(no_answer)
+  }
+
+  _ = shift_frame(:instruction, plan.instructions.bits)
+  if update(:instruction) is some(reason) { fail Fault.not_written(reason) }
+
+  returned = shift_frame(:data, plan.data.bits)
+  if plan.is_write and update(:data) is some(reason) { fail Fault.unconfirmed(reason) }
+
+  List.filled_by(plan.slots.size, at => plan.data.extract(returned, at))
+}
+
+// Captures, shifts all of the bits, and returns those that came out.
+fn shift_frame(kind: FrameKind, bits: [Bool]) -> List<Bool> {
+  claim if succeeds {
+    sent_bits() == bits and is_every_shift_confirmed() and result.size == bits.size
+  }
+
+  claim never fails Fault.unconfirmed(_)
+
+  match Adapter.capture(kind) {
+    :done => {}
+    :failed(reason) => fail Fault.not_written(reason)
+    else => fail Fault.not_written(no_answer)
+  }
+
+  var returned = List<Bool>()
+  while returned.size < bits.size {
+    invariant returned.size <= bits.size
+    invariant sent_bits() == bits[..returned.size] and is_every_shift_confirmed()
+
+    match Adapter.shift(bits[returned.size..].first_items(adapter.max_shift)) {
+      :shifted(piece) => returned.append(piece)
+      :failed(reason) => fail Fault.not_written(reason)
+      else => fail Fault.not_written(no_answer)
+    }
+  }
+
+  returned
+}
+
+// Returns the reason if the adapter didn't confirm the pulse.
+fn update(kind: FrameKind) -> Text? {
+  match Adapter.update(kind) {
+    :done => none
+    :failed(reason) => reason
+    else => no_answer
+  }
+}

@@ -1,0 +1,129 @@
+import ./description
+import ./fake_board { Chip, FakeBoard }
+import ./plan { Request }
+import ./samples { reading, writing }
+
+with Adapter = fake_board.example()
+
+fn send(planned: Plan) -> List<Value> { run(planned, "/dev/ttyUSB0", 115_200) }
+
+fn shifted_count() -> Int {
+  Adapter.shift.calls.sum(call => if call.result is some(:shifted(bits)) { bits.size } else { 0 })
+}
+
+fn registers() -> List<Map<Text, Text>> { Adapter.chips.map(chip => chip.registers) }
+
+fn key() -> Text { Adapter.chips[2].registers["000011"] }
+
+const new_key = "1101".repeat(32)
+
+test "a read gives each device's bits, and changes nothing" {
+  at_first = registers()
+  expect send(reading("fpga", "control")).map(held => "{held}") == ["0x5ba00477", "0x0", "0x125"]
+  expect registers() == at_first
+  expect Adapter.update(:data) never called
+}
+
+test "every bit is shifted before the adapter is told to update" {
+  _ = send(writing("fpga", "key", "0b{new_key}"))
+  expect Adapter.shift.calls.map(call => call.args.bits.size) == [13, 64, 64, 33]
+  expect Adapter.update.calls.map(call => call.args.kind) == [:instruction, :data]
+  expect before Adapter.update(kind) {
+    shifted_count() == if kind is :instruction { 13 } else { 13 + 161 }
+  }
+
+  expect key() == new_key
+}
+
+test "a frame that stops partway is never updated" {
+  for size in [13, 64, 64].first_items(each(0..=3)) {
+    Adapter.shift.answer_next(:shifted(List.filled(size, false)))
+  }
+
+  Adapter.shift.answer_next(each(:failed("jammed"), :timed_out, :malformed, :canceled))
+  expect send(writing("fpga", "key", "1")) fails :not_written(_)
+  expect Adapter.update(:data) never called
+  expect before Adapter.update(_) { shifted_count() == 13 }
+}
+
+test "nothing is shifted after a failure to connect or to capture" {
+  if each(true, false) {
+    Adapter.connect.answer_next(:failed("jammed"))
+  } else {
+    Adapter.capture.answer_next(:failed("jammed"))
+  }
+
+  expect send(writing("fpga", "key", "1")) fails :not_written("jammed")
+  expect Adapter.shift never called and Adapter.update never called
+}
+
+test "no data is shifted if the instructions may not have taken effect" {
+  Adapter.update.answer_next(:failed("jammed"))
+  expect send(writing("fpga", "key", "1")) fails :not_written("jammed")
+  expect Adapter.capture(:data) never called
+}
+
+test "a write whose update isn't confirmed is reported as such" {
+  Adapter.update.answer_next(:done)
+  Adapter.update.answer_next(each(:failed("jammed"), :timed_out))
+  expect send(writing("fpga", "key", "1")) fails :unconfirmed(_)
+}
+
+test "whatever is lost or late, the register is old or new, and the result is true" {
+  old_key = key()
+  planned = writing("fpga", "key", "0b{new_key}")
+  var possible: List<Text> = [new_key]
+  simulate(() => {
+    _ = send(planned) catch fault {
+      possible = match fault {
+        :not_written(_) => [old_key]
+        :unconfirmed(_) => [old_key, new_key]
+      }
+    }
+  })
+
+  expect possible.has(key())
+}
+
+type Marking = bypassed | identified | unmarked
+data DrawnChip { marking: Marking, ir: OpcodeWidth, length: value.Width, held: [Bool; 128] }
+type OpcodeWidth = Int where 2 <= it <= 70
+
+fn digits(bits: [Bool]) -> Text {
+  bits.map(bit => if bit { "1" } else { "0" }).join("")
+}
+
+fn DrawnChip.chip(self) -> Chip {
+  id_opcode = 1.to_radix(2, @ir)
+  Chip {
+    registers: Map.of_pairs([(id_opcode, "10110"), (2.to_radix(2, @ir), digits(@held[..@length]))]),
+    fixed: [id_opcode],
+    instruction: 2.to_radix(2, @ir),
+  }
+}
+
+fn DrawnChip.lines(self, name: Str) -> Text {
+  device = "device {name} ir {@ir} {if @marking is :bypassed { "bypass" } else { "" }}\n"
+  identity = if @marking is :unmarked { "" } else { "register id length 5 opcode 1\nid 0b10110\n" }
+  device + "register setting length {@length} opcode 2\n" + identity
+}
+
+test "on any chain, a write changes its own register and no other" (
+  ahead: List<DrawnChip>,
+  target: DrawnChip,
+  behind: List<DrawnChip>,
+  written: [Bool; 128],
+) {
+  drawn = ahead + [DrawnChip { ..target, marking: :identified }] + behind
+  chain = description.parse(List.filled_by(drawn.size, at => drawn[at].lines("d{at}")).join(""))
+  new_digits = digits(written[..target.length])
+  request = Request { device: "d{ahead.size}", register: "setting", new_value: "0b{new_digits}" }
+
+  Adapter.chips = drawn.map(each_chip => each_chip.chip())
+  var expected = registers()
+  expected[ahead.size][2.to_radix(2, target.ir)] = new_digits
+
+  held = send(Plan.new(chain, request))
+  expect held[ahead.size] == Value.parse("0b" + digits(target.held[..target.length]), target.length)
+  expect registers() == expected
+}
