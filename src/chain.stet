@@ -23,6 +23,10 @@ pub data Register {
 // What an identification register has to hold, in the bits that are set in `mask`.
 pub data Identity { expected: Value, mask: Value }
 
+pub fn Identity.accepts(self, found: Value) -> Bool {
+  found.number.bit_and(@mask.number) == @expected.number.bit_and(@mask.number)
+}
+
 // A run of a register's bits, including both ends. Bit 0 is the least significant.
 pub data Field { name: Text, high: Size, low: Size } where low <= high
 

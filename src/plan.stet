@@ -30,6 +30,11 @@ pub data Slot { device: Text, register: Register? }
 
 pub fn Slot.name(self) -> Text { "{@device}.{@register?.name else "(bypass)"}" }
 
+// Whether the slot's register has an id that this value doesn't match.
+pub fn Slot.is_wrong_identity(self, held: Value) -> Bool {
+  @register?.identity is some(identity) and not identity.accepts(held)
+}
+
 fn Slot.length(self) -> Width { @register?.length else 1 }
 
 // The instruction frame makes each device select its slot's register, and the data frame then goes

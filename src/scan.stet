@@ -3,6 +3,11 @@ import ./adapter { Adapter, Baud, FrameKind }
 import ./plan { Plan }
 import ./value { Value }
 
+// `held` is what each device's selected register held, before any write.
+pub data Outcome { held: List<Value>, ending: Ending }
+
+pub type Ending = read | written | wrong_identity
+
 pub type Fault =
   | not_written(reason: Text)
   | unconfirmed(reason: Text)  // The data frame's update was sent, so it may have been written.
@@ -16,8 +21,16 @@ spec fn is_every_shift_confirmed() -> Bool {
   every Adapter.shift(_) returned answer { answer is :shifted(_) }
 }
 
-// Returns what each device's selected register held, before any write.
-pub fn run(plan: Plan, device: Path, baud: Baud) -> List<Value> {
+// Whether each id in the plan matches its device's part of these bits.
+spec fn shows_every_identity(plan: Plan, returned: [Bool]) -> Bool {
+  returned.size == plan.data.bits.size and every at, slot in plan.slots {
+    if slot.register?.identity is some(identity) {
+      identity.accepts(plan.data.extract(returned, at))
+    }
+  }
+}
+
+pub fn run(plan: Plan, device: Path, baud: Baud) -> Outcome {
   // Update is only pulsed once the adapter has confirmed every bit of the frame.
   claim before Adapter.update(kind) {
     is_every_shift_confirmed() and match kind {
@@ -39,10 +52,17 @@ pub fn run(plan: Plan, device: Path, baud: Baud) -> List<Value> {
   // A read never updates a data register.
   claim before Adapter.update(kind) { kind is :instruction or plan.is_write }
 
+  // Nothing is written unless every identification value in the data frame came back as described.
+  claim before Adapter.update(kind) {
+    kind is :instruction
+      or last shift_frame(:data, _) returned bits and shows_every_identity(plan, bits)
+  }
+
   // The result tells the truth about a write.
-  claim if succeeds and plan.is_write { Adapter.update(:data) returned :done }
+  claim if succeeds and result.ending is :written { Adapter.update(:data) returned :done }
+  claim if succeeds and result.ending is not :written { Adapter.update(:data) never called }
+  claim if succeeds and plan.is_write { result.ending is not :read }
   claim if fails Fault.not_written(_) { Adapter.update(:data) never called }
-  claim if succeeds { result.size == plan.slots.size }
 
   match Adapter.connect(device, baud) {
     :done => {}
@@ -54,9 +74,15 @@ pub fn run(plan: Plan, device: Path, baud: Baud) -> List<Value> {
   if update(:instruction) is some(reason) { fail Fault.not_written(reason) }
 
   returned = shift_frame(:data, plan.data.bits)
-  if plan.is_write and update(:data) is some(reason) { fail Fault.unconfirmed(reason) }
+  held = List.filled_by(plan.slots.size, at => plan.data.extract(returned, at))
+  for at, slot in plan.slots {
+    if slot.is_wrong_identity(held[at]) { return Outcome { held, ending: :wrong_identity } }
+  }
 
-  List.filled_by(plan.slots.size, at => plan.data.extract(returned, at))
+  if not plan.is_write { return Outcome { held, ending: :read } }
+
+  if update(:data) is some(reason) { fail Fault.unconfirmed(reason) }
+  Outcome { held, ending: :written }
 }
 
 // Captures, shifts all of the bits, and returns those that came out.

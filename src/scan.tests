@@ -5,7 +5,7 @@ import ./samples { reading, writing }
 
 with Adapter = fake_board.example()
 
-fn send(planned: Plan) -> List<Value> { run(planned, "/dev/ttyUSB0", 115_200) }
+fn send(planned: Plan) -> Outcome { run(planned, "/dev/ttyUSB0", 115_200) }
 
 fn shifted_count() -> Int {
   Adapter.shift.calls.sum(call => if call.result is some(:shifted(bits)) { bits.size } else { 0 })
@@ -19,7 +19,9 @@ const new_key = "1101".repeat(32)
 
 test "a read gives each device's bits, and changes nothing" {
   at_first = registers()
-  expect send(reading("fpga", "control")).map(held => "{held}") == ["0x5ba00477", "0x0", "0x125"]
+  outcome = send(reading("fpga", "control"))
+  expect outcome.ending == :read
+  expect outcome.held.map(held => "{held}") == ["0x5ba00477", "0x0", "0x125"]
   expect registers() == at_first
   expect Adapter.update(:data) never called
 }
@@ -67,6 +69,29 @@ test "a write whose update isn't confirmed is reported as such" {
   Adapter.update.answer_next(:done)
   Adapter.update.answer_next(each(:failed("jammed"), :timed_out))
   expect send(writing("fpga", "key", "1")) fails :unconfirmed(_)
+}
+
+test "one wrong bit of an id stops a write, unless it's outside the mask" {
+  position = each(0..32)
+  Adapter.chips[0].registers["1110"] = (0x4ba00477 ^ (1 << position)).to_radix(2, 32)
+  at_first = registers()
+  ending = send(writing("fpga", "control", "0xa53")).ending
+  if position < 28 {
+    expect ending == :wrong_identity and registers() == at_first
+  } else {
+    expect ending == :written and Adapter.chips[2].registers["000010"] == "101001010011"
+  }
+}
+
+test "a read checks the ids of the addressed device and of the others" {
+  Adapter.chips[2].registers["001001"] = each("0", "1").repeat(32)
+  expect send(each(reading("fpga", "idcode"), reading("cpu", "debug"))).ending == :wrong_identity
+}
+
+test "a chip that's missing from the board stops a write" {
+  _ = Adapter.chips.remove(1)
+  expect send(writing("cpu", "debug", "1")).ending == :wrong_identity
+  expect Adapter.update(:data) never called
 }
 
 test "whatever is lost or late, the register is old or new, and the result is true" {
@@ -123,7 +148,9 @@ test "on any chain, a write changes its own register and no other" (
   var expected = registers()
   expected[ahead.size][2.to_radix(2, target.ir)] = new_digits
 
-  held = send(Plan.new(chain, request))
-  expect held[ahead.size] == Value.parse("0b" + digits(target.held[..target.length]), target.length)
+  outcome = send(Plan.new(chain, request))
+  expect outcome.ending == :written
+  expect outcome.held[ahead.size]
+    == Value.parse("0b" + digits(target.held[..target.length]), target.length)
   expect registers() == expected
 }
