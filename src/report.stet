@@ -1,7 +1,10 @@
 // Words what the command prints.
 import unicode
+import ./chain { Field }
 import ./frame { Frame }
-import ./plan { Plan }
+import ./plan { Plan, Slot }
+import ./scan { Outcome }
+import ./value { Value }
 
 pub fn dry_run(plan: Plan) -> Text {
   ending = if plan.is_write { "an update" } else { "no update" }
@@ -18,4 +21,46 @@ fn frame_layout(title: Str, plan: Plan, shown: Frame) -> Text {
 
   "{title} frame, {shown.bits.size.with_noun("bit", "bits")}: {frame.bits_text(shown.bits)}\n"
     + unicode.format_table(rows, [:right, :right])
+}
+
+// Lists what each device returned, and then what was written.
+pub fn results(plan: Plan, outcome: Outcome) -> Text {
+  var text = ""
+  for at, slot in plan.slots {
+    held = outcome.held[at]
+    was = if plan.is_write and at == plan.target { "was" } else { "=" }
+    text.add("{slot.name()} {was} {held}{identity_note(slot, held)}\n{fields(slot, held)}")
+  }
+
+  if outcome.ending is :written {
+    slot = plan.slots[plan.target]
+    written = plan.data.values[plan.target]
+    text.add("wrote {written} to {slot.name()}\n{fields(slot, written)}")
+  }
+
+  text
+}
+
+fn identity_note(slot: Slot, held: Value) -> Text {
+  identity = slot.register?.identity else return ""
+  if identity.accepts(held) { return " (id matches)" }
+
+  mask = if identity.mask == Value.ones(held.width) { "" } else { " with mask {identity.mask}" }
+  " (WRONG ID, expected {identity.expected}{mask})"
+}
+
+fn fields(slot: Slot, whole: Value) -> Text {
+  register = slot.register else return ""
+  unicode.format_table(register.fields.map(field => field_row(field, whole)), [
+    :left,
+    :left,
+    :left,
+    :right,
+  ])
+}
+
+fn field_row(field: Field, whole: Value) -> List<Text> {
+  part = field.extract(whole)
+  bits = if field.high == field.low { "[{field.low}]" } else { "[{field.high}:{field.low}]" }
+  ["  {field.name}", bits, "{part}", "{part.number}"]
 }
