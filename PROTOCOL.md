@@ -1,0 +1,40 @@
+# The adapter's protocol
+
+The serial line has 8 data bits, no parity, 1 stop bit and no flow control. Each command is one
+line of ASCII that ends with LF. The adapter carries it out, and then answers with one line of at
+most 1,024 bytes, which ends with LF or CR LF. It has 5 seconds to do so.
+
+| Command | The adapter | Reply |
+|-|-|-|
+| `HELLO token` | drops any frame that it has begun, without an update | `OK HELLO token` |
+| `CAPTURE IR`, `CAPTURE DR` | begins an instruction or a data frame, by pulsing capture | `OK CAPTURE IR`, `OK CAPTURE DR` |
+| `SHIFT in` | shifts 1 to 64 bits into TDI, and samples as many from TDO | `OK SHIFT in out` |
+| `UPDATE IR`, `UPDATE DR` | ends the frame, by pulsing update | `OK UPDATE IR`, `OK UPDATE DR` |
+| anything else, or what it can't do | does nothing | `ERROR message` |
+
+- **The adapter must pulse update only when it's told to.** A read ends with no update, and so does
+  a write that's called off.
+- `in` and `out` are the digits 0 and 1, in the order that they're shifted.
+- A reply repeats the command as the adapter received it. The tool stops at the first reply that
+  isn't the one above, and never sends a command again.
+- A run starts with the line `!`, which spoils any half of a line that an earlier run left, and
+  then `HELLO` with a random token. The tool ignores whatever comes before the reply to that.
+
+This writes 0b0011 to a 4-bit register with opcode 0b01, on a chain of one device:
+
+    > !
+    > HELLO 9c41d2e07a5b3f68
+    < ERROR unknown command
+    < OK HELLO 9c41d2e07a5b3f68
+    > CAPTURE IR
+    < OK CAPTURE IR
+    > SHIFT 10
+    < OK SHIFT 10 10
+    > UPDATE IR
+    < OK UPDATE IR
+    > CAPTURE DR
+    < OK CAPTURE DR
+    > SHIFT 1100
+    < OK SHIFT 1100 0000
+    > UPDATE DR
+    < OK UPDATE DR

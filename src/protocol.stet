@@ -1,0 +1,49 @@
+// The lines that the adapter is sent, and those that it answers with. PROTOCOL.md describes them.
+import ./adapter { FrameKind }
+import ./frame
+
+pub data BadReply { reason: Text }
+
+// An earlier run may have died partway through a line. This spoils that line, where a bare newline
+// could complete it.
+pub const spoiler = "!"
+
+pub fn hello(token: Str) -> Text { "HELLO {token}" }
+
+pub fn capture(kind: FrameKind) -> Text { "CAPTURE {register_name(kind)}" }
+
+pub fn shift(bits: [Bool]) -> Text { "SHIFT {frame.bits_text(bits)}" }
+
+pub fn update(kind: FrameKind) -> Text { "UPDATE {register_name(kind)}" }
+
+table register_name(kind: FrameKind) -> Str {
+  :instruction => "IR"
+  :data        => "DR"
+}
+
+// A reply repeats its command, so one that was garbled on its way to the adapter isn't confirmed.
+pub fn confirms(reply: Str, command: Str) -> Bool { reply == "OK {command}" }
+
+pub fn check_confirmed(reply: Str, command: Str) {
+  if not confirms(reply, command) { fail bad_reply(reply, command) }
+}
+
+// Reads the bits that came out of the chain when `sent` was shifted in.
+pub fn shifted_out(reply: Str, sent: [Bool]) -> List<Bool> {
+  claim if succeeds { result.size == sent.size }
+
+  command = shift(sent)
+  (confirmation, some(digits)) = reply.cut_last(' ') else fail bad_reply(reply, command)
+  is_whole = digits.size == sent.size and digits.bytes.all(digit => digit is '0' | '1')
+  if not confirms(confirmation, command) or not is_whole { fail bad_reply(reply, command) }
+
+  digits.bytes.map(digit => digit == '1')
+}
+
+fn bad_reply(reply: Str, command: Str) -> BadReply {
+  if reply.strip_prefix("ERROR ") is some(message) {
+    BadReply { reason: "the adapter refused \"{command}\": {message}" }
+  } else {
+    BadReply { reason: "the adapter answered \"{command}\" with \"{reply}\"" }
+  }
+}
