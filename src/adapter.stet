@@ -4,6 +4,9 @@ pub type FrameKind = instruction | data
 
 pub type Baud = Int where 1 <= it <= 0xffff_ffff
 
+// Why talking to an adapter failed, in words for the user.
+pub data Problem { reason: Text }
+
 // The most bits in one shift, so that a small adapter can hold a whole line.
 pub const max_shift = 64
 

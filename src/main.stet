@@ -3,26 +3,37 @@
 import cli
 import io
 import system
+import ./adapter { Adapter, Baud }
 import ./description
 import ./plan { Plan, Request }
 import ./report
+import ./scan
+import ./serial_adapter { SerialAdapter }
+
+// There's no way to the adapter that goes around the claims of `scan.run`.
+claim never uses Adapter except [scan.run]
 
 // Reads or writes a register of one device on a scan chain.
 data Options {
   chain: cli.File,  // the file that describes the chain
   command: Command,
-  dry_run: Bool,  // print the frames, and send nothing
-} where dry_run, "--dry-run is needed"
+  port: cli.File?,       // the adapter's serial device
+  baud: Baud = 115_200,  // the serial line's speed
+  dry_run: Bool,         // print the frames, and send nothing
+} where dry_run or port is not none, "--port or --dry-run is needed"
 
 type Command =
   | read(device: Text, register: Text)                // print a register's value
   | write(device: Text, register: Text, value: Text)  // give a register a new value
 
 Options is cli.Cli {
-  chain as "CHAIN", command as "COMMAND", dry_run as "-n --dry-run"
+  chain as "CHAIN", command as "COMMAND", port as "-p --port PATH", dry_run as "-n --dry-run"
 }
 
+const exit_wrong_identity: u8 = 1
 const exit_refused: u8 = 2
+const exit_adapter_failed: u8 = 3
+const exit_unconfirmed: u8 = 4
 
 fn Command.request(self) -> Request {
   match self {
@@ -37,7 +48,38 @@ fn complain(exit_code: u8, message: Str) -> u8 {
 
 fn print(text: Str) { Console.print(text.trim_suffix("\n")) }
 
+fn send(planned: Plan, device: Path, baud: Baud) -> u8 {
+  // The exit code tells the truth about a write.
+  claim if result == 0 and planned.is_write { Adapter.update(:data) returned :done }
+  claim if result != 0 and result != exit_unconfirmed { Adapter.update(:data) never called }
+
+  outcome = scan.run(planned, device, baud) catch fault {
+    return match fault {
+      :not_written(reason) =>
+        complain(exit_adapter_failed, "{device}: {reason}; no data register was written")
+      :unconfirmed(reason) => complain(
+        exit_unconfirmed,
+        "{device}: {reason}; the register may or may not have been written",
+      )
+    }
+  }
+
+  print(report.results(planned, outcome))
+  match outcome.ending {
+    :read | :written => 0
+    :wrong_identity => complain(
+      exit_wrong_identity,
+      "the board doesn't match its description; no data register was written",
+    )
+  }
+}
+
 fn main() -> u8 {
+  // A dry run doesn't touch the adapter.
+  claim before scan.run(_, _, _) {
+    any cli.read<Options>(_, _, _, _, _) returned given { not given.dry_run }
+  }
+
   options = cli.read<Options>("scanchain") catch e { return cli.report(e) }
   text = io.read_text(options.chain.path()) catch e {
     return complain(exit_refused, "{e.unquoted()}")
@@ -51,6 +93,11 @@ fn main() -> u8 {
     return complain(exit_refused, "{e}")
   }
 
-  print(report.dry_run(planned))
-  0
+  if options.dry_run {
+    print(report.dry_run(planned))
+    return 0
+  }
+
+  port = options.port else panic("Options has a port unless it's a dry run")
+  with Adapter = SerialAdapter.new() { send(planned, port.path(), options.baud) }
 }

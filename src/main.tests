@@ -55,3 +55,10 @@ test "refuses a description that's missing or wrong" with scenarios {
       == refusal("other: line 2: a length has to be from 1 to 128")
   })
 }
+
+test "needs a port unless it's a dry run" with scenarios {
+  with_tool(() => {
+    result = run_command("board read cpu idcode")
+    expect result.exit_code == 2 and result.stderr.contains("--port or --dry-run is needed")
+  })
+}

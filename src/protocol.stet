@@ -1,8 +1,6 @@
 // The lines that the adapter is sent, and those that it answers with. PROTOCOL.md describes them.
-import ./adapter { FrameKind }
+import ./adapter { FrameKind, Problem }
 import ./frame
-
-pub data BadReply { reason: Text }
 
 // An earlier run may have died partway through a line. This spoils that line, where a bare newline
 // could complete it.
@@ -40,10 +38,10 @@ pub fn shifted_out(reply: Str, sent: [Bool]) -> List<Bool> {
   digits.bytes.map(digit => digit == '1')
 }
 
-fn bad_reply(reply: Str, command: Str) -> BadReply {
+fn bad_reply(reply: Str, command: Str) -> Problem {
   if reply.strip_prefix("ERROR ") is some(message) {
-    BadReply { reason: "the adapter refused \"{command}\": {message}" }
+    Problem { reason: "the adapter refused \"{command}\": {message}" }
   } else {
-    BadReply { reason: "the adapter answered \"{command}\" with \"{reply}\"" }
+    Problem { reason: "the adapter answered \"{command}\" with \"{reply}\"" }
   }
 }

@@ -14,7 +14,7 @@ test "words each command" {
 test "only a command's own echo confirms it" {
   check_confirmed("OK UPDATE DR", update(:data))
   reply = each("", "OK", "UPDATE DR", "OK UPDATE IR", "OK UPDATE DR 1", "ok update dr")
-  expect check_confirmed(reply, update(:data)) fails BadReply {
+  expect check_confirmed(reply, update(:data)) fails Problem {
     reason: "the adapter answered \"UPDATE DR\" with \"{reply}\"",
   }
 }
@@ -35,11 +35,11 @@ test "a shift isn't confirmed if a bit was lost, added or changed" {
     "SHIFT 110",
     "OK",
   )
-  expect shifted_out(reply, sent) fails BadReply { .. }
+  expect shifted_out(reply, sent) fails Problem { .. }
 }
 
 test "passes on the adapter's own message" {
-  expect shifted_out("ERROR no target power", sent) fails BadReply {
+  expect shifted_out("ERROR no target power", sent) fails Problem {
     reason: "the adapter refused \"SHIFT 110\": no target power",
   }
 }
