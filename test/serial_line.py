@@ -6,6 +6,7 @@ import select
 import struct
 import subprocess
 import sys
+import tty
 import unittest
 from pathlib import Path
 
@@ -42,7 +43,10 @@ class Bench:
     def start(self, arguments):
         command = [os.environ["PROGRAM"], self.chain, *arguments.split(), "--port", self.path]
         with open("out", "w") as out:
-            return subprocess.Popen(command, stdout=out, stderr=subprocess.PIPE, text=True)
+            # In a session of its own, the program could take the device for its terminal.
+            return subprocess.Popen(
+                command, stdout=out, stderr=subprocess.PIPE, text=True, start_new_session=True
+            )
 
     def run(self, arguments, answer=None):
         """Serves one run to its end, and returns its exit code, output and errors."""
@@ -106,6 +110,85 @@ class SerialLine(unittest.TestCase):
             self.assertEqual(bench.run("write fpga key 1"), (3, "", message))
         self.assertEqual(Path("notes").read_text(), "keep")
         self.assertFalse(Path("missing").exists())
+
+    def test_a_wrong_reply_ends_the_run(self):
+        replies = {
+            "ERROR no power\n": 'the adapter refused "{}": no power',
+            "OK\x1b\xff\n": 'the adapter answered "{}" with "OK',
+            "x" * 2000 + "\n": 'reply to "{}" is too long',
+        }
+        # After the greeting come three commands for the instructions, and five for the data.
+        for position in range(3, 11):
+            for reply, message in replies.items():
+                bench = Bench()
+                answer = lambda line: reply if len(bench.commands) == position else bench.answer(line)
+                code, output, errors = bench.run(f"write fpga key {KEY}", answer)
+                self.assertEqual((code, output), (4 if position == 10 else 3, ""))
+                self.assertEqual((len(bench.commands), bench.key()), (position, 0))
+                self.assertIn(message.format(bench.commands[-1]), errors)
+                self.assertNotIn("\x1b", errors)
+
+    def test_a_bit_that_is_lost_or_flipped_on_the_way_stops_a_write(self):
+        for damage in [lambda line: line[:-1], lambda line: line[:-1] + "0"]:
+            bench = Bench()
+            answer = lambda line: bench.answer(damage(line) if len(bench.commands) == 9 else line)
+            self.assertEqual(bench.run(f"write fpga key {KEY}", answer)[0], 3)
+            self.assertEqual(bench.key(), 0)
+
+    def test_a_silent_adapter_times_out(self):
+        bench = Bench()
+        answer = lambda line: bench.answer(line) if len(bench.commands) < 9 else "OK SHIFT 1"
+        message = "scanchain: PORT: the adapter didn't answer in time; no data register was written\n"
+        self.assertEqual(bench.run(f"write fpga key {KEY}", answer), (3, "", message))
+        self.assertNotIn("UPDATE DR", bench.commands)
+
+    def test_a_device_that_only_babbles_times_out(self):
+        bench = Bench()
+        tty.setraw(bench.device)
+        with subprocess.Popen(["timeout", "30", "yes"], stdout=bench.adapter_end) as babbler:
+            code, _, errors = bench.run("read cpu idcode", lambda line: "")
+            babbler.terminate()
+        self.assertEqual(code, 3)
+        self.assertIn("didn't answer in time", errors)
+
+    def test_an_adapter_that_is_unplugged(self):
+        bench = Bench()
+        process = bench.start("read cpu idcode")
+        select.select([bench.adapter_end], [], [], 10)
+        os.close(bench.adapter_end)
+        self.assertIn("the adapter was disconnected", process.communicate()[1])
+        self.assertEqual(process.returncode, 3)
+
+    def test_leftovers_of_an_earlier_run_are_ignored(self):
+        bench = Bench()
+        tty.setraw(bench.device)
+        os.write(bench.adapter_end, b"OK HELLO 00\nOK CAPTURE IR\n" + b"\xff" * 2000 + b"\nOK SHI")
+        bench.unread = b"UPDATE DR"
+        self.assertEqual(bench.run(f"write fpga key {KEY}")[::2], (0, ""))
+        self.assertEqual((bench.commands[0], bench.key()), ("UPDATE DR!", KEY))
+
+    def test_a_second_run_cannot_cut_into_a_frame(self):
+        bench = Bench()
+        rivals = []
+
+        def answer(line):
+            rival = bench.start("write fpga key 1")
+            rivals.append(("another program is using it" in rival.communicate()[1], rival.returncode))
+            return bench.answer(line)
+
+        self.assertEqual(bench.run(f"write fpga key {KEY}", answer)[::2], (0, ""))
+        self.assertEqual((rivals, bench.key()), ([(True, 3)] * 10, KEY))
+
+    def test_a_long_chain_of_the_widest_registers(self):
+        Path("long.chain").write_text("".join(
+            f"device d{n} ir 128\nregister idcode length 128 opcode 1\nid {KEY + n}\n"
+            "register key length 128 opcode 2\n"
+            for n in range(60)
+        ))
+        chips = [simulator.Chip(128, {1: [128, KEY + n], 2: [128, 0]}, 1) for n in range(60)]
+        code, output, _ = Bench(chips, "long.chain").run(f"write d41 key {KEY}")
+        self.assertEqual((code, output.count("(id matches)")), (0, 59))
+        self.assertEqual([chip.registers[2][1] for chip in chips], [0] * 41 + [KEY] + [0] * 18)
 
 
 unittest.main()
