@@ -23,3 +23,16 @@
    nothing.
 6. Nothing is written when an identification value in the frame differs from my description.
 7. I'm never told that a write happened, or that it didn't, unless that's so.
+
+## Other rules
+- A name has only ASCII letters, digits, `_` and `-`, and can't start with `-`. Case matters.
+- A description is refused if it has no devices, or repeats a device's name, a register's name or
+  opcode within a device, or a field's name within a register. Fields may overlap.
+- A register can't have the all-ones opcode, or two `id` lines. An opcode, an id or a mask that's
+  too wide is refused like any other value.
+- Leading zeros don't make a value too wide. A negative value is refused.
+- A write prints the register's old value and the new one. It doesn't read the new one back.
+- When an id is wrong, what came back is still printed. A bypass bit is printed, but isn't checked.
+- The devices keep the instructions that the last run gave them, even if it then failed.
+- A run takes a lock (flock) on the serial device, and exits with 3 at once if another program has
+  it. It leaves the device in raw mode, at the speed that it set.
