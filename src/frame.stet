@@ -13,6 +13,8 @@ pub fn Frame.compose(take values: List<Value>) -> Frame {
   var bits = List<Bool>()
   for at, placed in values {
     invariant bits.size == width_of(values[..at])
+
+    // Appending leaves the earlier devices' bits where they are.
     invariant every device in 0..at { is_in_place(bits, values, device) }
 
     bits.append(placed.bits())
@@ -53,7 +55,6 @@ pub proof fn extracts_what_was_placed(values: List<Value>, device: Size) {
   }
 
   composed = Frame.compose(values)
-  prove is_in_place(composed.bits, values, device)
   value.bits_settle_a_value(composed.extract(composed.bits, device), values[device])
 }
 

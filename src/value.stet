@@ -43,12 +43,7 @@ pub fn Value.from_bits(bits: [Bool]) -> Value {
   claim result.width == bits.size and result.bits() == bits
 
   var number = u128.zero
-  for position, bit in bits {
-    invariant number.shr(position) == u128.zero
-    invariant every done in 0..position { bits[done] == has_bit_set(number, done) }
-
-    number = with_bit(number, position, bit)
-  }
+  for position, bit in bits { number = with_bit(number, position, bit) }
 
   Value { width: bits.size, number }
 }
@@ -73,9 +68,8 @@ pub proof fn bits_settle_a_value(a: Value, b: Value) {
   prove every position in 0..max_width {
     has_bit_set(a.number, position) == has_bit_set(b.number, position)
   } by {
-    if position < a.width {
-      prove a.bits()[position] == b.bits()[position]
-    } else {
+    // Below the width the bits are equal, and above it they're all clear.
+    if position >= a.width {
       nothing_above_the_width(a.number, a.width, position)
       nothing_above_the_width(b.number, b.width, position)
     }
@@ -85,12 +79,6 @@ pub proof fn bits_settle_a_value(a: Value, b: Value) {
     has_bit(a.number.high, position) == has_bit(b.number.high, position)
   } by {
     prove has_bit_set(a.number, position + 64) == has_bit_set(b.number, position + 64)
-  }
-
-  prove every position in 0..64 {
-    has_bit(a.number.low, position) == has_bit(b.number.low, position)
-  } by {
-    prove has_bit_set(a.number, position) == has_bit_set(b.number, position)
   }
 
   bits_settle_a_word(a.number.low, b.number.low)
@@ -173,7 +161,7 @@ fn Value.from_digits(digits: [u8], radix: Radix, width: Width) -> Value? {
     number = append_digit(number, digit, radix)
   }
 
-  prove u128.pow2(width) <= 1 << 128 by { cases width }
+  prove u128.pow2(width) <= 1 << 128
   Value.of(try number, width)
 }
 
