@@ -85,7 +85,7 @@ These are proved, for every chain and whatever the adapter answers:
 - A write that's sent exits with 0 only if the adapter confirmed its update, and with 1 or 3 only
   if that update was never sent.
 
-The rest is only tested: reading the description, that good requests are accepted, the order of a
-value's bits, decoding fields, the printed text, and the serial line with its protocol and its lock
-against a second run. The tests use models of the chips that shift one bit at a time, and a
-pseudo-terminal. It hasn't been tried on real hardware.
+The rest is only tested: reading the command line and the description, that good requests are
+accepted, the order of a value's bits, decoding fields, the printed text, and the serial line with
+its protocol and its lock against a second run. The tests use models of the chips that shift one bit
+at a time, and a pseudo-terminal. It hasn't been tried on real hardware.

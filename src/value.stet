@@ -114,9 +114,25 @@ type Radix = Int where 2 <= it <= 16
 // Reads a number in decimal, in hexadecimal after 0x, or in binary after 0b. Underscores may
 // separate its digits.
 pub fn Value.parse(text: Str, width: Width) -> Value {
+  // A number is refused exactly when it's too wide, and is never truncated.
+  claim if spelled_number(text) is some(number) {
+    if number >= u128.pow2(width) {
+      fails BadValue.too_wide
+    } else {
+      succeeds and result.number.value() == number and result.width == width
+    }
+  } else {
+    fails BadValue.not_a_number
+  }
+
   (radix, written) = split_radix(text)
   digits = digits_of(written, radix) else fail BadValue.not_a_number
   Value.from_digits(digits, radix, width) else fail BadValue.too_wide
+}
+
+spec fn spelled_number(text: Str) -> Int? {
+  (radix, written) = split_radix(text)
+  exact_number(try digits_of(written, radix), radix)
 }
 
 fn split_radix(text: Str) -> (Radix, Str) {
