@@ -19,9 +19,15 @@ pub fn Value.of(number: U128, width: Width) -> Value? {
   if fits(number, width) { Value { width, number } } else { none }
 }
 
-pub fn Value.zeros(width: Width) -> Value { Value { width, number: u128.zero } }
+pub fn Value.zeros(width: Width) -> Value {
+  claim result.width == width and result.number.value() == 0
+
+  Value { width, number: u128.zero }
+}
 
 pub fn Value.ones(width: Width) -> Value {
+  claim result.width == width and result.number.value() == u128.pow2(width) - 1 by { cases width }
+
   Value { width, number: u128.max_value.shr(max_width - width) }
 }
 
@@ -36,6 +42,33 @@ pub fn Value.bits(self) -> List<Bool> {
   claim every position, bit in result { bit == has_bit_set(@number, position) }
 
   List.filled_by(@width, position => has_bit_set(@number, position))
+}
+
+// Each bit is the number's binary digit at that position. This says so by arithmetic alone, so it
+// would catch a slip in `has_bit_set`, which the other claims share with the code.
+pub proof fn bits_are_binary_digits(value: Value, position: Int) {
+  require 0 <= position < max_width, position < value.width
+  claim value.bits()[position] == (value.number.value() / u128.pow2(position) % 2 == 1)
+
+  if position < 64 {
+    digit_of_low_word(value.number, position)
+  } else {
+    digit_of_high_word(value.number, position - 64)
+  }
+}
+
+proof fn digit_of_low_word(number: U128, position: Int) {
+  require 0 <= position < 64
+  claim number.value() / u128.pow2(position) % 2 == (number.low >> position) % 2 by {
+    cases position
+  }
+}
+
+proof fn digit_of_high_word(number: U128, position: Int) {
+  require 0 <= position < 64
+  claim number.value() / u128.pow2(position + 64) % 2 == (number.high >> position) % 2 by {
+    cases position
+  }
 }
 
 pub fn Value.from_bits(bits: [Bool]) -> Value {
