@@ -23,7 +23,18 @@ pub data Register {
 // What an identification register has to hold, in the bits that are set in `mask`.
 pub data Identity { expected: Value, mask: Value }
 
+// The rule for ids, a bit at a time. Claims use this and not `accepts`, which is the code they
+// judge.
+pub spec fn Identity.is_shown_by(self, found: Value) -> Bool {
+  every position in 0..value.max_width {
+    if @mask.bit(position) { found.bit(position) == @expected.bit(position) }
+  }
+}
+
 pub fn Identity.accepts(self, found: Value) -> Bool {
+  claim result == @is_shown_by(found)
+
+  proof value.equal_under_mask(found, @expected, @mask)
   found.number.bit_and(@mask.number) == @expected.number.bit_and(@mask.number)
 }
 

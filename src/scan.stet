@@ -25,7 +25,7 @@ spec fn is_every_shift_confirmed() -> Bool {
 spec fn shows_every_identity(plan: Plan, returned: [Bool]) -> Bool {
   returned.size == plan.data.bits.size and every at, slot in plan.slots {
     if slot.register?.identity is some(identity) {
-      identity.accepts(plan.data.extract(returned, at))
+      identity.is_shown_by(plan.data.extract(returned, at))
     }
   }
 }

@@ -32,14 +32,22 @@ pub fn Value.ones(width: Width) -> Value {
 }
 
 fn has_bit_set(number: U128, position: Int) -> Bool {
+  require 0 <= position < max_width
+  claim never panics
+
   rest = if position < 64 { number.low >> position } else { number.high >> (position - 64) }
   rest & 1 == 1
+}
+
+// Whether this bit is set. Bit 0 is the least significant, and those beyond the width are clear.
+pub spec fn Value.bit(self, position: Int) -> Bool {
+  0 <= position < max_width and has_bit_set(@number, position)
 }
 
 // The bits in the order that they're shifted, which is the least significant first.
 pub fn Value.bits(self) -> List<Bool> {
   claim result.size == @width
-  claim every position, bit in result { bit == has_bit_set(@number, position) }
+  claim every position, bit in result { bit == @bit(position) }
 
   List.filled_by(@width, position => has_bit_set(@number, position))
 }
@@ -108,14 +116,42 @@ pub proof fn bits_settle_a_value(a: Value, b: Value) {
     }
   }
 
-  prove every position in 0..64 {
-    has_bit(a.number.high, position) == has_bit(b.number.high, position)
-  } by {
-    prove has_bit_set(a.number, position + 64) == has_bit_set(b.number, position + 64)
+  bits_settle_a_number(a.number, b.number)
+}
+
+// Two numbers are equal under a mask exactly when they agree in each bit that the mask has set.
+pub proof fn equal_under_mask(a: Value, b: Value, mask: Value) {
+  claim (a.number.bit_and(mask.number) == b.number.bit_and(mask.number))
+    == every position in 0..max_width {
+      if mask.bit(position) { a.bit(position) == b.bit(position) }
+    }
+
+  masking_keeps_bits(a.number, mask.number)
+  masking_keeps_bits(b.number, mask.number)
+  if every position in 0..max_width {
+    if mask.bit(position) { a.bit(position) == b.bit(position) }
+  } {
+    bits_settle_a_number(a.number.bit_and(mask.number), b.number.bit_and(mask.number))
+  }
+}
+
+proof fn masking_keeps_bits(number: U128, mask: U128) {
+  claim every position in 0..128 {
+    has_bit_set(number.bit_and(mask), position)
+      == (has_bit_set(number, position) and has_bit_set(mask, position))
+  }
+}
+
+proof fn bits_settle_a_number(a: U128, b: U128) {
+  require every position in 0..max_width { has_bit_set(a, position) == has_bit_set(b, position) }
+  claim a == b
+
+  prove every position in 0..64 { has_bit(a.high, position) == has_bit(b.high, position) } by {
+    prove has_bit_set(a, position + 64) == has_bit_set(b, position + 64)
   }
 
-  bits_settle_a_word(a.number.low, b.number.low)
-  bits_settle_a_word(a.number.high, b.number.high)
+  bits_settle_a_word(a.low, b.low)
+  bits_settle_a_word(a.high, b.high)
 }
 
 proof fn nothing_above_the_width(number: U128, width: Width, position: Int) {
