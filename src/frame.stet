@@ -42,6 +42,12 @@ pub fn Frame.offset(self, device: Size) -> Int {
 pub fn Frame.extract(self, bits: [Bool], device: Size) -> Value {
   require bits.size == @bits.size, device < @values.size
 
+  // It's the run of those bits that follows the earlier devices', and in the same order.
+  claim {
+    first = width_of(@values[..device])
+    result.bits() == bits[first..first + @values[device].width]
+  }
+
   start = @offset(device)
   Value.from_bits(bits[start..start + @values[device].width])
 }

@@ -17,6 +17,21 @@ const no_answer = "the adapter didn't answer in time"
 // Every bit that's been given to the adapter so far.
 spec fn sent_bits() -> [Bool] { Adapter.shift.calls.flat_map(call => call.args.bits) }
 
+// Every bit that the adapter has given back so far, in the order that it did.
+spec fn returned_bits() -> [Bool] {
+  Adapter.shift.calls.flat_map(call => if call.result is some(:shifted(bits)) {
+    bits[..]
+  } else {
+    []
+  })
+}
+
+// Those that came back for the data frame, which follows the instruction frame.
+spec fn returned_data(plan: Plan) -> [Bool] {
+  returned = returned_bits()
+  returned[min(plan.instructions.bits.size, returned.size)..]
+}
+
 spec fn is_every_shift_confirmed() -> Bool {
   every Adapter.shift(_) returned answer { answer is :shifted(_) }
 }
@@ -54,8 +69,14 @@ pub fn run(plan: Plan, device: Path, baud: Baud) -> Outcome {
 
   // Nothing is written unless every identification value in the data frame came back as described.
   claim before Adapter.update(kind) {
-    kind is :instruction
-      or last shift_frame(:data, _) returned bits and shows_every_identity(plan, bits)
+    kind is :instruction or shows_every_identity(plan, returned_data(plan))
+  }
+
+  // Each device is reported to have held its own part of what the adapter returned.
+  claim if succeeds {
+    returned_data(plan).size == plan.data.bits.size
+      and result.held.size == plan.slots.size
+      and every at, held in result.held { held == plan.data.extract(returned_data(plan), at) }
   }
 
   // The result tells the truth about a write.
@@ -91,6 +112,8 @@ fn shift_frame(kind: FrameKind, bits: [Bool]) -> List<Bool> {
     sent_bits() == bits and is_every_shift_confirmed() and result.size == bits.size
   }
 
+  claim if succeeds { result == returned_bits() }
+
   claim never fails Fault.unconfirmed(_)
 
   match Adapter.capture(kind) {
@@ -101,7 +124,7 @@ fn shift_frame(kind: FrameKind, bits: [Bool]) -> List<Bool> {
 
   var returned = List<Bool>()
   while returned.size < bits.size {
-    invariant returned.size <= bits.size
+    invariant returned.size <= bits.size and returned == returned_bits()
     invariant sent_bits() == bits[..returned.size] and is_every_shift_confirmed()
 
     match Adapter.shift(bits[returned.size..].first_items(adapter.max_shift)) {
