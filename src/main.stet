@@ -51,7 +51,17 @@ fn print(text: Str) { Console.print(text.trim_suffix("\n")) }
 fn send(planned: Plan, device: Path, baud: Baud) -> u8 {
   // The exit code tells the truth about a write.
   claim if result == 0 and planned.is_write { Adapter.update(:data) returned :done }
-  claim if result != 0 and result != exit_unconfirmed { Adapter.update(:data) never called }
+  claim if result != 0 and result != 4 { Adapter.update(:data) never called }
+
+  // It's 0 exactly when the adapter did its part and every id matched, for a read as for a write.
+  // These are README.md's numbers, so that a slip in a constant above would show.
+  claim if not scan.is_all_confirmed() {
+    result == if Adapter.update(:data) called { 4 } else { 3 }
+  } else if scan.shows_every_identity(planned, scan.returned_data(planned)) {
+    result == 0
+  } else {
+    result == 1
+  }
 
   outcome = scan.run(planned, device, baud) catch fault {
     return match fault {

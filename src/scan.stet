@@ -27,7 +27,7 @@ spec fn returned_bits() -> [Bool] {
 }
 
 // Those that came back for the data frame, which follows the instruction frame.
-spec fn returned_data(plan: Plan) -> [Bool] {
+pub spec fn returned_data(plan: Plan) -> [Bool] {
   returned = returned_bits()
   returned[min(plan.instructions.bits.size, returned.size)..]
 }
@@ -36,8 +36,16 @@ spec fn is_every_shift_confirmed() -> Bool {
   every Adapter.shift(_) returned answer { answer is :shifted(_) }
 }
 
+// Whether the adapter has confirmed all that it's been asked so far.
+pub spec fn is_all_confirmed() -> Bool {
+  is_every_shift_confirmed()
+    and every Adapter.connect(_, _) returned answer { answer is :done }
+    and every Adapter.capture(_) returned answer { answer is :done }
+    and every Adapter.update(_) returned answer { answer is :done }
+}
+
 // Whether each id in the plan matches its device's part of these bits.
-spec fn shows_every_identity(plan: Plan, returned: [Bool]) -> Bool {
+pub spec fn shows_every_identity(plan: Plan, returned: [Bool]) -> Bool {
   returned.size == plan.data.bits.size and every at, slot in plan.slots {
     if slot.register?.identity is some(identity) {
       identity.is_shown_by(plan.data.extract(returned, at))
@@ -79,11 +87,27 @@ pub fn run(plan: Plan, device: Path, baud: Baud) -> Outcome {
       and every at, held in result.held { held == plan.data.extract(returned_data(plan), at) }
   }
 
+  // A read or a write is called off exactly when an id is wrong, wherever it is in the chain.
+  claim if succeeds {
+    match result.ending {
+      :read => not plan.is_write and shows_every_identity(plan, returned_data(plan))
+      :written => plan.is_write and shows_every_identity(plan, returned_data(plan))
+      :wrong_identity => not shows_every_identity(plan, returned_data(plan))
+    }
+  }
+
+  // It only fails if the adapter does. Otherwise both frames have gone through, even for a read.
+  claim succeeds == is_all_confirmed()
+  claim if succeeds { sent_bits() == plan.instructions.bits + plan.data.bits }
+
   // The result tells the truth about a write.
   claim if succeeds and result.ending is :written { Adapter.update(:data) returned :done }
   claim if succeeds and result.ending is not :written { Adapter.update(:data) never called }
-  claim if succeeds and plan.is_write { result.ending is not :read }
   claim if fails Fault.not_written(_) { Adapter.update(:data) never called }
+  claim if fails Fault.unconfirmed(_) { Adapter.update(:data) called }
+
+  // No update is repeated, since writing a register twice may do something twice.
+  claim before Adapter.update(kind) { Adapter.update(kind) never called }
 
   match Adapter.connect(device, baud) {
     :done => {}
@@ -114,6 +138,7 @@ fn shift_frame(kind: FrameKind, bits: [Bool]) -> List<Bool> {
 
   claim if succeeds { result == returned_bits() }
 
+  claim succeeds == is_all_confirmed()
   claim never fails Fault.unconfirmed(_)
 
   match Adapter.capture(kind) {

@@ -88,6 +88,21 @@ test "a read checks the ids of the addressed device and of the others" {
   expect send(each(reading("fpga", "idcode"), reading("cpu", "debug"))).ending == :wrong_identity
 }
 
+test "a wrong id is noticed however far it is from the addressed device" {
+  target = each(0..6)
+  wrong = each(0..6)
+  request = Request { device: "d{target}", register: "setting", new_value: each(none, "1") }
+  drawn = DrawnChip { marking: :identified, ir: 2, length: 3, held: [false; 128] }
+  chain = description.parse(List.filled_by(6, at => drawn.lines("d{at}")).join(""))
+  Adapter.chips = List.filled(6, drawn.chip())
+  Adapter.chips[wrong].registers["01"] = "10111"
+
+  // The addressed device has selected another register, so its own id isn't in the frame.
+  is_called_off = send(Plan.new(chain, request)).ending is :wrong_identity
+  expect is_called_off == (wrong != target)
+  if is_called_off { expect Adapter.update(:data) never called }
+}
+
 test "a chip that's missing from the board stops a write" {
   _ = Adapter.chips.remove(1)
   expect send(writing("cpu", "debug", "1")).ending == :wrong_identity
