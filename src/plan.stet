@@ -75,11 +75,27 @@ pub fn Plan.new(chain: Chain, request: Request) -> Plan {
     }
   }
 
+  // A device that has several identification registers selects its first.
+  claim if succeeds {
+    every at, slot in result.slots {
+      if at != result.target and slot.register is some(register) {
+        is_first_identity(register, chain[at])
+      }
+    }
+  }
+
   // A write carries the whole of the value that was given.
   claim if succeeds { result.is_write == (request.new_value is not none) }
   claim if succeeds and request.new_value is some(text) {
     placed = result.data.values[result.target]
     placed == Value.parse(text, placed.width)
+  }
+
+  // Apart from that value, the data frame is all zeros.
+  claim if succeeds {
+    every at, placed in result.data.values {
+      if at != result.target or not result.is_write { placed.number.value() == 0 }
+    }
   }
 
   target = chain.find_where(device => device.name == request.device)
@@ -106,15 +122,22 @@ pub fn Plan.new(chain: Chain, request: Request) -> Plan {
 spec fn is_laid_out(plan: Plan, at: Size, device: Device) -> Bool {
   opcode = plan.instructions.values[at]
   width = plan.data.values[at].width
-  if plan.slots[at].register is some(register) {
-    not device.is_bypassed
-      and device.registers.has(register)
-      and opcode == register.opcode
-      and width == register.length
-  } else {
-    (device.is_bypassed or device.registers.all(register => register.identity is none))
-      and opcode == Value.ones(device.instruction_length)
-      and width == 1
+  plan.slots[at].device == device.name
+    and if plan.slots[at].register is some(register) {
+      not device.is_bypassed
+        and device.registers.has(register)
+        and opcode == register.opcode
+        and width == register.length
+    } else {
+      (device.is_bypassed or device.registers.all(register => register.identity is none))
+        and opcode == Value.ones(device.instruction_length)
+        and width == 1
+    }
+}
+
+spec fn is_first_identity(register: Register, device: Device) -> Bool {
+  any at, candidate in device.registers {
+    candidate == register and every earlier in 0..at { device.registers[earlier].identity is none }
   }
 }
 

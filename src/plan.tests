@@ -33,6 +33,25 @@ test "another device is bypassed if it's marked, or has no id" {
   expect shown(plan.data.values) == "1:0x0 1:0x0 8:0x01"
 }
 
+test "another device selects the first of its ids, and the addressed one whichever is named" {
+  devices = description.parse("""
+    device twin ir 3
+      register setting length 8 opcode 1
+      register idcode length 32 opcode 2
+        id 7
+      register usercode length 16 opcode 3
+        id 9
+    device other ir 2
+      register setting length 8 opcode 1
+    """)
+  resting = Plan.new(devices, Request { device: "other", register: "setting" })
+  expect resting.slots.map(slot => slot.name()) == ["twin.idcode", "other.setting"]
+  expect shown(resting.instructions.values) == "3:0x2 2:0x1"
+
+  addressed = Plan.new(devices, Request { device: "twin", register: "usercode" })
+  expect addressed.slots.map(slot => slot.name()) == ["twin.usercode", "other.(bypass)"]
+}
+
 test "refuses a register that can't be reached or written" {
   expect reading("dsp", "idcode") fails :no_such_device("dsp")
   expect reading("flash", "idcode") fails :bypassed("flash")
