@@ -1,4 +1,5 @@
 // Turns a request into the frames that carry it out, or refuses it. Nothing here sends anything.
+import u128
 import ./chain { Chain, Device, Register }
 import ./frame { Frame }
 import ./value { Value, Width }
@@ -50,6 +51,9 @@ pub type Plan {
   claim @instructions.values.size == @slots.size and @data.values.size == @slots.size
 
 pub fn Plan.new(chain: Chain, request: Request) -> Plan {
+  // A good request is always accepted, and no other is.
+  claim succeeds == is_good_request(chain, request)
+
   // The frames are as long as the selected registers, counting one bit for each bypassed device.
   claim if succeeds {
     result.instructions.bits.size == chain.sum(device => device.instruction_length)
@@ -89,6 +93,8 @@ pub fn Plan.new(chain: Chain, request: Request) -> Plan {
   claim if succeeds and request.new_value is some(text) {
     placed = result.data.values[result.target]
     placed == Value.parse(text, placed.width)
+      and value.spelled_number(text) is some(number)
+      and placed.number.value() == number
   }
 
   // Apart from that value, the data frame is all zeros.
@@ -117,6 +123,19 @@ pub fn Plan.new(chain: Chain, request: Request) -> Plan {
     instructions: Frame.compose(opcodes),
     data: Frame.compose(values),
   }
+}
+
+// Whether the request names a register that can be reached, and for a write, one that can be
+// written and has room for the number.
+pub spec fn is_good_request(chain: Chain, request: Request) -> Bool {
+  device = chain.first_where(candidate => candidate.name == request.device) else return false
+  register =
+    device.registers.first_where(candidate => candidate.name == request.register) else return false
+  if device.is_bypassed { return false }
+
+  text = request.new_value else return true
+  number = value.spelled_number(text) else return false
+  register.identity is none and number < u128.pow2(register.length)
 }
 
 spec fn is_laid_out(plan: Plan, at: Size, device: Device) -> Bool {

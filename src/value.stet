@@ -199,7 +199,7 @@ pub fn Value.parse(text: Str, width: Width) -> Value {
   Value.from_digits(digits, radix, width) else fail BadValue.too_wide
 }
 
-spec fn spelled_number(text: Str) -> Int? {
+pub spec fn spelled_number(text: Str) -> Int? {
   (radix, written) = split_radix(text)
   exact_number(try digits_of(written, radix), radix)
 }
