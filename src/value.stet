@@ -199,9 +199,20 @@ pub fn Value.parse(text: Str, width: Width) -> Value {
   Value.from_digits(digits, radix, width) else fail BadValue.too_wide
 }
 
+// The number that a text stands for. This shares nothing with the code that reads it.
 pub spec fn spelled_number(text: Str) -> Int? {
-  (radix, written) = split_radix(text)
-  exact_number(try digits_of(written, radix), radix)
+  radix: Radix = if text.starts_with("0x") { 16 } else if text.starts_with("0b") { 2 } else { 10 }
+  written = if radix == 10 { text.bytes } else { text.bytes[2..] }
+  if not written.parts('_').all(group => is_digit_group(group, radix)) { return none }
+  exact_number(digit_values(written.parts('_')), radix)
+}
+
+spec fn is_digit_group(group: [u8], radix: Radix) -> Bool {
+  group.size > 0 and every character in group { digit_of(character) < radix }
+}
+
+spec fn digit_values(groups: [[u8]]) -> [u8] {
+  groups.flat_map(group => group.map(character => u8(digit_of(character))))
 }
 
 fn split_radix(text: Str) -> (Radix, Str) {
@@ -211,6 +222,9 @@ fn split_radix(text: Str) -> (Radix, Str) {
 }
 
 fn digits_of(written: Str, radix: Radix) -> List<u8>? {
+  claim (result is not none) == written.bytes.parts('_').all(group => is_digit_group(group, radix))
+  claim if result is some(found) { found == digit_values(written.bytes.parts('_')) }
+
   var digits = List<u8>()
   for group in written.split('_') {
     if group.is_empty() { return none }
