@@ -66,5 +66,11 @@ pub proof fn extracts_what_was_placed(values: List<Value>, device: Size) {
 
 // Writes bits in the order that they're shifted, as in "0110".
 pub fn bits_text(bits: [Bool]) -> Text {
+  claim result.bytes == bit_digits(bits)
+
   bits.map(bit => if bit { "1" } else { "0" }).join("")
+}
+
+pub spec fn bit_digits(bits: [Bool]) -> [u8] {
+  bits.map(bit => if bit { '1' } else { '0' })
 }

@@ -13,6 +13,9 @@ import ./serial_adapter { SerialAdapter }
 // There's no way to the adapter that goes around the claims of `scan.run`.
 claim never uses Adapter except [scan.run]
 
+// Nor is there one to the serial line that goes around those of `SerialAdapter`.
+claim never uses Net.write except [serial_adapter.Line.send]
+
 // Reads or writes a register of one device on a scan chain.
 data Options {
   chain: cli.File,  // the file that describes the chain

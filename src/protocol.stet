@@ -26,9 +26,22 @@ pub fn check_confirmed(reply: Str, command: Str) {
   if not confirms(reply, command) { fail bad_reply(reply, command) }
 }
 
+// Whether this is PROTOCOL.md's `OK SHIFT in out`.
+pub spec fn is_shift_reply(reply: Str, sent: [Bool], returned: [Bool]) -> Bool {
+  returned.size == sent.size
+    and reply.bytes
+      == "OK SHIFT ".bytes + frame.bit_digits(sent) + [' '] + frame.bit_digits(returned)
+}
+
 // Reads the bits that came out of the chain when `sent` was shifted in.
 pub fn shifted_out(reply: Str, sent: [Bool]) -> List<Bool> {
-  claim if succeeds { result.size == sent.size }
+  // They're the reply's last digits, in order, and the reply has repeated every bit that was sent.
+  claim if succeeds { is_shift_reply(reply, sent, result) }
+
+  // No such reply is refused.
+  claim every returned: List<Bool> {
+    if is_shift_reply(reply, sent, returned) { succeeds }
+  }
 
   command = shift(sent)
   (confirmation, some(digits)) = reply.cut_last(' ') else fail bad_reply(reply, command)

@@ -6,6 +6,7 @@ import io
 import net
 import streams
 import ./adapter { Adapter, Baud, FrameKind, Problem }
+import ./frame
 import ./protocol
 
 const max_reply_bytes = 1024
@@ -14,8 +15,27 @@ pub type SerialAdapter { line: Line? }
 
 pub fn SerialAdapter.new() -> SerialAdapter { SerialAdapter { line: none } }
 
+spec fn capture_line(kind: FrameKind) -> Str {
+  if kind is :data { "CAPTURE DR" } else { "CAPTURE IR" }
+}
+
+spec fn update_line(kind: FrameKind) -> Str {
+  if kind is :data { "UPDATE DR" } else { "UPDATE IR" }
+}
+
+spec fn is_confirmed(command: Str) -> Bool {
+  Line.send returned _
+    and after Line.send(_, _) returned _ {
+      last Line.receive returned some(reply) and reply.bytes == "OK ".bytes + command.bytes
+    }
+}
+
+// These claims carry those of `scan.run` down to the lines of PROTOCOL.md. Each operation sends its
+// own command once and no other, and only succeeds if a reply after that confirms it.
 pub SerialAdapter is Adapter {
   fn connect(edit self, device: Path, baud: Baud) -> Adapter.connect {
+    claim before Line.send(_, sent) { sent == "!" or sent.starts_with("HELLO ") }
+
     var line = Line.open(device, baud) catch problem { return :failed(problem.reason) }
     line.greet() catch problem { return :failed(problem.reason) }
     @line = line
@@ -23,15 +43,32 @@ pub SerialAdapter is Adapter {
   }
 
   fn capture(edit self, kind: FrameKind) -> Adapter.capture {
+    claim before Line.send(_, line) { Line.send never called and line == capture_line(kind) }
+    claim if result is :done { is_confirmed(capture_line(kind)) }
+
     @connected().command(protocol.capture(kind)) catch problem { return :failed(problem.reason) }
     :done
   }
 
   fn shift(edit self, bits: [Bool]) -> Adapter.shift {
+    claim before Line.send(_, line) {
+      Line.send never called and line.bytes == "SHIFT ".bytes + frame.bit_digits(bits)
+    }
+
+    claim if result is :shifted(returned) {
+      Line.send returned _
+        and after Line.send(_, _) returned _ {
+          last Line.receive returned some(reply) and protocol.is_shift_reply(reply, bits, returned)
+        }
+    }
+
     :shifted(@connected().shift(bits)) catch problem { :failed(problem.reason) }
   }
 
   fn update(edit self, kind: FrameKind) -> Adapter.update {
+    claim before Line.send(_, line) { Line.send never called and line == update_line(kind) }
+    claim if result is :done { is_confirmed(update_line(kind)) }
+
     @connected().command(protocol.update(kind)) catch problem { return :failed(problem.reason) }
     :done
   }
