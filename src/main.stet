@@ -10,8 +10,9 @@ import ./report
 import ./scan
 import ./serial_adapter { SerialAdapter }
 
-// There's no way to the adapter that goes around the claims of `scan.run`.
+// There's no way to the adapter that goes around the claims of `scan.run` and `send`.
 claim never uses Adapter except [scan.run]
+claim never uses scan.run except [send]
 
 // Nor is there one to the serial line that goes around those of `SerialAdapter`.
 claim never uses Net.write except [serial_adapter.Line.send]
@@ -45,6 +46,16 @@ fn Command.request(self) -> Request {
   }
 }
 
+// Whether the request is just what was typed. In particular, a read never carries a value.
+spec fn is_typed_request(request: Request, command: Command) -> Bool {
+  match command {
+    :read(device, register) =>
+      request.device == device and request.register == register and request.new_value is none
+    :write(device, register, value) =>
+      request.device == device and request.register == register and request.new_value == value
+  }
+}
+
 fn complain(exit_code: u8, message: Str) -> u8 {
   io.report(exit_code, "scanchain: {system.unquoted_line(message)}")
 }
@@ -52,6 +63,8 @@ fn complain(exit_code: u8, message: Str) -> u8 {
 fn print(text: Str) { Console.print(text.trim_suffix("\n")) }
 
 fn send(planned: Plan, device: Path, baud: Baud) -> u8 {
+  claim before scan.run(sent, _, _) { scan.run never called and identical(sent, planned) }
+
   // The exit code tells the truth about a write.
   claim if result == 0 and planned.is_write { Adapter.update(:data) returned :done }
   claim if result != 0 and result != 4 { Adapter.update(:data) never called }
@@ -87,11 +100,35 @@ fn send(planned: Plan, device: Path, baud: Baud) -> u8 {
   }
 }
 
+spec fn is_dry_run() -> Bool {
+  any cli.read<Options>(_, _, _, _, _) returned given { given.dry_run }
+}
+
 fn main() -> u8 {
   // A dry run doesn't touch the adapter.
   claim before scan.run(_, _, _) {
     any cli.read<Options>(_, _, _, _, _) returned given { not given.dry_run }
   }
+
+  // What's sent is the plan for the typed request and the described chain, and it's sent once.
+  claim before Plan.new(described, request) {
+    last description.parse returned parsed
+      and parsed == described
+      and any cli.read<Options>(_, _, _, _, _) returned given {
+        is_typed_request(request, given.command)
+      }
+  }
+
+  claim before send(sent, _, _) {
+    send never called and last Plan.new returned made and identical(made, sent)
+  }
+
+  // A request that's accepted is sent unless it's a dry run, and the exit code is then `send`'s.
+  claim not (Plan.new returned _) or send called or result == 0 and is_dry_run()
+  claim every send(_, _, _) returned code { result == code }
+
+  // Once the command line has been read, it exits with 2 if it refuses the rest.
+  claim not (cli.read<Options> returned _) or Plan.new returned _ or result == 2
 
   options = cli.read<Options>("scanchain") catch e { return cli.report(e) }
   text = io.read_text(options.chain.path()) catch e {
