@@ -167,6 +167,28 @@ class SerialLine(unittest.TestCase):
         self.assertEqual(bench.run(f"write fpga key {KEY}")[::2], (0, ""))
         self.assertEqual((bench.commands[0], bench.key()), ("UPDATE DR!", KEY))
 
+    def test_an_earlier_runs_replies_cannot_pass_for_this_ones(self):
+        bench = Bench()
+        replies = []
+
+        def answer(line):
+            replies.append(bench.answer(line))
+            return replies[-1]
+
+        self.assertEqual(bench.run(f"write fpga key {KEY}", answer)[0], 0)
+
+        # The same write goes to a board with a wrong id, and all of those replies are still unread.
+        bench.chips = simulator.example_board()
+        bench.chips[0].registers[0xE][1] ^= 2
+        os.write(bench.adapter_end, "".join(replies).encode())
+        self.assertEqual((bench.run(f"write fpga key {KEY}")[0], bench.key()), (1, 0))
+
+    def test_each_run_has_its_own_token(self):
+        bench = Bench()
+        for _ in range(20):
+            self.assertEqual(bench.run("read cpu idcode")[0], 0)
+        self.assertEqual(len({line for line in bench.commands if line.startswith("HELLO")}), 20)
+
     def test_a_second_run_cannot_cut_into_a_frame(self):
         bench = Bench()
         rivals = []
