@@ -1,3 +1,4 @@
+import sim
 import ./description
 import ./fake_board { Chip, FakeBoard }
 import ./plan { Request }
@@ -69,6 +70,45 @@ test "a write whose update isn't confirmed is reported as such" {
   Adapter.update.answer_next(:done)
   Adapter.update.answer_next(each(:failed("jammed"), :timed_out))
   expect send(writing("fpga", "key", "1")) fails :unconfirmed(_)
+}
+
+// Confirms everything, but takes `delay` over each operation that `slow` names.
+type SlowAdapter { slow: Text, delay: Duration }
+
+fn SlowAdapter.work_on(self, operation: Str) {
+  if operation == @slow { Sim.delay(@delay.ms()) }
+}
+
+SlowAdapter is Adapter {
+  fn connect(self, _device: Path, _baud: Baud) -> Adapter.connect {
+    @work_on("connect")
+    :done
+  }
+
+  fn capture(self, _kind: FrameKind) -> Adapter.capture {
+    @work_on("capture")
+    :done
+  }
+
+  fn shift(self, bits: [Bool]) -> Adapter.shift {
+    @work_on("shift")
+    :shifted(bits)
+  }
+
+  fn update(self, _kind: FrameKind) -> Adapter.update {
+    @work_on("update")
+    :done
+  }
+}
+
+test "the adapter has 5 seconds for each command" {
+  slow = each("connect", "capture", "shift", "update")
+  chain = description.parse("device a ir 2\nregister r length 128 opcode 1")
+  planned = Plan.new(chain, Request { device: "a", register: "r", new_value: "1" })
+  with Adapter = SlowAdapter { slow, delay: 4900ms } { expect send(planned).ending == :written }
+  with Adapter = SlowAdapter { slow, delay: 5100ms } {
+    expect send(planned) fails :not_written("the adapter didn't answer in time")
+  }
 }
 
 test "one wrong bit of an id stops a write, unless it's outside the mask" {

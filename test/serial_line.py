@@ -6,6 +6,7 @@ import select
 import struct
 import subprocess
 import sys
+import termios
 import tty
 import unittest
 from pathlib import Path
@@ -83,6 +84,41 @@ class SerialLine(unittest.TestCase):
             "CAPTURE DR", f"SHIFT {'0' * 33}110010100101", "UPDATE DR",
         ])
         self.assertEqual(bench.baud(), 9600)
+
+    def test_sets_the_documented_modes_whatever_the_line_had(self):
+        # A pseudo-terminal always has 8 bits and no parity, so serial_adapter.tests tries those.
+        framing = termios.CSTOPB | termios.CRTSCTS | termios.CLOCAL
+        for found in [0, framing]:
+            bench = Bench()
+            modes = termios.tcgetattr(bench.device)
+            modes[0] |= termios.IXON | termios.IXOFF | termios.ISTRIP
+            modes[2] = modes[2] & ~framing | found
+            termios.tcsetattr(bench.device, termios.TCSANOW, modes)
+            seen = set()
+
+            def answer(line):
+                incoming, outgoing, control, local = termios.tcgetattr(bench.device)[:4]
+                seen.add((incoming, outgoing, control & framing, local, bench.baud()))
+                return bench.answer(line)
+
+            self.assertEqual(bench.run("read cpu idcode", answer)[0], 0)
+            self.assertEqual(seen, {(0, 0, termios.CLOCAL, 0, 115200)})
+
+    def test_a_reply_may_end_with_lf_alone(self):
+        bench = Bench()
+        answer = lambda line: bench.answer(line).replace("\r", "")
+        self.assertEqual(bench.run(f"write fpga key {KEY}", answer)[::2], (0, ""))
+        self.assertEqual(bench.key(), KEY)
+
+    def test_a_reply_may_have_1024_bytes_with_its_ending(self):
+        for ending in ["\n", "\r\n"]:
+            longest = "ERROR ".ljust(1024 - len(ending), "x")
+            for reply, message in [(longest, 'refused "CAPTURE IR"'), (longest + "x", "too long")]:
+                bench = Bench()
+                answer = lambda line: reply + ending if line == "CAPTURE IR" else bench.answer(line)
+                code, _, errors = bench.run("read cpu idcode", answer)
+                self.assertEqual(code, 3)
+                self.assertIn(message, errors)
 
     def test_a_dry_run_and_a_refusal_send_nothing(self):
         bench = Bench()
