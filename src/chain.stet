@@ -41,6 +41,11 @@ pub fn Identity.accepts(self, found: Value) -> Bool {
 // A run of a register's bits, including both ends. Bit 0 is the least significant.
 pub data Field { name: Text, high: Size, low: Size } where low <= high
 
-pub fn Field.extract(self, whole: Value) -> Value { Value.from_bits(whole.bits()[@low..@high + 1]) }
+pub fn Field.extract(self, whole: Value) -> Value {
+  claim result.width == @high - @low + 1
+  claim every position in 0..result.width { result.bit(position) == whole.bit(@low + position) }
+
+  Value.from_bits(whole.bits()[@low..@high + 1])
+}
 
 pub fn Device.bypass_opcode(self) -> Value { Value.ones(@instruction_length) }

@@ -1,4 +1,5 @@
 import ./adapter { Adapter }
+import ./description
 import ./fake_board
 import ./samples { reading, writing }
 
@@ -54,4 +55,63 @@ test "a field can cross the middle of a 128-bit register, or fill it" {
   expect field_row(Field { name: "middle", high: 67, low: 60 }, whole)
     == ["  middle", "[67:60]", "0xa5", "165"]
   expect Field { name: "all", high: 127, low: 0 }.extract(whole) == whole
+}
+
+test "a field is printed whole in both columns, up to 128 bits" {
+  expect field_row(Field { name: "all", high: 127, low: 0 }, Value.ones(128))[2..]
+    == ["0x" + "f".repeat(32), "340282366920938463463374607431768211455"]
+  expect field_row(
+    Field { name: "top", high: 65, low: 1 },
+    Value.parse("0x2_00000000_00000000", 66),
+  )[2..] == ["0x10000000000000000", "18446744073709551616"]
+}
+
+// Converts by hand, as on paper: doubles a row of digits and adds each bit, from the highest.
+fn in_radix(bits: [Bool], radix: Int) -> Text {
+  var digits: List<Int> = [0]
+  for bit in bits.reversed() {
+    var carry = if bit { 1 } else { 0 }
+    for edit digit in digits {
+      doubled = 2 * digit + carry
+      digit = doubled % radix
+      carry = doubled / radix
+    }
+
+    if carry > 0 { digits.push(carry) }
+  }
+
+  digits.reversed().map(digit => digit.hex(1)).join("")
+}
+
+fn in_hex(bits: [Bool]) -> Text {
+  "0x" + in_radix(bits, 16).pad_start((bits.size + 3) / 4, '0')
+}
+
+// The words that are printed for a register that has one field.
+fn words_for(bits: [Bool], high: Size, low: Size) -> (Text, Text) {
+  part = bits[low..high + 1]
+  range = if high == low { "[{high}]" } else { "[{high}:{low}]" }
+  (in_hex(bits), "f {range} {in_hex(part)} {in_radix(part, 10)}")
+}
+
+test "any register and field is printed as the chip holds it, before and after a write" (
+  length: value.Width,
+  ends: (u8, u8),
+  held: [Bool; 128],
+  written: [Bool; 128],
+) {
+  high = length - 1 - Int(ends.0) % length
+  low = Int(ends.1) % (high + 1)
+  (old_value, old_field) = words_for(held[..length], high, low)
+  (new_value, new_field) = words_for(written[..length], high, low)
+
+  registers: Map<Text, Text> =
+    Map.of_pairs([("01", in_radix(held[..length], 2).pad_start(length, '0'))])
+  Adapter.chips = [fake_board.Chip { registers, instruction: "11" }]
+  chain =
+    description.parse("device d ir 2\nregister r length {length} opcode 1\nfield f {high}:{low}")
+  text = printed(Plan.new(chain, plan.Request { device: "d", register: "r", new_value: new_value }))
+
+  expect text.lines().map(line => line.words().list().join(" "))
+    == ["d.r was {old_value}", old_field, "wrote {new_value} to d.r", new_field]
 }
