@@ -1,3 +1,4 @@
+import u128 { U128 }
 import ./samples
 
 fn complaint(text: Str) -> Text {
@@ -73,4 +74,62 @@ test "says what's wrong with a line" {
 
 test "refuses a second id for a register" {
   expect complaint(good_start + "id 1\nid 1") == "line 5: r already has an id"
+}
+
+type OpcodeWidth = Int where 3 <= it <= 128
+type Registers = List<DrawnRegister> where it.size <= 4
+type Devices = List<DrawnDevice> where 1 <= it.size <= 4
+type FieldEnds = List<(u8, u8)> where it.size <= 4
+
+data DrawnDevice { ir: OpcodeWidth, is_bypassed: Bool, registers: Registers }
+data DrawnRegister { length: Width, id: U128?, mask: U128?, ends: FieldEnds }
+
+fn top_bits(number: U128, width: Width) -> Value {
+  Value.of(number.shr(128 - width), width) else panic("it was shifted to fit")
+}
+
+// Adds the register's lines to the text, and returns what they should be read as.
+fn DrawnRegister.describe(self, edit text: Text, name: Str, opcode: Value) -> Register {
+  text.add("register {name} length {@length} opcode {opcode}\n")
+
+  var identity: Identity? = none
+  if @id is some(id) {
+    expected = top_bits(id, @length)
+    mask = top_bits(@mask else u128.max_value, @length)
+    text.add(if @mask is none { "id {expected.number}\n" } else { "id {expected} mask {mask}\n" })
+    identity = Identity { expected, mask }
+  }
+
+  var fields = List<Field>()
+  for at, ends in @ends {
+    high = @length - 1 - Int(ends.0) % @length
+    low = Int(ends.1) % (high + 1)
+    text.add(if high == low { "field f{at} {high}\n" } else { "field f{at} {high}:{low}\n" })
+    fields.push(Field { name: "f{at}", high, low })
+  }
+
+  Register { name, length: @length, opcode, identity, fields }
+}
+
+test "any good description is accepted, and reads back whole and in order" (drawn: Devices) {
+  var text = "", expected = List<Device>()
+  for at, device in drawn {
+    text.add("device d{at} ir {device.ir}{if device.is_bypassed { " bypass" } else { "" }}\n")
+
+    // The opcodes differ only in their top three bits, and are never all ones.
+    var registers = List<Register>()
+    for position, register in device.registers {
+      opcode = top_bits(U128 { high: u64(4 - position) << 61 }, device.ir)
+      registers.push(register.describe(edit text, "r{position}", opcode))
+    }
+
+    expected.push(Device {
+      name: "d{at}",
+      instruction_length: device.ir,
+      is_bypassed: device.is_bypassed,
+      registers,
+    })
+  }
+
+  expect parse(text) == expected
 }

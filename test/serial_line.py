@@ -248,5 +248,11 @@ class SerialLine(unittest.TestCase):
         self.assertEqual((code, output.count("(id matches)")), (0, 59))
         self.assertEqual([chip.registers[2][1] for chip in chips], [0] * 41 + [KEY] + [0] * 18)
 
+        # The top bit of the farthest id is enough to fail a read, and to call off a write.
+        chips[59].registers[1][1] ^= 1 << 127
+        for arguments in ["read d0 key", "write d0 key 1"]:
+            code, output, _ = Bench(chips, "long.chain").run(arguments)
+            self.assertEqual((code, output.count("WRONG ID"), chips[0].registers[2][1]), (1, 1, 0))
+
 
 unittest.main()
