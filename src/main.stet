@@ -127,8 +127,11 @@ fn main() -> u8 {
   claim not (Plan.new returned _) or send called or result == 0 and is_dry_run()
   claim every send(_, _, _) returned code { result == code }
 
-  // Once the command line has been read, it exits with 2 if it refuses the rest.
-  claim not (cli.read<Options> returned _) or Plan.new returned _ or result == 2
+  // Once the command line has been read, it exits with 2 if one of these refuses the rest, and
+  // otherwise goes on.
+  claim not (cli.read<Options> returned _)
+    or Plan.new returned _
+    or result == 2 and (io.read_text failed _ or description.parse failed _ or Plan.new failed _)
 
   options = cli.read<Options>("scanchain") catch e { return cli.report(e) }
   text = io.read_text(options.chain.path()) catch e {
