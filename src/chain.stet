@@ -42,6 +42,7 @@ pub fn Identity.accepts(self, found: Value) -> Bool {
 pub data Field { name: Text, high: Size, low: Size } where low <= high
 
 pub fn Field.extract(self, whole: Value) -> Value {
+  require @high < whole.width
   claim result.width == @high - @low + 1
   claim every position in 0..result.width { result.bit(position) == whole.bit(@low + position) }
 

@@ -1,5 +1,9 @@
 // scanchain CHAIN read DEVICE REGISTER
 // scanchain CHAIN write DEVICE REGISTER VALUE
+
+// A crash after a write's update would hide that it happened.
+must only panic explicitly
+
 import cli
 import io
 import system

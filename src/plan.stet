@@ -49,6 +49,7 @@ pub type Plan {
 }
   claim @target < @slots.size
   claim @instructions.values.size == @slots.size and @data.values.size == @slots.size
+  claim every at, slot in @slots { @data.values[at].width == (slot.register?.length else 1) }
 
 pub fn Plan.new(chain: Chain, request: Request) -> Plan {
   // A good request is always accepted, and no other is.

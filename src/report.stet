@@ -14,6 +14,8 @@ pub fn dry_run(plan: Plan) -> Text {
 }
 
 fn frame_layout(title: Str, plan: Plan, shown: Frame) -> Text {
+  require shown.values.size == plan.slots.size
+
   var rows: List<List<Text>> = [["  offset", "bits", "register", "value"]]
   for at, placed in shown.values {
     rows.push(["{shown.offset(at)}", "{placed.width}", plan.slots[at].name(), "{placed}"])
@@ -25,6 +27,9 @@ fn frame_layout(title: Str, plan: Plan, shown: Frame) -> Text {
 
 // Lists what each device returned, and then what was written.
 pub fn results(plan: Plan, outcome: Outcome) -> Text {
+  require outcome.held.size == plan.slots.size
+  proved require every at, held in outcome.held { held.width == plan.data.values[at].width }
+
   var text = ""
   for at, slot in plan.slots {
     held = outcome.held[at]
@@ -50,6 +55,8 @@ fn identity_note(slot: Slot, held: Value) -> Text {
 }
 
 fn fields(slot: Slot, whole: Value) -> Text {
+  require if slot.register is some(selected) { whole.width == selected.length }
+
   register = slot.register else return ""
   unicode.format_table(register.fields.map(field => field_row(field, whole)), [
     :left,
@@ -60,6 +67,8 @@ fn fields(slot: Slot, whole: Value) -> Text {
 }
 
 fn field_row(field: Field, whole: Value) -> List<Text> {
+  require field.high < whole.width
+
   part = field.extract(whole)
   bits = if field.high == field.low { "[{field.low}]" } else { "[{field.high}:{field.low}]" }
   ["  {field.name}", bits, "{part}", "{part.number}"]
