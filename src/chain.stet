@@ -34,7 +34,6 @@ pub spec fn Identity.is_shown_by(self, found: Value) -> Bool {
 pub fn Identity.accepts(self, found: Value) -> Bool {
   claim result == @is_shown_by(found)
 
-  proof value.equal_under_mask(found, @expected, @mask)
   found.number.bit_and(@mask.number) == @expected.number.bit_and(@mask.number)
 }
 

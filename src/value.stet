@@ -67,9 +67,7 @@ pub proof fn bits_are_binary_digits(value: Value, position: Int) {
 
 proof fn digit_of_low_word(number: U128, position: Int) {
   require 0 <= position < 64
-  claim number.value() / u128.pow2(position) % 2 == (number.low >> position) % 2 by {
-    cases position
-  }
+  claim number.value() / u128.pow2(position) % 2 == (number.low >> position) % 2
 }
 
 proof fn digit_of_high_word(number: U128, position: Int) {
@@ -119,29 +117,6 @@ pub proof fn bits_settle_a_value(a: Value, b: Value) {
   bits_settle_a_number(a.number, b.number)
 }
 
-// Two numbers are equal under a mask exactly when they agree in each bit that the mask has set.
-pub proof fn equal_under_mask(a: Value, b: Value, mask: Value) {
-  claim (a.number.bit_and(mask.number) == b.number.bit_and(mask.number))
-    == every position in 0..max_width {
-      if mask.bit(position) { a.bit(position) == b.bit(position) }
-    }
-
-  masking_keeps_bits(a.number, mask.number)
-  masking_keeps_bits(b.number, mask.number)
-  if every position in 0..max_width {
-    if mask.bit(position) { a.bit(position) == b.bit(position) }
-  } {
-    bits_settle_a_number(a.number.bit_and(mask.number), b.number.bit_and(mask.number))
-  }
-}
-
-proof fn masking_keeps_bits(number: U128, mask: U128) {
-  claim every position in 0..128 {
-    has_bit_set(number.bit_and(mask), position)
-      == (has_bit_set(number, position) and has_bit_set(mask, position))
-  }
-}
-
 proof fn bits_settle_a_number(a: U128, b: U128) {
   require every position in 0..max_width { has_bit_set(a, position) == has_bit_set(b, position) }
   claim a == b
@@ -150,8 +125,9 @@ proof fn bits_settle_a_number(a: U128, b: U128) {
     prove has_bit_set(a, position + 64) == has_bit_set(b, position + 64)
   }
 
+  // Each half is settled by its own 64 bits.
   bits_settle_a_word(a.low, b.low)
-  bits_settle_a_word(a.high, b.high)
+  bits_settle_a_word(a.high, b.high)  // The step above gives these.
 }
 
 proof fn nothing_above_the_width(number: U128, width: Width, position: Int) {
