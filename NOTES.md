@@ -23,6 +23,9 @@
    nothing.
 6. Nothing is written when an identification value in the frame differs from my description.
 7. I'm never told that a write happened, or that it didn't, unless that's so.
+8. The bits that are compared and decoded are the ones that the adapter returned in this run, in
+   order. A read exits with 0 only if every identification value in the frame matched.
+9. A good request is carried out, unless the adapter fails or an identification value is wrong.
 
 ## Other rules
 - A name has only ASCII letters, digits, `_` and `-`, and can't start with `-`. Case matters.

@@ -69,23 +69,52 @@ it matched. The addressed device's own isn't in that frame, so on a new board, r
 Any other code, as when the run is killed or its output is lost, doesn't say whether it wrote.
 
 ## What's proved, and what's tested
-These are proved, for every chain and whatever the adapter answers:
+These are proved, for every chain and whatever the adapter answers.
+
+**The frames**
 - A frame's length is the sum of the selected registers' lengths, with one bit for each bypassed
   device.
 - Extracting a device's bits from a composed frame gives exactly the value that was placed for it.
-- The adapter is told to update only after it has confirmed shifting all of the frame's bits, in
-  order, since that frame's capture.
-- A number is refused as too wide exactly when it doesn't fit its register, even one beyond 128
-  bits, and otherwise goes into the frame whole. Turning the typed text into digits is only tested.
-- The addressed device is told to select the named register, and every other device an
-  identification register or bypass.
-- A read never updates a data register, and a dry run never uses the adapter.
-- A write's update is sent only if each identification value in the frame passed its comparison.
-  The comparison under the mask, and gathering the returned bits, are only tested.
-- A write that's sent exits with 0 only if the adapter confirmed its update, and with 1 or 3 only
-  if that update was never sent.
+  A value's bits are its binary digits, with the least significant first.
+- A typed number is refused as too wide exactly when it doesn't fit its register, even one beyond
+  128 bits, and otherwise goes into the frame whole. The rest of the data frame is zeros.
+- A request is accepted exactly when it names a register of a device that isn't marked as bypassed,
+  and for a write, when that isn't an identification register and the value is a number that fits.
+- The addressed device is told to select the named register. Every other device is told to select
+  its first identification register, or bypass if it's marked so or has none.
 
-The rest is only tested: reading the command line and the description, that good requests are
-accepted, the order of a value's bits, decoding fields, the printed text, and the serial line with
-its protocol and its lock against a second run. The tests use models of the chips that shift one bit
-at a time, and a pseudo-terminal. It hasn't been tried on real hardware.
+**The scan**
+- The adapter is told to update only after it has confirmed shifting all of the frame's bits, in
+  order, since that frame's capture. No update is sent twice.
+- A read never updates a data register, and a dry run never uses the adapter.
+- The value that's found for each device is its own part of the bits that the adapter returned, in
+  order. A field's value is its own bits of that.
+- An id matches exactly when it's as described in every bit of its mask. A write's update is sent
+  only if every id in the data frame matched.
+- A request that's accepted is sent once, unless it's a dry run. It exits with 0 exactly when the
+  adapter confirmed every command and every id in the frame matched, and for a write that includes
+  confirming the update. If the adapter confirmed every command but an id is wrong, it exits with 1.
+  Otherwise it exits with 4 if a write's update was attempted, and with 3 if it wasn't.
+- A description or a request that's refused exits with 2, and nothing is sent.
+
+**The serial line**
+- A capture, a shift or an update sends its own line of PROTOCOL.md, once, and connecting sends none
+  of those. Each counts as confirmed only if a reply after it repeats the command exactly. The bits
+  that a shift returns are that reply's digits, in order.
+
+No index, sum or `require` in this program's own code can fail. That leaves out the libraries and
+running out of memory. Two things are checked at run time, and would stop the run: that a port was
+given, and that the adapter was connected before it's used.
+
+The proofs start from the parsed command line and description, and stop at whole lines of the
+protocol and at the values to print. So these are only tested:
+- Reading the command line and the description, including that a good one is accepted.
+- The printed text, with each number's hexadecimal and decimal digits.
+- Opening the named port, its speed and framing, and its lock against a second run.
+- Turning lines into bytes and back, the time limits, and the HELLO token that keeps an earlier
+  run's replies from passing for this one's.
+- That an adapter which follows PROTOCOL.md is always understood. That's proved only of reading a
+  shift's reply.
+
+The tests use models of the chips that shift one bit at a time, and a pseudo-terminal. It hasn't
+been tried on real hardware.
