@@ -131,8 +131,9 @@ fn main() -> u8 {
   claim not (Plan.new returned _) or send called or result == 0 and is_dry_run()
   claim every send(_, _, _) returned code { result == code }
 
-  // Once the command line has been read, it exits with 2 if one of these refuses the rest, and
-  // otherwise goes on.
+  // It reads the command line. Then it exits with 2 if one of these refuses the rest, and otherwise
+  // goes on.
+  claim cli.read<Options> called
   claim not (cli.read<Options> returned _)
     or Plan.new returned _
     or result == 2 and (io.read_text failed _ or description.parse failed _ or Plan.new failed _)

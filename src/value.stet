@@ -125,9 +125,8 @@ proof fn bits_settle_a_number(a: U128, b: U128) {
     prove has_bit_set(a, position + 64) == has_bit_set(b, position + 64)
   }
 
-  // Each half is settled by its own 64 bits.
-  bits_settle_a_word(a.low, b.low)
-  bits_settle_a_word(a.high, b.high)  // The step above gives these.
+  bits_settle_a_word(a.low, b.low)    // Positions 0 to 63
+  bits_settle_a_word(a.high, b.high)  // Positions 64 to 127
 }
 
 proof fn nothing_above_the_width(number: U128, width: Width, position: Int) {
