@@ -34,6 +34,9 @@ class Bench:
     def key(self):
         return self.chips[2].registers[0x03][1]
 
+    def control(self):
+        return self.chips[2].registers[0x02][1]
+
     def baud(self):
         # The speed is set as a number and not as a constant, so only termios2 shows it.
         return struct.unpack("40xI", fcntl.ioctl(self.device, TCGETS2, bytes(44)))[0]
@@ -170,6 +173,12 @@ class SerialLine(unittest.TestCase):
             answer = lambda line: bench.answer(damage(line) if len(bench.commands) == 9 else line)
             self.assertEqual(bench.run(f"write fpga key {KEY}", answer)[0], 3)
             self.assertEqual(bench.key(), 0)
+
+    def test_an_instruction_update_that_arrives_as_a_data_update_writes_nothing(self):
+        bench = Bench()
+        bench.run("write fpga control 0xa53")
+        answer = lambda line: bench.answer(line.replace("UPDATE IR", "UPDATE DR"))
+        self.assertEqual((bench.run("read fpga control", answer)[0], bench.control()), (3, 0xA53))
 
     def test_a_silent_adapter_times_out(self):
         bench = Bench()
