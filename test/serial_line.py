@@ -1,7 +1,9 @@
 #!/usr/bin/env python3
 """Runs the built program against the simulated adapter, over a real pseudo-terminal."""
+import copy
 import fcntl
 import os
+import re
 import select
 import struct
 import subprocess
@@ -64,6 +66,17 @@ class Bench:
                 os.write(self.adapter_end, (answer or self.answer)(line.decode()).encode("latin-1"))
         errors = process.communicate()[1].replace(self.path, "PORT")
         return process.returncode, Path("out").read_text(), errors
+
+
+def mistakable_for(line):
+    """The other commands of a scan that this one becomes if a byte of it is changed or lost."""
+    damaged = {
+        line[:at] + other + line[at + 1:]
+        for at in range(len(line))
+        for other in ["", *map(chr, range(256))]
+    }
+    is_command = re.compile(r"(CAPTURE|UPDATE) (IR|DR)|SHIFT [01]+").fullmatch
+    return sorted(filter(is_command, damaged - {line}))
 
 
 class SerialLine(unittest.TestCase):
@@ -179,6 +192,21 @@ class SerialLine(unittest.TestCase):
         bench.run("write fpga control 0xa53")
         answer = lambda line: bench.answer(line.replace("UPDATE IR", "UPDATE DR"))
         self.assertEqual((bench.run("read fpga control", answer)[0], bench.control()), (3, 0xA53))
+
+    def test_whichever_command_is_mistaken_for_another_no_register_changes(self):
+        for request in ["read fpga control", "write fpga control 0x5ac"]:
+            bench = Bench()
+            bench.run(request)
+            for sent in bench.commands[2:]:
+                for arrived in mistakable_for(sent):
+                    with self.subTest(request=request, sent=sent, arrived=arrived):
+                        # This leaves a register selected that a stray update would overwrite.
+                        bench.run("write fpga control 0xa53")
+                        at_first = copy.deepcopy([chip.registers for chip in bench.chips])
+                        answer = lambda line: bench.answer(arrived if line == sent else line)
+                        code = bench.run(request, answer)[0]
+                        self.assertEqual(code, 4 if sent == "UPDATE DR" else 3)
+                        self.assertEqual([chip.registers for chip in bench.chips], at_first)
 
     def test_a_silent_adapter_times_out(self):
         bench = Bench()
