@@ -14,6 +14,8 @@ most 1,024 bytes, counting the LF or CR LF that ends it. It has 5 seconds to do 
 
 - **The adapter must pulse update only when it's told to.** A read ends with no update, and so does
   a write that's called off.
+- **It must refuse an `UPDATE` unless it has begun a frame of that kind,** and a `SHIFT` outside any
+  frame. `UPDATE IR` is one damaged byte away from `UPDATE DR`, which would write a register.
 - `in` and `out` are the digits 0 and 1, in the order that they're shifted.
 - A reply repeats the command as the adapter received it. The tool stops at the first reply that
   isn't the one above, and never sends a command again.

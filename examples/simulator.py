@@ -48,23 +48,41 @@ def example_board():
     ]
 
 
-def answer(chips, command):
-    """Carries out one command of PROTOCOL.md, and returns the reply."""
-    if re.fullmatch(r"HELLO \w+", command):
-        return f"OK {command}"
-    if re.fullmatch(r"(CAPTURE|UPDATE) (IR|DR)", command):
-        verb, kind = command.split()
-        for chip in chips:
-            (chip.capture if verb == "CAPTURE" else chip.update)(kind)
-        return f"OK {command}"
-    if re.fullmatch(r"SHIFT [01]{1,64}", command):
-        out = ""
-        for bit in map(int, command.split()[1]):
-            for chip in reversed(chips):
-                bit = chip.shift(bit)
-            out += str(bit)
-        return f"OK {command} {out}"
-    return "ERROR unknown command"
+class Adapter:
+    """`frame` is the kind of frame that has begun and not yet ended, or None."""
+
+    def __init__(self, chips):
+        self.chips = chips
+        self.frame = None
+
+    def answer(self, command):
+        """Carries out one command of PROTOCOL.md, and returns the reply."""
+        operand = command.partition(" ")[2]
+        if re.fullmatch(r"HELLO \w+", command):
+            self.frame = None
+            return f"OK {command}"
+        if re.fullmatch(r"CAPTURE (IR|DR)", command):
+            self.frame = operand
+            for chip in self.chips:
+                chip.capture(operand)
+            return f"OK {command}"
+        if re.fullmatch(r"SHIFT [01]{1,64}", command):
+            if self.frame is None:
+                return "ERROR no frame has begun"
+            out = ""
+            for bit in map(int, operand):
+                for chip in reversed(self.chips):
+                    bit = chip.shift(bit)
+                out += str(bit)
+            return f"OK {command} {out}"
+        if re.fullmatch(r"UPDATE (IR|DR)", command):
+            if self.frame != operand:
+                return f"ERROR no {operand} frame has begun"
+            self.frame = None
+            for chip in self.chips:
+                chip.update(operand)
+            return f"OK {command}"
+        return "ERROR unknown command"
 
 
 def main(link):
@@ -72,10 +90,10 @@ def main(link):
     adapter_end, device = os.openpty()
     tty.setraw(device)
     os.symlink(os.ttyname(device), link)
-    chips = example_board()
+    adapter = Adapter(example_board())
     try:
         for line in open(adapter_end, "rb"):
-            reply = answer(chips, line.decode("latin-1").removesuffix("\n"))
+            reply = adapter.answer(line.decode("latin-1").removesuffix("\n"))
             os.write(adapter_end, f"{reply}\n".encode())
     except KeyboardInterrupt:
         pass

@@ -9,13 +9,17 @@ pub data Chip {
   shifter: Text = "",
 }
 
-// The first chip is the nearest to TDO.
-pub shared type FakeBoard { pub chips: List<Chip> }
+// The first chip is the nearest to TDO. `frame` is the one that has begun and not yet ended.
+pub shared type FakeBoard { pub chips: List<Chip>, frame: FrameKind? = none }
 
 pub FakeBoard is Adapter {
-  fn connect(self, _device: Path, _baud: Baud) -> Adapter.connect { :done }
+  fn connect(edit self, _device: Path, _baud: Baud) -> Adapter.connect {
+    @frame = none
+    :done
+  }
 
   fn capture(edit self, kind: FrameKind) -> Adapter.capture {
+    @frame = kind
     for edit chip in @chips {
       chip.shifter = match kind {
         :instruction => "1".pad_start(chip.instruction.size, '0')
@@ -27,6 +31,8 @@ pub FakeBoard is Adapter {
   }
 
   fn shift(edit self, bits: [Bool]) -> Adapter.shift {
+    if @frame is none { return :failed("no frame has begun") }
+
     var returned = List<Bool>()
     for bit in bits {
       var carried = if bit { "1" } else { "0" }
@@ -43,6 +49,9 @@ pub FakeBoard is Adapter {
   }
 
   fn update(edit self, kind: FrameKind) -> Adapter.update {
+    if @frame != kind { return :failed("no such frame has begun") }
+
+    @frame = none
     for edit chip in @chips {
       match kind {
         :instruction => chip.instruction = chip.shifter

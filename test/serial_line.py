@@ -29,6 +29,7 @@ class Bench:
         self.adapter_end, self.device = os.openpty()
         self.path = os.ttyname(self.device)
         self.chips = chips or simulator.example_board()
+        self.adapter = simulator.Adapter(self.chips)
         self.chain = chain
         self.unread = b""
         self.commands = []
@@ -44,7 +45,7 @@ class Bench:
         return struct.unpack("40xI", fcntl.ioctl(self.device, TCGETS2, bytes(44)))[0]
 
     def answer(self, command):
-        return simulator.answer(self.chips, command) + "\r\n"
+        return self.adapter.answer(command) + "\r\n"
 
     def start(self, arguments):
         command = [os.environ["PROGRAM"], self.chain, *arguments.split(), "--port", self.path]
@@ -251,7 +252,7 @@ class SerialLine(unittest.TestCase):
         self.assertEqual(bench.run(f"write fpga key {KEY}", answer)[0], 0)
 
         # The same write goes to a board with a wrong id, and all of those replies are still unread.
-        bench.chips = simulator.example_board()
+        bench.chips[:] = simulator.example_board()
         bench.chips[0].registers[0xE][1] ^= 2
         os.write(bench.adapter_end, "".join(replies).encode())
         self.assertEqual((bench.run(f"write fpga key {KEY}")[0], bench.key()), (1, 0))
