@@ -9,6 +9,7 @@ import struct
 import subprocess
 import sys
 import termios
+import time
 import tty
 import unittest
 from pathlib import Path
@@ -208,6 +209,16 @@ class SerialLine(unittest.TestCase):
                         code = bench.run(request, answer)[0]
                         self.assertEqual(code, 4 if sent == "UPDATE DR" else 3)
                         self.assertEqual([chip.registers for chip in bench.chips], at_first)
+
+    def test_a_slow_adapter_has_time_for_both_lines_of_the_greeting(self):
+        bench = Bench()
+
+        def answer(line):
+            if len(bench.commands) <= 2:
+                time.sleep(2.6)
+            return bench.answer(line)
+
+        self.assertEqual(bench.run(f"write fpga key {KEY}", answer)[::2], (0, ""))
 
     def test_a_silent_adapter_times_out(self):
         bench = Bench()
