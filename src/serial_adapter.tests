@@ -1,3 +1,11 @@
+import exec { FakeExec }
+import fake_net { FakeNet, Network }
+import system { FakeDisk }
+import tasks
+import ./description
+import ./plan { Plan, Request }
+import ./scan
+
 const data_bits_mask: u32 = 0x30  // CSIZE in termios(3), which is all set for eight bits
 
 test "the line gets 8 data bits, no parity, 1 stop bit and no flow control, whatever it had" {
@@ -15,4 +23,89 @@ test "the line gets 8 data bits, no parity, 1 stop bit and no flow control, what
   expect modes.has(:cread) and modes.has(:clocal)
   expect [modes.input, modes.output, modes.local] == [0, 0, 0]
   expect modes.character(:min) == 1 and modes.character(:time) == 0
+}
+
+// These tests run the real SerialAdapter over a simulated line, in simulated time.
+with Network = fake_net.new_fake_network(fake_net.no_faults), Net = FakeNet {}
+with Exec = FakeExec.new(), Fs, Disk, FileInfo, FileControl = FakeDisk.new()
+
+// Writes to the one register of a board, while `adapter` serves the far end of the line.
+fn write_through(adapter: concurrent fn(net.ConnId)) -> scan.Ending {
+  (near, far) = Network.open_pair()
+  Fs.files["tty"] = []
+  Exec.terminal = exec.TerminalModes {
+    input: 0,
+    output: 0,
+    control: 0,
+    local: 0,
+    characters: [0; 19],
+  }
+
+  Exec.open_stream.answer_next(:ok(near.into_owner()))
+
+  chain = description.parse("device a ir 2\nregister r length 128 opcode 1")
+  planned = Plan.new(chain, Request { device: "a", register: "r", new_value: "1" })
+  with Adapter = SerialAdapter.new() {
+    tasks.cancel_when(() => scan.run(planned, "tty", 115_200).ending, () => adapter(far))
+  }
+}
+
+// Answers each command as PROTOCOL.md says, after `delay` of the number that it has answered. It
+// starts with some that an earlier run left.
+fn serve(line: net.ConnId, leftovers: [Text], delay: fn(Int) -> Duration) {
+  var lines = streams.LineReader.new(100), answered = 0
+  loop {
+    command: Text = if leftovers.get(answered) is some(left) {
+      left
+    } else {
+      if not (line.next_line(edit lines) catch _ { false }) { return }
+      lines.line().utf8_lossy()
+    }
+
+    if tasks.sleep(delay(answered)) is not :woke { return }
+    line.add("{reply_to(command)}\n") catch _ { return }
+    answered += 1
+  }
+}
+
+fn reply_to(command: Str) -> Text {
+  if command == "!" { return "ERROR unknown command" }
+  if command.strip_prefix("SHIFT ") is some(bits) { "OK {command} {bits}" } else { "OK {command}" }
+}
+
+// A run that's killed leaves one command unanswered, or both of the greeting's.
+const leftover_choices: List<List<Text>> = [[], ["SHIFT 1"], ["!", "HELLO 00"]]
+
+type DelayMs = Int where 0 <= it < 5000
+
+test "an adapter that answers each command within 5 seconds is never given up on" (
+  drawn: [DelayMs; 11],
+) {
+  leftovers = each(leftover_choices)
+  delays = each([4999; 11], drawn)
+  expect write_through(line => serve(line, leftovers, at => Duration.from_ms(delays[at])))
+    == :written
+}
+
+test "an adapter that falls silent at any command is given up on after 5 seconds" {
+  silent_at = each(0..9)
+  start = Clock.monotonic()
+  expect write_through(line => serve(line, [], at => if at == silent_at {
+    1h
+  } else {
+    0s
+  })) fails :not_written("the adapter didn't answer in time")
+    | :unconfirmed("the adapter didn't answer in time")
+  expect 5s <= Clock.monotonic() - start < 5100ms
+}
+
+test "a device that keeps sending other lines is given up on" {
+  start = Clock.monotonic()
+  expect write_through(line => {
+    while tasks.sleep(1s) is :woke {
+      line.add("$GPGGA\n") catch _ { return }
+    }
+  }) fails :not_written("the adapter didn't answer in time")
+
+  expect Clock.monotonic() - start < 21s
 }
