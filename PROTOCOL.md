@@ -21,6 +21,7 @@ most 1,024 bytes, counting the LF or CR LF that ends it. It has 5 seconds to do 
   isn't the one above, and never sends a command again.
 - A run starts with the line `!`, which spoils any half of a line that an earlier run left, and
   then `HELLO` with a random token. The tool ignores whatever comes before the reply to that.
+  It waits 5 seconds for each of those lines, and 20 in all.
 
 This writes 0b0011 to a 4-bit register with opcode 0b01, on a chain of one device:
 

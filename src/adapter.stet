@@ -10,20 +10,27 @@ pub data Problem { reason: Text }
 // The most bits in one shift, so that a small adapter can hold a whole line.
 pub const max_shift = 64
 
+// How long PROTOCOL.md gives the adapter for each command.
+pub const reply_time = 5s
+
+pub const no_answer = "the adapter didn't answer in time"
+
 // Each `failed` holds a reason for the user. An operation that fails or times out may still have
 // reached the devices.
 pub port Adapter {
-  // Opens the serial device that the other operations use.
-  connect(device: Path, baud: Baud) reads device, writes device within 5s -> done | failed(Text)
+  // Opens the serial device that the other operations use. The greeting is two commands, and the
+  // adapter may first have to answer two more, from a run that was killed during its own.
+  connect(device: Path, baud: Baud) reads device, writes device within 4 * reply_time
+    -> done | failed(Text)
 
   // Starts a frame: every device loads its shift register.
-  capture(kind: FrameKind) within 5s -> done | failed(Text)
+  capture(kind: FrameKind) within reply_time -> done | failed(Text)
 
   // Shifts bits into the chain, and gives the bits that they pushed out.
-  shift(bits: [Bool]) within 5s -> shifted(List<Bool>) | failed(Text)
+  shift(bits: [Bool]) within reply_time -> shifted(List<Bool>) | failed(Text)
     require 1 <= bits.size <= max_shift
     guarded claim if result is :shifted(returned) { returned.size == bits.size }
 
   // Pulses update: every device acts on what's now in its shift register.
-  update(kind: FrameKind) within 5s -> done | failed(Text)
+  update(kind: FrameKind) within reply_time -> done | failed(Text)
 }

@@ -1,5 +1,5 @@
 // Sends a plan's frames through the adapter. This is the only code that pulses update.
-import ./adapter { Adapter, Baud, FrameKind }
+import ./adapter { Adapter, Baud, FrameKind, no_answer }
 import ./plan { Plan }
 import ./value { Value }
 
@@ -11,8 +11,6 @@ pub type Ending = read | written | wrong_identity
 pub type Fault =
   | not_written(reason: Text)
   | unconfirmed(reason: Text)  // The data frame's update was sent, so it may have been written.
-
-const no_answer = "the adapter didn't answer in time"
 
 // Every bit that's been given to the adapter so far.
 spec fn sent_bits() -> [Bool] { Adapter.shift.calls.flat_map(call => call.args.bits) }

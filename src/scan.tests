@@ -101,12 +101,16 @@ SlowAdapter is Adapter {
   }
 }
 
-test "the adapter has 5 seconds for each command" {
+test "the adapter has 5 seconds for each command, and 20 for the greeting" {
   slow = each("connect", "capture", "shift", "update")
+  limit = if slow == "connect" { 20s } else { 5s }
   chain = description.parse("device a ir 2\nregister r length 128 opcode 1")
   planned = Plan.new(chain, Request { device: "a", register: "r", new_value: "1" })
-  with Adapter = SlowAdapter { slow, delay: 4900ms } { expect send(planned).ending == :written }
-  with Adapter = SlowAdapter { slow, delay: 5100ms } {
+  with Adapter = SlowAdapter { slow, delay: limit - 100ms } {
+    expect send(planned).ending == :written
+  }
+
+  with Adapter = SlowAdapter { slow, delay: limit + 100ms } {
     expect send(planned) fails :not_written("the adapter didn't answer in time")
   }
 }

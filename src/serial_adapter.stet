@@ -5,6 +5,7 @@ import exec
 import io
 import net
 import streams
+import tasks
 import ./adapter { Adapter, Baud, FrameKind, Problem }
 import ./frame
 import ./protocol
@@ -130,7 +131,10 @@ fn Line.greet(edit self) {
   hello = protocol.hello(codec.hex(Random.bytes(8)))
   @send(protocol.spoiler)
   @send(hello)
-  while not (@receive() is some(reply) and protocol.confirms(reply, hello)) {}
+  loop {
+    received = tasks.limit_waits(adapter.reply_time, () => @receive())
+    if received is some(reply) and protocol.confirms(reply, hello) { return }
+  }
 }
 
 fn Line.command(edit self, command: Str) { protocol.check_confirmed(@ask(command), command) }
@@ -162,5 +166,9 @@ fn Line.receive(edit self) -> Text? {
 const disconnected = "the adapter was disconnected"
 
 fn broken(e: error.Error) -> Problem {
-  Problem { reason: if e.cause is :gone { disconnected } else { "{e}" } }
+  match e.cause {
+    :gone => Problem { reason: disconnected }
+    :timed_out => Problem { reason: adapter.no_answer }
+    else => Problem { reason: "{e}" }
+  }
 }

@@ -230,8 +230,9 @@ class SerialLine(unittest.TestCase):
     def test_a_device_that_only_babbles_times_out(self):
         bench = Bench()
         tty.setraw(bench.device)
-        with subprocess.Popen(["timeout", "30", "yes"], stdout=bench.adapter_end) as babbler:
+        with subprocess.Popen(["timeout", "60", "yes"], stdout=bench.adapter_end) as babbler:
             code, _, errors = bench.run("read cpu idcode", lambda line: "")
+            self.assertIsNone(babbler.poll())
             babbler.terminate()
         self.assertEqual(code, 3)
         self.assertIn("didn't answer in time", errors)
