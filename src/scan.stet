@@ -70,6 +70,12 @@ pub fn run(plan: Plan, device: Path, baud: Baud) -> Outcome {
 
   claim before Adapter.update(kind) { last Adapter.capture(kind) returned :done }
 
+  // A read has no update to hold it to that. Without a capture, it would return leftover bits.
+  claim if succeeds { last Adapter.capture(:data) returned :done }
+
+  // Connecting makes the adapter drop a frame, so it only comes before the first.
+  claim before Adapter.connect(_, _) { Adapter.capture never called }
+
   // A read never updates a data register.
   claim before Adapter.update(kind) { kind is :instruction or plan.is_write }
 
@@ -135,6 +141,7 @@ fn shift_frame(kind: FrameKind, bits: [Bool]) -> List<Bool> {
   }
 
   claim if succeeds { result == returned_bits() }
+  claim if succeeds { last Adapter.capture(kind) returned :done }
 
   claim succeeds == is_all_confirmed()
   claim never fails Fault.unconfirmed(_)
