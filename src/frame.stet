@@ -6,9 +6,11 @@ import ./value { Value }
 pub type Frame { pub readonly values: List<Value>, pub readonly bits: List<Bool> }
   claim @bits.size == @values.sum(placed => placed.width)
 
+  // A plan's claims are about `values`, and a scan's are about `bits`. This joins the two.
+  claim every device in 0..@values.size { is_in_place(@bits, @values, device) }
+
 pub fn Frame.compose(take values: List<Value>) -> Frame {
   claim result.values == old values
-  claim every device in 0..result.values.size { is_in_place(result.bits, result.values, device) }
 
   var bits = List<Bool>()
   for at, placed in values {
