@@ -18,8 +18,11 @@ import ./serial_adapter { SerialAdapter }
 claim never uses Adapter except [scan.run]
 claim never uses scan.run except [send]
 
-// Nor is there one to the serial line that goes around those of `SerialAdapter`.
+// Nor is there one to the serial line that goes around those of `SerialAdapter`. The device is also
+// a file, which is only opened and locked.
+claim never uses serial_adapter.Line.send except [Adapter]
 claim never uses Net.write except [serial_adapter.Line.send]
+claim never uses files except [files.read, Exec.open_stream, io.open_to_write, io.File.lock]
 
 // Reads or writes a register of one device on a scan chain.
 data Options {
