@@ -36,6 +36,9 @@ spec fn is_confirmed(command: Str) -> Bool {
 pub SerialAdapter is Adapter {
   fn connect(edit self, device: Path, baud: Baud) -> Adapter.connect {
     claim before Line.send(_, sent) { sent == "!" or sent.starts_with("HELLO ") }
+    claim if result is :done {
+      last Line.send(_, hello) returned _ and hello.starts_with("HELLO ") and is_confirmed(hello)
+    }
 
     var line = Line.open(device, baud) catch problem { return :failed(problem.reason) }
     line.greet() catch problem { return :failed(problem.reason) }
