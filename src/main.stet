@@ -118,6 +118,7 @@ fn main() -> u8 {
   }
 
   // What's sent is the plan for the typed request and the described chain, and it's sent once.
+  claim before description.parse(parsed) { last io.read_text returned read and read == parsed }
   claim before Plan.new(described, request) {
     last description.parse returned parsed
       and parsed == described
