@@ -2,7 +2,8 @@
 
 The serial line has 8 data bits, no parity, 1 stop bit and no flow control. Each command is one
 line of ASCII that ends with LF. The adapter carries it out, and then answers with one line of at
-most 1,024 bytes, counting the LF or CR LF that ends it. It has 5 seconds to do so.
+most 1,024 bytes, counting the LF or CR LF that ends it. It has 5 seconds to do so, which include
+the time that both lines take on the wire.
 
 | Command | The adapter | Reply |
 |-|-|-|
