@@ -57,6 +57,8 @@ least significant bit first.
 
 The data frame is followed by an update only for a write, and only if every identification value in
 it matched. The addressed device's own isn't in that frame, so on a new board, read it first.
+A write isn't read back. "Wrote" means that the adapter confirmed the update, and not that a chip
+took the value.
 
 | Exit code | Meaning |
 |-|-|
@@ -86,6 +88,7 @@ These are proved, for every chain and whatever the adapter answers.
 **The scan**
 - The adapter is told to update only after it has confirmed shifting all of the frame's bits, in
   order, since that frame's capture. No update is sent twice.
+- A read captures its data frame too, and no frame is dropped by connecting again.
 - A read never updates a data register, and a dry run never uses the adapter.
 - The value that's found for each device is its own part of the bits that the adapter returned, in
   order. A field's value is its own bits of that.
@@ -101,6 +104,8 @@ These are proved, for every chain and whatever the adapter answers.
 - A capture, a shift or an update sends its own line of PROTOCOL.md, once, and connecting sends none
   of those. Each counts as confirmed only if a reply after it repeats the command exactly. The bits
   that a shift returns are that reply's digits, in order.
+- Connecting succeeds only after a reply that repeats its own `HELLO`. Only connecting and those
+  three operations write to the line.
 
 No index, sum or `require` in this program's own code can fail. That leaves out the libraries and
 running out of memory. Two things are checked at run time, and would stop the run: that a port was
@@ -111,8 +116,10 @@ protocol and at the values to print. So these are only tested:
 - Reading the command line and the description, including that a good one is accepted.
 - The printed text, with each number's hexadecimal and decimal digits.
 - Opening the named port, its speed and framing, and its lock against a second run.
-- Turning lines into bytes and back, the time limits, and the HELLO token that keeps an earlier
-  run's replies from passing for this one's.
+- Turning lines into bytes and back, the time limits, and that the HELLO token is new each time,
+  which keeps an earlier run's replies from passing for this one's.
+- That a command which is damaged on its way writes nothing. That relies on the adapter refusing
+  what PROTOCOL.md tells it to.
 - That an adapter which follows PROTOCOL.md is always understood. That's proved only of reading a
   shift's reply.
 
