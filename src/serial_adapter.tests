@@ -87,15 +87,18 @@ test "an adapter that answers each command within 5 seconds is never given up on
     == :written
 }
 
+const too_late = "the adapter didn't answer in time"
+
 test "an adapter that falls silent at any command is given up on after 5 seconds" {
   silent_at = each(0..9)
+  delays = List.filled_by(9, at => if at == silent_at { 1h } else { 0s })
   start = Clock.monotonic()
-  expect write_through(line => serve(line, [], at => if at == silent_at {
-    1h
+  if silent_at == 8 {  // The data frame's update
+    expect write_through(line => serve(line, [], at => delays[at])) fails :unconfirmed(too_late)
   } else {
-    0s
-  })) fails :not_written("the adapter didn't answer in time")
-    | :unconfirmed("the adapter didn't answer in time")
+    expect write_through(line => serve(line, [], at => delays[at])) fails :not_written(too_late)
+  }
+
   expect 5s <= Clock.monotonic() - start < 5100ms
 }
 
@@ -105,7 +108,7 @@ test "a device that keeps sending other lines is given up on" {
     while tasks.sleep(1s) is :woke {
       line.add("$GPGGA\n") catch _ { return }
     }
-  }) fails :not_written("the adapter didn't answer in time")
+  }) fails :not_written(too_late)
 
   expect Clock.monotonic() - start < 21s
 }
