@@ -154,6 +154,7 @@ fn shift_frame(kind: FrameKind, bits: [Bool]) -> List<Bool> {
 
   var returned = List<Bool>()
   while returned.size < bits.size {
+    // As many bits have been sent and confirmed as have come back, so none is skipped or repeated.
     invariant returned.size <= bits.size and returned == returned_bits()
     invariant sent_bits() == bits[..returned.size] and is_every_shift_confirmed()
 
