@@ -6,29 +6,11 @@
   devices are checked, and the wrong chip is written with exit code 0. If no other device has an id
   in the frame, as on a chain of one, even a dead board gets "wrote". Rule 7 then rests on the
   adapter's word alone. The alternative is a frame of ids before each write.
-- **Can the adapter leave a scan without an update?** A read, and a write that's called off, rely
-  on that. An IEEE 1149.1 port passes through its update state on the way out of a scan, and a read
-  would then clear the register. An adapter for one has to leave by the reset wire, which also
-  resets the instructions. The alternative is a read that writes back what it found.
 - **Should the described lengths be checked against the board?** They're trusted. If the register
   nearest TDI has 8 bits and is described with 12, writing 0xa53 leaves 0xa5 in it, and exits with
   0. The alternative is to measure the chain or to read each write back, which takes more frames.
 - **Should a number with a leading zero be refused?** It's decimal, so `opcode 0010`, copied from a
   data sheet's binary, selects instruction 0b1010.
-- **Do replies need a checksum?** A damaged command is noticed, since the reply repeats it. A bit
-  that's flipped in a shift's returned digits isn't, unless it's in an id, so a read can print a
-  wrong value and exit with 0. A checksum would have to be added to every adapter.
-- **What does a device select when it's neither addressed nor marked as bypassed?** The spec
-  doesn't say. It selects its identification register, which is then checked. If it has none, it's
-  bypassed, since the update of a write would overwrite any other register. So if a register with an
-  `id` line can in fact be written, a write to another device clears it. The alternative is to
-  bypass them all, and check no ids in a write.
-- **Are registers wider than 128 bits needed?** The spec speaks of values up to 128 bits, so a
-  description with a longer register is refused, even if that one is never selected. A
-  boundary-scan register is often longer.
-- **Are speeds below 600 baud needed?** A command's 5 seconds include its time on the line, and a
-  shift of 64 bits takes 7 at 300 baud, so that run exits with 3. The alternative is a limit that
-  grows as the speed falls.
 
 ## Rules that must always hold
 1. A frame is exactly as long as the selected registers together, with one bit for each bypassed
@@ -55,6 +37,10 @@
 - Leading zeros don't make a value too wide. A negative value is refused.
 - A write prints the register's old value and the new one. It doesn't read the new one back.
 - When an id is wrong, what came back is still printed. A bypass bit is printed, but isn't checked.
+- Replies have no checksum. A flipped bit in a returned value isn't noticed unless it's in an id.
+- A register with an `id` line is taken to be read-only, so a write to another device updates it
+  with zeros.
+- Speeds below 600 baud aren't supported: a shift may outlast its 5 seconds, and exit with 3.
 - The devices keep the instructions that the last run gave them, even if it then failed.
 - A run takes a lock (flock) on the serial device, and exits with 3 at once if another program has
   it. It leaves the device in raw mode, at the speed that it set. It doesn't check whether the
