@@ -56,6 +56,31 @@ test "refuses a description that's missing or wrong" with scenarios {
   })
 }
 
+test "a lone CR ends a comment, so the next device is in the frame" with scenarios {
+  with_tool(() => {
+    write_file(
+      "b.chain",
+      "device dac ir 4\r  register level length 8 opcode 2 # the output\r"
+        + "device flash ir 3 bypass\r\n",
+    )
+
+    expect run_command("b.chain read dac level --dry-run") == CommandResult {
+      stdout: """
+        instruction frame, 7 bits: 0100111
+          offset  bits  register        value
+               0     4  dac.level       0x2
+               4     3  flash.(bypass)  0x7
+        data frame, 9 bits: 000000000
+          offset  bits  register        value
+               0     8  dac.level       0x00
+               8     1  flash.(bypass)  0x0
+        dry run: nothing was sent, and the data frame would be followed by no update
+
+        """,
+    }
+  })
+}
+
 test "needs a port unless it's a dry run" with scenarios {
   with_tool(() => {
     result = run_command("board read cpu idcode")
