@@ -133,3 +133,29 @@ test "any good description is accepted, and reads back whole and in order" (draw
 
   expect parse(text) == expected
 }
+
+table LineEnding | text: Str {
+  lf             | "\n"
+  cr_lf          | "\r\n"
+  cr             | "\r"
+}
+
+data DrawnLine { has_device: Bool, has_comment: Bool, ending: LineEnding }
+
+test "however its lines end, every line is read and counted once" (drawn: List<DrawnLine>) {
+  var text = "device first ir 2\n", names: List<Text> = ["first"]
+  for at, line in drawn {
+    // An empty line's LF would join a CR before it, and they'd be one ending.
+    if text.ends_with("\r") and line.ending is :lf { text.add(" ") }
+    if line.has_device {
+      text.add("device d{at} ir 2")
+      names.push("d{at}")
+    }
+
+    if line.has_comment { text.add("# a comment") }
+    text.add(line.ending.text)
+  }
+
+  expect parse(text).map(device => device.name) == names
+  expect complaint(text + "id") == "line {drawn.size + 2}: expected id VALUE [mask VALUE]"
+}
