@@ -30,8 +30,8 @@
 - A name has only ASCII letters, digits, `_` and `-`, and can't start with `-`. Case matters.
 - A description is refused if it has no devices, or repeats a device's name, a register's name or
   opcode within a device, or a field's name within a register. Fields may overlap.
-- A description is UTF-8, and its lines end with LF or CR LF. A CR alone doesn't end a comment. It's
-  read whole, with no limit on its size.
+- A description is UTF-8, and its lines end with LF, CR LF or a lone CR. Each counts as one line in
+  messages. It's read whole, with no limit on its size.
 - A register can't have the all-ones opcode, or two `id` lines. An opcode, an id or a mask that's
   too wide is refused like any other value. A mask of 0 matches anything.
 - Leading zeros don't make a value too wide. A negative value is refused.

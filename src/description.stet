@@ -17,7 +17,8 @@ data Mistake { message: Text }
 
 pub fn parse(text: Str) -> Chain {
   var devices = List<Device>()
-  for index, line in text.trim_prefix("\u{feff}").lines() {
+  with_lf_endings = text.replace("\r\n", "\n").replace("\r", "\n")
+  for index, line in with_lf_endings.trim_prefix("\u{feff}").lines() {
     (content, _comment) = line.cut('#')
     add_line(edit devices, content.words().list()) catch mistake {
       fail BadDescription.bad_line(index + 1, mistake.message)
