@@ -81,6 +81,49 @@ test "a lone CR ends a comment, so the next device is in the frame" with scenari
   })
 }
 
+test "refuses an opcode or a value that has a leading zero" with scenarios {
+  with_tool(() => {
+    advice = "has a leading zero; write 0b before binary, 0x before hexadecimal, or drop the zero"
+    write_file("b.chain", "device dac ir 4\n  register level length 8 opcode 0010\n")
+    expect run_command("b.chain read dac level --dry-run")
+      == refusal("b.chain: line 2: opcode 0010 {advice}")
+
+    write_file("b.chain", "device dac ir 4\n  register level length 8 opcode 2\n")
+    expect run_command("b.chain write dac level 0_101 --dry-run") == refusal("0_101 {advice}")
+  })
+}
+
+test "a length, a bit position or a number after 0x or 0b may start with 0" with scenarios {
+  with_tool(() => {
+    write_file(
+      "b.chain",
+      """
+        device cpu ir 4
+          register idcode length 8 opcode 0b0010
+            id 0x07 mask 0x0f
+        device dac ir 02
+          register level length 08 opcode 0
+            field code 07:00
+        """,
+    )
+
+    expect run_command("b.chain write dac level 10 --dry-run") == CommandResult {
+      stdout: """
+        instruction frame, 6 bits: 010000
+          offset  bits  register    value
+               0     4  cpu.idcode  0x2
+               4     2  dac.level   0x0
+        data frame, 16 bits: 0000000001010000
+          offset  bits  register    value
+               0     8  cpu.idcode  0x00
+               8     8  dac.level   0x0a
+        dry run: nothing was sent, and the data frame would be followed by an update
+
+        """,
+    }
+  })
+}
+
 test "needs a port unless it's a dry run" with scenarios {
   with_tool(() => {
     result = run_command("board read cpu idcode")
