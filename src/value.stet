@@ -169,6 +169,9 @@ pub fn Value.parse(text: Str, width: Width) -> Value {
     fails BadValue.not_a_number
   }
 
+  // A number that may have been meant as binary or octal is never taken for decimal.
+  claim if has_leading_zero(text) { fails }
+
   (radix, written) = split_radix(text)
   digits = digits_of(written, radix) else fail BadValue.not_a_number
   Value.from_digits(digits, radix, width) else fail BadValue.too_wide
@@ -180,6 +183,13 @@ pub spec fn spelled_number(text: Str) -> Int? {
   written = if radix == 10 { text.bytes } else { text.bytes[2..] }
   if not written.parts('_').all(group => is_digit_group(group, radix)) { return none }
   exact_number(digit_values(written.parts('_')), radix)
+}
+
+// Whether the text has no 0x or 0b, starts with 0, and has more than one digit.
+spec fn has_leading_zero(text: Str) -> Bool {
+  text.size > 1
+    and text.bytes[0] == '0'
+    and text.bytes.parts('_').all(group => is_digit_group(group, 10))
 }
 
 spec fn is_digit_group(group: [u8], radix: Radix) -> Bool {
