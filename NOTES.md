@@ -9,8 +9,6 @@
 - **Should the described lengths be checked against the board?** They're trusted. If the register
   nearest TDI has 8 bits and is described with 12, writing 0xa53 leaves 0xa5 in it, and exits with
   0. The alternative is to measure the chain or to read each write back, which takes more frames.
-- **Should a number with a leading zero be refused?** It's decimal, so `opcode 0010`, copied from a
-  data sheet's binary, selects instruction 0b1010.
 
 ## Rules that must always hold
 1. A frame is exactly as long as the selected registers together, with one bit for each bypassed
@@ -34,7 +32,8 @@
   messages. It's read whole, with no limit on its size.
 - A register can't have the all-ones opcode, or two `id` lines. An opcode, an id or a mask that's
   too wide is refused like any other value. A mask of 0 matches anything.
-- Leading zeros don't make a value too wide. A negative value is refused.
+- Zeros after 0x or 0b don't make a value too wide. A negative value is refused. Text that's no
+  number at all, such as `00ff`, is refused as that, and not for its leading zero.
 - A write prints the register's old value and the new one. It doesn't read the new one back.
 - When an id is wrong, what came back is still printed. A bypass bit is printed, but isn't checked.
 - Replies have no checksum. A flipped bit in a returned value isn't noticed unless it's in an id.

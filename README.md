@@ -8,7 +8,8 @@ that come back, and prints each device's bits with their fields decoded.
     scanchain CHAIN write DEVICE REGISTER VALUE   --port PATH [--baud N]
 
 With `--dry-run` it prints the frames and sends nothing, and needs no port. The speed is 115200 baud
-unless you give another. A value is written as `165`, `0xa5` or `0b1010_0101`.
+unless you give another. A value is written as `165`, `0xa5` or `0b1010_0101`. One such as `0010`,
+with a leading zero and no `0x` or `0b`, is refused, here and as an opcode, an id or a mask.
 [PROTOCOL.md](PROTOCOL.md) says what the adapter has to do.
 
 ## Try it
@@ -80,6 +81,7 @@ These are proved, for every chain and whatever the adapter answers.
   A value's bits are its binary digits, with the least significant first.
 - A typed number is refused as too wide exactly when it doesn't fit its register, even one beyond
   128 bits, and otherwise goes into the frame whole. The rest of the data frame is zeros.
+- A value with a leading zero and no `0x` or `0b` is refused, and is never read as decimal.
 - A request is accepted exactly when it names a register of a device that isn't marked as bypassed,
   and for a write, when that isn't an identification register and the value is a number that fits.
 - The addressed device is told to select the named register. Every other device is told to select

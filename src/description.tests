@@ -41,6 +41,9 @@ test "refuses lines that are out of order" {
 
 const good_start = "device a ir 4\nregister r length 8 opcode 1\nfield f 7:0\n"
 
+const leading_zero =
+  "has a leading zero; write 0b before binary, 0x before hexadecimal, or drop the zero"
+
 const bad_lines: List<(Text, Text)> = [
   ("chip b ir 4", "expected a line that starts with device, register, id or field"),
   ("device b ir 4 bypas", "expected device NAME ir LENGTH [bypass]"),
@@ -59,6 +62,8 @@ const bad_lines: List<(Text, Text)> = [
   ("id", "expected id VALUE [mask VALUE]"),
   ("id 256", "id 256 doesn't fit in 8 bits"),
   ("id 1 mask 0x1ff", "mask 0x1ff doesn't fit in 8 bits"),
+  ("id 01", "id 01 {leading_zero}"),
+  ("id 1 mask 011", "mask 011 {leading_zero}"),
   ("field g", "expected field NAME HIGH:LOW, or field NAME BIT"),
   ("field f 1", "the name f is already used"),
   ("field g 8:0", "the bits of r are numbered from 0 to 7"),

@@ -144,11 +144,13 @@ pub Value is Shown {
   fn text(self) -> Text { "0x{@number.hex(@width.ceil_div(4))}" }
 }
 
-pub type BadValue = not_a_number | too_wide
+pub type BadValue = not_a_number | leading_zero | too_wide
 
 pub fn BadValue.explain(self, text: Str, width: Width) -> Text {
   match self {
     :not_a_number => "{text} isn't a number such as 165, 0xa5 or 0b1010_0101"
+    :leading_zero =>
+      "{text} has a leading zero; write 0b before binary, 0x before hexadecimal, or drop the zero"
     :too_wide => "{text} doesn't fit in {width.with_noun("bit", "bits")}"
   }
 }
@@ -165,20 +167,23 @@ pub fn Value.parse(text: Str, width: Width) -> Value {
     } else {
       succeeds and result.number.value() == number and result.width == width
     }
-  } else {
+  } else if not has_leading_zero(text) {
     fails BadValue.not_a_number
   }
 
   // A number that may have been meant as binary or octal is never taken for decimal.
-  claim if has_leading_zero(text) { fails }
+  claim if has_leading_zero(text) { fails BadValue.leading_zero }
 
   (radix, written) = split_radix(text)
   digits = digits_of(written, radix) else fail BadValue.not_a_number
+  if radix == 10 and written.size > 1 and written.starts_with("0") { fail BadValue.leading_zero }
   Value.from_digits(digits, radix, width) else fail BadValue.too_wide
 }
 
 // The number that a text stands for. This shares nothing with the code that reads it.
 pub spec fn spelled_number(text: Str) -> Int? {
+  if has_leading_zero(text) { return none }
+
   radix: Radix = if text.starts_with("0x") { 16 } else if text.starts_with("0b") { 2 } else { 10 }
   written = if radix == 10 { text.bytes } else { text.bytes[2..] }
   if not written.parts('_').all(group => is_digit_group(group, radix)) { return none }

@@ -1,11 +1,16 @@
 test "reads each radix" {
-  text = each("165", "0165", "0xa5", "0xA5", "0x00a5", "0b1010_0101")
+  text = each("165", "1_65", "0xa5", "0xA5", "0x00a5", "0b1010_0101")
   expect Value.parse(text, 8).number == U128 { low: 165 }
 }
 
 test "refuses what isn't a number" {
   text = each("", "0x", "0b", "-1", "+1", "1.0", " 1", "a5", "0b2", "0xg", "_1", "1_", "1__0", "٣")
   expect Value.parse(text, 128) fails :not_a_number
+}
+
+test "refuses a leading zero without 0x or 0b, even if the number is also too wide" {
+  expect Value.parse(each("0165", "00", "0_0", "0_101", "09", "01010101"), 8) fails :leading_zero
+  expect Value.parse(each("0", "0x00", "0b00"), 8) == Value.zeros(8)
 }
 
 test "every width takes its largest number, and refuses the next" {
