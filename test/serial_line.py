@@ -41,6 +41,9 @@ class Bench:
     def control(self):
         return self.chips[2].registers[0x02][1]
 
+    def pulses(self):
+        return [line for line in self.commands if line.startswith(("CAPTURE", "UPDATE"))]
+
     def baud(self):
         # The speed is set as a number and not as a constant, so only termios2 shows it.
         return struct.unpack("40xI", fcntl.ioctl(self.device, TCGETS2, bytes(44)))[0]
@@ -152,6 +155,26 @@ class SerialLine(unittest.TestCase):
         self.assertEqual((code, bench.key()), (1, 0))
         self.assertIn("WRONG ID", output)
         self.assertIn("no data register was written", errors)
+
+    def test_the_wrong_chip_is_not_written(self):
+        bench = Bench()
+        bench.chips[2].registers[0x09][1] = 0x13631093
+        result = bench.run("write fpga control 0xa53")
+        self.assertEqual((result[0], bench.control()), (1, 0x125))
+        self.assertEqual(bench.pulses(), ["CAPTURE IR", "UPDATE IR", "CAPTURE DR"])
+        self.assertEqual(result, bench.run("read fpga idcode"))
+        self.assertEqual(
+            result[1].splitlines()[-1], "fpga.idcode = 0x13631093 (WRONG ID, expected 0x0362d093)"
+        )
+        self.assertEqual(bench.run("read fpga control")[0], 0)
+
+    def test_the_right_chip_is_written_after_its_id_is_read(self):
+        bench = Bench()
+        code, output, _ = bench.run("write fpga control 0xa53")
+        self.assertEqual((code, bench.control()), (0, 0xA53))
+        self.assertEqual(bench.pulses(), ["CAPTURE IR", "UPDATE IR", "CAPTURE DR"] * 2 + ["UPDATE DR"])
+        self.assertIn("fpga.control was 0x125\n", output)
+        self.assertNotIn("fpga.idcode", output)
 
     def test_refuses_what_is_not_a_serial_device(self):
         bench = Bench()
