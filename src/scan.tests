@@ -141,9 +141,9 @@ test "a wrong id is noticed however far it is from the addressed device" {
   Adapter.chips = List.filled(6, drawn.chip())
   Adapter.chips[wrong].registers["01"] = "10111"
 
-  // The addressed device has selected another register, so its own id isn't in the frame.
+  // A read of another register doesn't have the addressed device's own id in its frame.
   is_called_off = send(Plan.new(chain, request)).ending is :wrong_identity
-  expect is_called_off == (wrong != target)
+  expect is_called_off == (wrong != target or request.new_value is not none)
   if is_called_off { expect Adapter.update(:data) never called }
 }
 
@@ -212,4 +212,27 @@ test "on any chain, a write changes its own register and no other" (
   expect outcome.held[ahead.size]
     == Value.parse("0b" + digits(target.held[..target.length]), target.length)
   expect registers() == expected
+}
+
+type IdBit = Int where 0 <= it < 5
+
+test "on any chain, nothing is written if any chip that shows its id is the wrong one" (
+  ahead: List<DrawnChip>,
+  target: DrawnChip,
+  behind: List<DrawnChip>,
+  choice: u8,
+  wrong_bit: IdBit,
+) {
+  drawn = ahead + [DrawnChip { ..target, marking: :identified }] + behind
+  chain = description.parse(List.filled_by(drawn.size, at => drawn[at].lines("d{at}")).join(""))
+  request = Request { device: "d{ahead.size}", register: "setting", new_value: "1" }
+
+  identified = List.filled_by(drawn.size, at => at).filter(at => drawn[at].marking is :identified)
+  wrong = identified[Int(choice) % identified.size]
+  Adapter.chips = drawn.map(each_chip => each_chip.chip())
+  Adapter.chips[wrong].registers[1.to_radix(2, drawn[wrong].ir)] =
+    (0b10110 ^ (1 << wrong_bit)).to_radix(2, 5)
+
+  expect send(Plan.new(chain, request)).ending == :wrong_identity
+  expect Adapter.update(:data) never called
 }
