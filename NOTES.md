@@ -1,11 +1,6 @@
 # Notes
 
 ## Open questions
-- **Should a write check the addressed device's own identity?** The spec asks for a single frame,
-  and in that frame the device has selected the register that's being written. So only the other
-  devices are checked, and the wrong chip is written with exit code 0. If no other device has an id
-  in the frame, as on a chain of one, even a dead board gets "wrote". Rule 7 then rests on the
-  adapter's word alone. The alternative is a frame of ids before each write.
 - **Should the described lengths be checked against the board?** They're trusted. If the register
   nearest TDI has 8 bits and is described with 12, writing 0xa53 leaves 0xa5 in it, and exits with
   0. The alternative is to measure the chain or to read each write back, which takes more frames.
@@ -18,7 +13,8 @@
 4. A value that's wider than its register is refused, and is never truncated.
 5. Only the register that I asked to write is written. A read writes nothing, and a dry run sends
    nothing.
-6. Nothing is written when an identification value in the frame differs from my description.
+6. Nothing is written when an identification value in the frame differs from my description, or
+   unless the addressed chip's first id, if it has one, matched in this run.
 7. I'm never told that a write happened, or that it didn't, unless that's so.
 8. The bits that are compared and decoded are the ones that the adapter returned in this run, in
    order. A read exits with 0 only if every identification value in the frame matched.

@@ -8,13 +8,14 @@ the time that both lines take on the wire.
 | Command | The adapter | Reply |
 |-|-|-|
 | `HELLO token` | drops any frame that it has begun, without an update | `OK HELLO token` |
-| `CAPTURE IR`, `CAPTURE DR` | begins an instruction or a data frame, by pulsing capture | `OK CAPTURE IR`, `OK CAPTURE DR` |
+| `CAPTURE IR`, `CAPTURE DR` | drops any frame that it has begun, without an update, and begins an instruction or a data frame, by pulsing capture | `OK CAPTURE IR`, `OK CAPTURE DR` |
 | `SHIFT in` | shifts 1 to 64 bits into TDI, and samples as many from TDO | `OK SHIFT in out` |
 | `UPDATE IR`, `UPDATE DR` | ends the frame, by pulsing update | `OK UPDATE IR`, `OK UPDATE DR` |
 | anything else, or what it can't do | does nothing | `ERROR message` |
 
 - **The adapter must pulse update only when it's told to.** A read ends with no update, and so does
-  a write that's called off.
+  a write that's called off. A write may start with a read, and `CAPTURE IR` then follows a data
+  frame that had no update.
 - **It must refuse an `UPDATE` unless it has begun a frame of that kind,** and a `SHIFT` outside any
   frame. `UPDATE IR` is one damaged byte away from `UPDATE DR`, which would write a register.
 - `in` and `out` are the digits 0 and 1, in the order that they're shifted.
@@ -24,7 +25,7 @@ the time that both lines take on the wire.
   then `HELLO` with a random token. The tool ignores whatever comes before the reply to that.
   It waits 5 seconds for each of those lines, and 20 in all.
 
-This writes 0b0011 to a 4-bit register with opcode 0b01, on a chain of one device:
+This writes 0b0011 to a 4-bit register with opcode 0b01, on a chain of one device with no id:
 
     > !
     > HELLO 9c41d2e07a5b3f68

@@ -57,7 +57,10 @@ written. Frames are printed in the order that they're shifted: the first device 
 least significant bit first.
 
 The data frame is followed by an update only for a write, and only if every identification value in
-it matched. The addressed device's own isn't in that frame, so on a new board, read it first.
+it matched. The addressed device's own isn't in that frame, so if it has an identification register,
+a write begins by reading its first one, just as `read` would. If any id in that read is wrong, the
+run prints what the read would, and stops.
+
 A write isn't read back. "Wrote" means that the adapter confirmed the update, and not that a chip
 took the value.
 
@@ -89,15 +92,17 @@ These are proved, for every chain and whatever the adapter answers.
 
 **The scan**
 - The adapter is told to update only after it has confirmed shifting all of the frame's bits, in
-  order, since that frame's capture. No update is sent twice.
+  order, since that frame's capture. No frame is updated twice.
 - A read captures its data frame too, and no frame is dropped by connecting again.
 - A read never updates a data register, and a dry run never uses the adapter.
 - The value that's found for each device is its own part of the bits that the adapter returned, in
   order. A field's value is its own bits of that.
 - An id matches exactly when it's as described in every bit of its mask. A write's update is sent
   only if every id in the data frame matched.
+- If the addressed device has an id, a write first reads its first one, and goes on only if every id
+  in that read matched.
 - A request that's accepted is sent once, unless it's a dry run. It exits with 0 exactly when the
-  adapter confirmed every command and every id in the frame matched, and for a write that includes
+  adapter confirmed every command and every id that was read matched, and for a write that includes
   confirming the update. If the adapter confirmed every command but an id is wrong, it exits with 1.
   Otherwise it exits with 4 if a write's update was attempted, and with 3 if it wasn't.
 - A description or a request that's refused exits with 2, and nothing is sent.

@@ -9,7 +9,7 @@ import io
 import system
 import ./adapter { Adapter, Baud }
 import ./description
-import ./plan { Plan, Request }
+import ./plan { Job, Request }
 import ./report
 import ./scan
 import ./serial_adapter { SerialAdapter }
@@ -69,18 +69,18 @@ fn complain(exit_code: u8, message: Str) -> u8 {
 
 fn print(text: Str) { Console.print(text.trim_suffix("\n")) }
 
-fn send(planned: Plan, device: Path, baud: Baud) -> u8 {
+fn send(planned: Job, device: Path, baud: Baud) -> u8 {
   claim before scan.run(sent, _, _) { scan.run never called and identical(sent, planned) }
 
   // The exit code tells the truth about a write.
-  claim if result == 0 and planned.is_write { Adapter.update(:data) returned :done }
+  claim if result == 0 and planned.plan.is_write { Adapter.update(:data) returned :done }
   claim if result != 0 and result != 4 { Adapter.update(:data) never called }
 
   // It's 0 exactly when the adapter did its part and every id matched, for a read as for a write.
   // These are README.md's numbers, so that a slip in a constant above would show.
   claim if not scan.is_all_confirmed() {
     result == if Adapter.update(:data) called { 4 } else { 3 }
-  } else if scan.shows_every_identity(planned, scan.returned_data(planned)) {
+  } else if every scan.exchange(_) returned outcome { outcome.ending is not :wrong_identity } {
     result == 0
   } else {
     result == 1
@@ -97,7 +97,7 @@ fn send(planned: Plan, device: Path, baud: Baud) -> u8 {
     }
   }
 
-  print(report.results(planned, outcome))
+  print(report.results(outcome))
   match outcome.ending {
     :read | :written => 0
     :wrong_identity => complain(
@@ -119,7 +119,7 @@ fn main() -> u8 {
 
   // What's sent is the plan for the typed request and the described chain, and it's sent once.
   claim before description.parse(parsed) { last io.read_text returned read and read == parsed }
-  claim before Plan.new(described, request) {
+  claim before Job.new(described, request) {
     last description.parse returned parsed
       and parsed == described
       and any cli.read<Options>(_, _, _, _, _) returned given {
@@ -128,19 +128,19 @@ fn main() -> u8 {
   }
 
   claim before send(sent, _, _) {
-    send never called and last Plan.new returned made and identical(made, sent)
+    send never called and last Job.new returned made and identical(made, sent)
   }
 
   // A request that's accepted is sent unless it's a dry run, and the exit code is then `send`'s.
-  claim not (Plan.new returned _) or send called or result == 0 and is_dry_run()
+  claim not (Job.new returned _) or send called or result == 0 and is_dry_run()
   claim every send(_, _, _) returned code { result == code }
 
   // It reads the command line. Then it exits with 2 if one of these refuses the rest, and otherwise
   // goes on.
   claim cli.read<Options> called
   claim not (cli.read<Options> returned _)
-    or Plan.new returned _
-    or result == 2 and (io.read_text failed _ or description.parse failed _ or Plan.new failed _)
+    or Job.new returned _
+    or result == 2 and (io.read_text failed _ or description.parse failed _ or Job.new failed _)
 
   options = cli.read<Options>("scanchain") catch e { return cli.report(e) }
   text = io.read_text(options.chain.path()) catch e {
@@ -151,7 +151,7 @@ fn main() -> u8 {
     return complain(exit_refused, "{options.chain.text()}: {e}")
   }
 
-  planned = Plan.new(chain, options.command.request()) catch e {
+  planned = Job.new(chain, options.command.request()) catch e {
     return complain(exit_refused, "{e}")
   }
 

@@ -10,10 +10,21 @@ fn refusal(message: Str) -> CommandResult {
   CommandResult { exit_code: 2, stderr: "scanchain: {message}\n" }
 }
 
-test "a dry run prints both frames" with scenarios {
+test "a dry run prints every frame" with scenarios {
   with_tool(() => {
     expect run_command("board write fpga control 0xa53 --dry-run") == CommandResult {
       stdout: """
+        instruction frame, 13 bits: 0111111100100
+          offset  bits  register        value
+               0     4  cpu.idcode      0xe
+               4     3  flash.(bypass)  0x7
+               7     6  fpga.idcode     0x09
+        data frame, 65 bits: {"0".repeat(65)}
+          offset  bits  register        value
+               0    32  cpu.idcode      0x00000000
+              32     1  flash.(bypass)  0x0
+              33    32  fpga.idcode     0x00000000
+        the write goes on only if every id above matches
         instruction frame, 13 bits: 0111111010000
           offset  bits  register        value
                0     4  cpu.idcode      0xe
@@ -30,6 +41,54 @@ test "a dry run prints both frames" with scenarios {
     }
 
     expect run_command("-n board read cpu debug").stdout.ends_with("followed by no update\n")
+  })
+}
+
+test "a write's dry run starts with a read of the device's first id" with scenarios {
+  with_tool(() => {
+    write_file(
+      "b.chain",
+      """
+        device cpu ir 4
+          register idcode length 8 opcode 0xe
+            id 0x77
+        device flash ir 3 bypass
+        device adc ir 3
+          register gain length 6 opcode 1
+          register part length 4 opcode 2
+            id 0x9
+          register serial length 16 opcode 4
+            id 0x1234
+        """,
+    )
+
+    expect run_command("b.chain write adc gain 0x2b --dry-run") == CommandResult {
+      stdout: """
+        instruction frame, 10 bits: 0111111010
+          offset  bits  register        value
+               0     4  cpu.idcode      0xe
+               4     3  flash.(bypass)  0x7
+               7     3  adc.part        0x2
+        data frame, 13 bits: 0000000000000
+          offset  bits  register        value
+               0     8  cpu.idcode      0x00
+               8     1  flash.(bypass)  0x0
+               9     4  adc.part        0x0
+        the write goes on only if every id above matches
+        instruction frame, 10 bits: 0111111100
+          offset  bits  register        value
+               0     4  cpu.idcode      0xe
+               4     3  flash.(bypass)  0x7
+               7     3  adc.gain        0x1
+        data frame, 15 bits: 000000000110101
+          offset  bits  register        value
+               0     8  cpu.idcode      0x00
+               8     1  flash.(bypass)  0x0
+               9     6  adc.gain        0x2b
+        dry run: nothing was sent, and the data frame would be followed by an update
+
+        """,
+    }
   })
 }
 

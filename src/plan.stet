@@ -108,19 +108,60 @@ pub fn Plan.new(chain: Chain, request: Request) -> Plan {
   target = chain.find_where(device => device.name == request.device)
     else fail Refusal.no_such_device(request.device)
   register = find_register(chain[target], request.register)
+  new_value: Value? = if request.new_value is some(text) {
+    value_to_write(register, text)
+  } else {
+    none
+  }
+
+  lay_out(chain, target, register, new_value)
+}
+
+// All that a run sends. A write's own frames can't show the addressed chip's id, so a read of that
+// comes first, if the chip has one.
+pub type Job { pub readonly identity_read: Plan?, pub readonly plan: Plan }
+  claim if @identity_read is some(first) { not first.is_write }
+
+pub fn Job.new(chain: Chain, request: Request) -> Job {
+  claim succeeds == is_good_request(chain, request)
+  claim before Plan.new(described, asked) { described == chain and asked == request }
+  claim if succeeds { last Plan.new returned made and identical(made, result.plan) }
+
+  // Every write to a device that has an id starts by reading it, and nothing else does.
+  claim if succeeds {
+    has_identity =
+      chain[result.plan.target].registers.any(register => register.identity is not none)
+    (result.identity_read is not none) == (request.new_value is not none and has_identity)
+  }
+
+  claim if succeeds and result.identity_read is some(first) {
+    first.target == result.plan.target and reads_first_identities(first, chain)
+  }
+
+  plan = Plan.new(chain, request)
+  if plan.is_write and resting_register(chain[plan.target]) is some(register) {
+    return Job { identity_read: lay_out(chain, plan.target, register, none), plan }
+  }
+
+  Job { identity_read: none, plan }
+}
+
+fn lay_out(chain: Chain, target: Size, register: Register, new_value: Value?) -> Plan {
+  proved require target < chain.size
+  proved require if new_value is some(written) { written.width == register.length }
 
   var slots = chain.map(device => Slot { device: device.name, register: resting_register(device) })
   slots[target].register = register
 
   var values = slots.map(slot => Value.zeros(slot.length()))
-  if request.new_value is some(text) { values[target] = value_to_write(register, text) }
+  if new_value is some(written) { values[target] = written }
 
   opcodes =
     List.filled_by(chain.size, at => slots[at].register?.opcode else chain[at].bypass_opcode())
   Plan {
     slots,
     target,
-    is_write: request.new_value is not none,
+    is_write: new_value is not none,
     instructions: Frame.compose(opcodes),
     data: Frame.compose(values),
   }
@@ -159,6 +200,20 @@ spec fn is_first_identity(register: Register, device: Device) -> Bool {
   any at, candidate in device.registers {
     candidate == register and every earlier in 0..at { device.registers[earlier].identity is none }
   }
+}
+
+// Whether the plan shifts zeros through the first id of the addressed device, and of every other
+// that has one and isn't marked as bypassed.
+spec fn reads_first_identities(plan: Plan, chain: Chain) -> Bool {
+  plan.slots.size == chain.size
+    and plan.slots[plan.target].register is not none
+    and every at, device in chain { is_laid_out(plan, at, device) }
+    and every placed in plan.data.values { placed.number.value() == 0 }
+    and every at, slot in plan.slots {
+      if slot.register is some(register) {
+        register.identity is not none and is_first_identity(register, chain[at])
+      }
+    }
 }
 
 fn find_register(device: Device, name: Str) -> Register {

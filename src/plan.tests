@@ -4,7 +4,7 @@ import ./samples { reading, writing }
 fn shown(values: [Value]) -> Text { values.map(placed => "{placed.width}:{placed}").join(" ") }
 
 test "a write selects its register, the other ids and bypass" {
-  plan = writing("fpga", "control", "0xa53")
+  plan = writing("fpga", "control", "0xa53").plan
   expect plan.slots.map(slot => slot.name()) == ["cpu.idcode", "flash.(bypass)", "fpga.control"]
   expect shown(plan.instructions.values) == "4:0xe 3:0x7 6:0x02"
   expect shown(plan.data.values) == "32:0x00000000 1:0x0 12:0xa53"
@@ -12,7 +12,7 @@ test "a write selects its register, the other ids and bypass" {
 }
 
 test "a read shifts zeros" {
-  plan = reading("cpu", "debug")
+  plan = reading("cpu", "debug").plan
   expect shown(plan.instructions.values) == "4:0xa 3:0x7 6:0x09"
   expect shown(plan.data.values) == "35:0x000000000 1:0x0 32:0x00000000"
   expect not plan.is_write
@@ -52,6 +52,16 @@ test "another device selects the first of its ids, and the addressed one whichev
   expect addressed.slots.map(slot => slot.name()) == ["twin.usercode", "other.(bypass)"]
 }
 
+test "only a write to a device that has an id starts with a read, and it's the typed read's" {
+  expect writing("fpga", "control", "1").identity_read == reading("fpga", "idcode").plan
+  expect writing("cpu", "debug", "1").identity_read == reading("cpu", "idcode").plan
+  expect reading("fpga", each("control", "idcode")).identity_read is none
+
+  devices = description.parse("device plain ir 2\nregister setting length 8 opcode 1")
+  request = Request { device: "plain", register: "setting", new_value: "1" }
+  expect Job.new(devices, request).identity_read is none
+}
+
 test "refuses a register that can't be reached or written" {
   expect reading("dsp", "idcode") fails :no_such_device("dsp")
   expect reading("flash", "idcode") fails :bypassed("flash")
@@ -60,6 +70,6 @@ test "refuses a register that can't be reached or written" {
 }
 
 test "refuses a value that's one bit too wide" {
-  expect writing("fpga", "control", "0xfff").data.values[2] == Value.ones(12)
+  expect writing("fpga", "control", "0xfff").plan.data.values[2] == Value.ones(12)
   expect writing("fpga", "control", "0x1000") fails :bad_value("0x1000 doesn't fit in 12 bits")
 }

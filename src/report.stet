@@ -2,15 +2,24 @@
 import unicode
 import ./chain { Field }
 import ./frame { Frame }
-import ./plan { Plan, Slot }
+import ./plan { Job, Plan, Slot }
 import ./scan { Outcome }
 import ./value { Value }
 
-pub fn dry_run(plan: Plan) -> Text {
-  ending = if plan.is_write { "an update" } else { "no update" }
-  frame_layout("instruction", plan, plan.instructions)
-    + frame_layout("data", plan, plan.data)
+pub fn dry_run(job: Job) -> Text {
+  var text = ""
+  if job.identity_read is some(first) {
+    text.add("{both_frames(first)}the write goes on only if every id above matches\n")
+  }
+
+  ending = if job.plan.is_write { "an update" } else { "no update" }
+  text
+    + both_frames(job.plan)
     + "dry run: nothing was sent, and the data frame would be followed by {ending}\n"
+}
+
+fn both_frames(plan: Plan) -> Text {
+  frame_layout("instruction", plan, plan.instructions) + frame_layout("data", plan, plan.data)
 }
 
 fn frame_layout(title: Str, plan: Plan, shown: Frame) -> Text {
@@ -26,10 +35,11 @@ fn frame_layout(title: Str, plan: Plan, shown: Frame) -> Text {
 }
 
 // Lists what each device returned, and then what was written.
-pub fn results(plan: Plan, outcome: Outcome) -> Text {
-  require outcome.held.size == plan.slots.size
-  proved require every at, held in outcome.held { held.width == plan.data.values[at].width }
+pub fn results(outcome: Outcome) -> Text {
+  require outcome.held.size == outcome.plan.slots.size
+  proved require every at, held in outcome.held { held.width == outcome.plan.data.values[at].width }
 
+  plan = outcome.plan
   var text = ""
   for at, slot in plan.slots {
     held = outcome.held[at]

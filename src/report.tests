@@ -5,7 +5,7 @@ import ./samples { reading, writing }
 
 with Adapter = fake_board.example()
 
-fn printed(planned: Plan) -> Text { results(planned, scan.run(planned, "/dev/ttyUSB0", 115_200)) }
+fn printed(planned: Job) -> Text { results(scan.run(planned, "/dev/ttyUSB0", 115_200)) }
 
 test "a read shows every device, with its fields" {
   expect printed(reading("fpga", "control")) == """
@@ -38,7 +38,19 @@ test "a write shows the old value and the new one" {
 
 test "a wrong id is shown beside the expected one, and nothing is said to be written" {
   Adapter.chips[2].registers["001001"] = "1".repeat(32)
-  expect printed(writing("cpu", "debug", "1")) == """
+  expect printed(writing("cpu", "debug", "1")) == printed(reading("cpu", "idcode"))
+
+  // A device with no id of its own has no read first, so the write's frame finds the wrong one.
+  chain = description.parse("""
+    device cpu ir 4
+      register debug length 35 opcode 0xa
+    device flash ir 3 bypass
+    device fpga ir 6
+      register idcode length 32 opcode 0x09
+        id 0x0362d093
+    """)
+  request = plan.Request { device: "cpu", register: "debug", new_value: "1" }
+  expect printed(Job.new(chain, request)) == """
     cpu.debug was 0x400000001
     flash.(bypass) = 0x0
     fpga.idcode = 0xffffffff (WRONG ID, expected 0x0362d093)
@@ -110,7 +122,7 @@ test "any register and field is printed as the chip holds it, before and after a
   Adapter.chips = [fake_board.Chip { registers, instruction: "11" }]
   chain =
     description.parse("device d ir 2\nregister r length {length} opcode 1\nfield f {high}:{low}")
-  text = printed(Plan.new(chain, plan.Request { device: "d", register: "r", new_value: new_value }))
+  text = printed(Job.new(chain, plan.Request { device: "d", register: "r", new_value: new_value }))
 
   expect text.lines().map(line => line.words().list().join(" "))
     == ["d.r was {old_value}", old_field, "wrote {new_value} to d.r", new_field]

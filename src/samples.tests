@@ -1,7 +1,7 @@
 // The example board, for the tests of several modules.
 import ./chain { Chain }
 import ./description
-import ./plan { Plan, Request }
+import ./plan { Job, Request }
 
 const board_file: [u8] = embed "../examples/board.chain"
 
@@ -9,10 +9,8 @@ pub fn board_text() -> Text { board_file.utf8_lossy() }
 
 pub fn board() -> Chain { description.parse(board_text()) }
 
-pub fn reading(device: Str, register: Str) -> Plan {
-  Plan.new(board(), Request { device, register })
-}
+pub fn reading(device: Str, register: Str) -> Job { Job.new(board(), Request { device, register }) }
 
-pub fn writing(device: Str, register: Str, new_value: Str) -> Plan {
-  Plan.new(board(), Request { device, register, new_value })
+pub fn writing(device: Str, register: Str, new_value: Str) -> Job {
+  Job.new(board(), Request { device, register, new_value })
 }

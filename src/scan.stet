@@ -1,10 +1,11 @@
 // Sends a plan's frames through the adapter. This is the only code that pulses update.
 import ./adapter { Adapter, Baud, FrameKind, no_answer }
-import ./plan { Plan }
+import ./plan { Job, Plan }
 import ./value { Value }
 
-// `held` is what each device's selected register held, before any write.
-pub data Outcome { held: List<Value>, ending: Ending }
+// `plan` is the last that was sent, and `held` is what each of its registers held, before any
+// write.
+pub data Outcome { plan: Plan, held: List<Value>, ending: Ending }
 
 pub type Ending = read | written | wrong_identity
 
@@ -25,7 +26,7 @@ spec fn returned_bits() -> [Bool] {
 }
 
 // Those that came back for the data frame, which follows the instruction frame.
-pub spec fn returned_data(plan: Plan) -> [Bool] {
+spec fn returned_data(plan: Plan) -> [Bool] {
   returned = returned_bits()
   returned[min(plan.instructions.bits.size, returned.size)..]
 }
@@ -43,7 +44,7 @@ pub spec fn is_all_confirmed() -> Bool {
 }
 
 // Whether each id in the plan matches its device's part of these bits.
-pub spec fn shows_every_identity(plan: Plan, returned: [Bool]) -> Bool {
+spec fn shows_every_identity(plan: Plan, returned: [Bool]) -> Bool {
   returned.size == plan.data.bits.size and every at, slot in plan.slots {
     if slot.register?.identity is some(identity) {
       identity.is_shown_by(plan.data.extract(returned, at))
@@ -51,7 +52,74 @@ pub spec fn shows_every_identity(plan: Plan, returned: [Bool]) -> Bool {
   }
 }
 
-pub fn run(plan: Plan, device: Path, baud: Baud) -> Outcome {
+pub fn run(job: Job, device: Path, baud: Baud) -> Outcome {
+  // There's no way to the chips that goes around the claims of `exchange`.
+  claim never uses Adapter except [Adapter.connect, exchange]
+
+  // Connecting makes the adapter drop a frame, so it only comes before the first.
+  claim before Adapter.connect(_, _) { Adapter.capture never called }
+
+  // The read of the id comes first. The request follows it once, and only if every id matched.
+  claim before exchange(plan) {
+    if exchange never called {
+      identical(plan, job.identity_read else job.plan)
+    } else {
+      exchange.calls.size == 1
+        and job.identity_read is not none
+        and identical(plan, job.plan)
+        and last exchange returned first
+        and first.ending is :read
+    }
+  }
+
+  // No data register is written unless the addressed chip's id, if it has one, matched in this run.
+  claim before Adapter.update(kind) {
+    kind is :instruction
+      or job.plan.is_write
+        and if job.identity_read is some(first) {
+          any exchange(plan) returned outcome { identical(plan, first) and outcome.ending is :read }
+        }
+  }
+
+  // What's reported is the last exchange. That's the request's, unless an id was wrong before it.
+  claim if succeeds {
+    last exchange returned outcome and identical(outcome, result)
+  }
+
+  claim if succeeds {
+    result.ending is :wrong_identity or identical(result.plan, job.plan)
+  }
+
+  claim if succeeds {
+    result.held.size == result.plan.slots.size
+      and every at, held in result.held { held.width == result.plan.data.values[at].width }
+  }
+
+  // It only fails if the adapter does.
+  claim succeeds == is_all_confirmed()
+
+  // The result tells the truth about a write.
+  claim if succeeds and result.ending is :written { Adapter.update(:data) returned :done }
+  claim if succeeds and result.ending is not :written { Adapter.update(:data) never called }
+  claim if fails Fault.not_written(_) { Adapter.update(:data) never called }
+  claim if fails Fault.unconfirmed(_) { Adapter.update(:data) called }
+
+  match Adapter.connect(device, baud) {
+    :done => {}
+    :failed(reason) => fail Fault.not_written(reason)
+    else => fail Fault.not_written(no_answer)
+  }
+
+  if job.identity_read is some(first) {
+    outcome = exchange(first)
+    if outcome.ending is :wrong_identity { return outcome }
+  }
+
+  exchange(job.plan)
+}
+
+// Sends one plan's two frames.
+fn exchange(plan: Plan) -> Outcome {
   // Update is only pulsed once the adapter has confirmed every bit of the frame.
   claim before Adapter.update(kind) {
     is_every_shift_confirmed() and match kind {
@@ -73,8 +141,8 @@ pub fn run(plan: Plan, device: Path, baud: Baud) -> Outcome {
   // A read has no update to hold it to that. Without a capture, it would return leftover bits.
   claim if succeeds { last Adapter.capture(:data) returned :done }
 
-  // Connecting makes the adapter drop a frame, so it only comes before the first.
-  claim before Adapter.connect(_, _) { Adapter.capture never called }
+  // Connecting would make the adapter drop a frame.
+  claim never uses Adapter.connect
 
   // A read never updates a data register.
   claim before Adapter.update(kind) { kind is :instruction or plan.is_write }
@@ -86,7 +154,8 @@ pub fn run(plan: Plan, device: Path, baud: Baud) -> Outcome {
 
   // Each device is reported to have held its own part of what the adapter returned.
   claim if succeeds {
-    returned_data(plan).size == plan.data.bits.size
+    identical(result.plan, plan)
+      and returned_data(plan).size == plan.data.bits.size
       and result.held.size == plan.slots.size
       and every at, held in result.held { held == plan.data.extract(returned_data(plan), at) }
   }
@@ -113,25 +182,19 @@ pub fn run(plan: Plan, device: Path, baud: Baud) -> Outcome {
   // No update is repeated, since writing a register twice may do something twice.
   claim before Adapter.update(kind) { Adapter.update(kind) never called }
 
-  match Adapter.connect(device, baud) {
-    :done => {}
-    :failed(reason) => fail Fault.not_written(reason)
-    else => fail Fault.not_written(no_answer)
-  }
-
   _ = shift_frame(:instruction, plan.instructions.bits)
   if update(:instruction) is some(reason) { fail Fault.not_written(reason) }
 
   returned = shift_frame(:data, plan.data.bits)
   held = List.filled_by(plan.slots.size, at => plan.data.extract(returned, at))
   for at, slot in plan.slots {
-    if slot.is_wrong_identity(held[at]) { return Outcome { held, ending: :wrong_identity } }
+    if slot.is_wrong_identity(held[at]) { return Outcome { plan, held, ending: :wrong_identity } }
   }
 
-  if not plan.is_write { return Outcome { held, ending: :read } }
+  if not plan.is_write { return Outcome { plan, held, ending: :read } }
 
   if update(:data) is some(reason) { fail Fault.unconfirmed(reason) }
-  Outcome { held, ending: :written }
+  Outcome { plan, held, ending: :written }
 }
 
 // Captures, shifts all of the bits, and returns those that came out.

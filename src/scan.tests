@@ -6,7 +6,7 @@ import ./samples { reading, writing }
 
 with Adapter = fake_board.example()
 
-fn send(planned: Plan) -> Outcome { run(planned, "/dev/ttyUSB0", 115_200) }
+fn send(planned: Job) -> Outcome { run(planned, "/dev/ttyUSB0", 115_200) }
 
 fn shifted_count() -> Int {
   Adapter.shift.calls.sum(call => if call.result is some(:shifted(bits)) { bits.size } else { 0 })
@@ -29,24 +29,44 @@ test "a read gives each device's bits, and changes nothing" {
 
 test "every bit is shifted before the adapter is told to update" {
   _ = send(writing("fpga", "key", "0b{new_key}"))
-  expect Adapter.shift.calls.map(call => call.args.bits.size) == [13, 64, 64, 33]
-  expect Adapter.update.calls.map(call => call.args.kind) == [:instruction, :data]
-  expect before Adapter.update(kind) {
-    shifted_count() == if kind is :instruction { 13 } else { 13 + 161 }
+  expect Adapter.shift.calls.map(call => call.args.bits.size) == [13, 64, 1, 13, 64, 64, 33]
+  expect Adapter.update.calls.map(call => call.args.kind) == [:instruction, :instruction, :data]
+  expect before Adapter.update(_) {
+    shifted_count() == [13, 78 + 13, 78 + 13 + 161][Adapter.update.calls.size]
   }
 
   expect key() == new_key
 }
 
-test "a frame that stops partway is never updated" {
-  for size in [13, 64, 64].first_items(each(0..=3)) {
-    Adapter.shift.answer_next(:shifted(List.filled(size, false)))
+// Passes each command on to the board, except for the shift or the update that it jams at.
+type JammingAdapter { jam: Jam, shifts: Int = 0 }
+type Jam = at_shift(number: Int, answer: Adapter.shift) | at_data_update(answer: Adapter.update)
+
+JammingAdapter is Adapter {
+  fn connect(self, device: Path, baud: Baud) -> Adapter.connect { Adapter.connect(device, baud) }
+
+  fn capture(self, kind: FrameKind) -> Adapter.capture { Adapter.capture(kind) }
+
+  fn shift(edit self, bits: [Bool]) -> Adapter.shift {
+    @shifts += 1
+    if @jam is :at_shift(number, answer) and number == @shifts { return answer }
+    Adapter.shift(bits)
   }
 
-  Adapter.shift.answer_next(each(:failed("jammed"), :timed_out, :malformed, :canceled))
-  expect send(writing("fpga", "key", "1")) fails :not_written(_)
+  fn update(self, kind: FrameKind) -> Adapter.update {
+    if @jam is :at_data_update(answer) and kind is :data { return answer }
+    Adapter.update(kind)
+  }
+}
+
+test "a frame that stops partway is never updated" {
+  jam = Jam.at_shift(each(1..=7), each(:failed("jammed"), :timed_out, :malformed, :canceled))
+  with Adapter = JammingAdapter { jam } {
+    expect send(writing("fpga", "key", "1")) fails :not_written(_)
+  }
+
   expect Adapter.update(:data) never called
-  expect before Adapter.update(_) { shifted_count() == 13 }
+  expect before Adapter.update(_) { shifted_count() == [13, 78 + 13][Adapter.update.calls.size] }
 }
 
 test "nothing is shifted after a failure to connect or to capture" {
@@ -60,6 +80,12 @@ test "nothing is shifted after a failure to connect or to capture" {
   expect Adapter.shift never called and Adapter.update never called
 }
 
+test "nothing is sent after a shift that fails" {
+  Adapter.shift.answer_next(:failed("jammed"))
+  expect send(writing("fpga", "key", "1")) fails :not_written("jammed")
+  expect Adapter.shift.calls.size == 1 and Adapter.update never called
+}
+
 test "no data is shifted if the instructions may not have taken effect" {
   Adapter.update.answer_next(:failed("jammed"))
   expect send(writing("fpga", "key", "1")) fails :not_written("jammed")
@@ -67,9 +93,9 @@ test "no data is shifted if the instructions may not have taken effect" {
 }
 
 test "a write whose update isn't confirmed is reported as such" {
-  Adapter.update.answer_next(:done)
-  Adapter.update.answer_next(each(:failed("jammed"), :timed_out))
-  expect send(writing("fpga", "key", "1")) fails :unconfirmed(_)
+  with Adapter = JammingAdapter { jam: :at_data_update(each(:failed("jammed"), :timed_out)) } {
+    expect send(writing("fpga", "key", "1")) fails :unconfirmed(_)
+  }
 }
 
 // Confirms everything, but takes `delay` over each operation that `slow` names.
@@ -105,7 +131,7 @@ test "the adapter has 5 seconds for each command, and 20 for the greeting" {
   slow = each("connect", "capture", "shift", "update")
   limit = if slow == "connect" { 20s } else { 5s }
   chain = description.parse("device a ir 2\nregister r length 128 opcode 1")
-  planned = Plan.new(chain, Request { device: "a", register: "r", new_value: "1" })
+  planned = Job.new(chain, Request { device: "a", register: "r", new_value: "1" })
   with Adapter = SlowAdapter { slow, delay: limit - 100ms } {
     expect send(planned).ending == :written
   }
@@ -142,7 +168,7 @@ test "a wrong id is noticed however far it is from the addressed device" {
   Adapter.chips[wrong].registers["01"] = "10111"
 
   // A read of another register doesn't have the addressed device's own id in its frame.
-  is_called_off = send(Plan.new(chain, request)).ending is :wrong_identity
+  is_called_off = send(Job.new(chain, request)).ending is :wrong_identity
   expect is_called_off == (wrong != target or request.new_value is not none)
   if is_called_off { expect Adapter.update(:data) never called }
 }
@@ -207,7 +233,7 @@ test "on any chain, a write changes its own register and no other" (
   var expected = registers()
   expected[ahead.size][2.to_radix(2, target.ir)] = new_digits
 
-  outcome = send(Plan.new(chain, request))
+  outcome = send(Job.new(chain, request))
   expect outcome.ending == :written
   expect outcome.held[ahead.size]
     == Value.parse("0b" + digits(target.held[..target.length]), target.length)
@@ -223,16 +249,18 @@ test "on any chain, nothing is written if any chip that shows its id is the wron
   choice: u8,
   wrong_bit: IdBit,
 ) {
-  drawn = ahead + [DrawnChip { ..target, marking: :identified }] + behind
+  drawn = ahead + [DrawnChip { ..target, marking: each(:identified, :unmarked) }] + behind
   chain = description.parse(List.filled_by(drawn.size, at => drawn[at].lines("d{at}")).join(""))
   request = Request { device: "d{ahead.size}", register: "setting", new_value: "1" }
 
   identified = List.filled_by(drawn.size, at => at).filter(at => drawn[at].marking is :identified)
+  if identified.is_empty() { return }
+
   wrong = identified[Int(choice) % identified.size]
   Adapter.chips = drawn.map(each_chip => each_chip.chip())
   Adapter.chips[wrong].registers[1.to_radix(2, drawn[wrong].ir)] =
     (0b10110 ^ (1 << wrong_bit)).to_radix(2, 5)
 
-  expect send(Plan.new(chain, request)).ending == :wrong_identity
+  expect send(Job.new(chain, request)).ending == :wrong_identity
   expect Adapter.update(:data) never called
 }

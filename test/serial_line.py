@@ -22,6 +22,9 @@ import simulator
 TCGETS2 = 0x802C542A
 KEY = 0xFEDCBA98_76543210_0F1E2D3C_4B5A6978
 
+# How many lines a write of fpga.key sends. The last is its update, after its last shift.
+KEY_LINES = 16
+
 
 class Bench:
     """An adapter and its board. The line starts in a terminal's usual modes, with echo on."""
@@ -63,7 +66,7 @@ class Bench:
         """Serves one run to its end, and returns its exit code, output and errors."""
         process = self.start(arguments)
         while process.poll() is None:
-            if select.select([self.adapter_end], [], [], 0.02)[0]:
+            if select.select([self.adapter_end], [], [], 0.001)[0]:
                 self.unread += os.read(self.adapter_end, 4096)
             *lines, self.unread = self.unread.split(b"\n")
             for line in lines:
@@ -101,6 +104,8 @@ class SerialLine(unittest.TestCase):
         self.assertEqual(bench.commands[0], "!")
         self.assertRegex(bench.commands[1], "^HELLO [0-9a-f]{16}$")
         self.assertEqual(bench.commands[2:], [
+            "CAPTURE IR", "SHIFT 0111111100100", "UPDATE IR",
+            "CAPTURE DR", f"SHIFT {'0' * 64}", "SHIFT 0",
             "CAPTURE IR", "SHIFT 0111111010000", "UPDATE IR",
             "CAPTURE DR", f"SHIFT {'0' * 33}110010100101", "UPDATE DR",
         ])
@@ -194,13 +199,13 @@ class SerialLine(unittest.TestCase):
             "OK\x1b\xff\n": 'the adapter answered "{}" with "OK',
             "x" * 2000 + "\n": 'reply to "{}" is too long',
         }
-        # After the greeting come three commands for the instructions, and five for the data.
-        for position in range(3, 11):
+        # The first two lines are the greeting.
+        for position in range(3, KEY_LINES + 1):
             for reply, message in replies.items():
                 bench = Bench()
                 answer = lambda line: reply if len(bench.commands) == position else bench.answer(line)
                 code, output, errors = bench.run(f"write fpga key {KEY}", answer)
-                self.assertEqual((code, output), (4 if position == 10 else 3, ""))
+                self.assertEqual((code, output), (4 if position == KEY_LINES else 3, ""))
                 self.assertEqual((len(bench.commands), bench.key()), (position, 0))
                 self.assertIn(message.format(bench.commands[-1]), errors)
                 self.assertNotIn("\x1b", errors)
@@ -208,7 +213,8 @@ class SerialLine(unittest.TestCase):
     def test_a_bit_that_is_lost_or_flipped_on_the_way_stops_a_write(self):
         for damage in [lambda line: line[:-1], lambda line: line[:-1] + "0"]:
             bench = Bench()
-            answer = lambda line: bench.answer(damage(line) if len(bench.commands) == 9 else line)
+            is_last_shift = lambda: len(bench.commands) == KEY_LINES - 1
+            answer = lambda line: bench.answer(damage(line) if is_last_shift() else line)
             self.assertEqual(bench.run(f"write fpga key {KEY}", answer)[0], 3)
             self.assertEqual(bench.key(), 0)
 
@@ -222,13 +228,16 @@ class SerialLine(unittest.TestCase):
         for request in ["read fpga control", "write fpga control 0x5ac"]:
             bench = Bench()
             bench.run(request)
-            for sent in bench.commands[2:]:
+            for position, sent in enumerate(bench.commands[2:], 3):
                 for arrived in mistakable_for(sent):
-                    with self.subTest(request=request, sent=sent, arrived=arrived):
-                        # This leaves a register selected that a stray update would overwrite.
-                        bench.run("write fpga control 0xa53")
+                    with self.subTest(request=request, position=position, arrived=arrived):
+                        # A register is selected that a stray update would overwrite.
+                        bench.chips[2].instruction = 0x02
+                        bench.chips[2].registers[0x02][1] = 0xA53
+                        bench.commands = []
                         at_first = copy.deepcopy([chip.registers for chip in bench.chips])
-                        answer = lambda line: bench.answer(arrived if line == sent else line)
+                        is_damaged = lambda: len(bench.commands) == position
+                        answer = lambda line: bench.answer(arrived if is_damaged() else line)
                         code = bench.run(request, answer)[0]
                         self.assertEqual(code, 4 if sent == "UPDATE DR" else 3)
                         self.assertEqual([chip.registers for chip in bench.chips], at_first)
@@ -245,7 +254,8 @@ class SerialLine(unittest.TestCase):
 
     def test_a_silent_adapter_times_out(self):
         bench = Bench()
-        answer = lambda line: bench.answer(line) if len(bench.commands) < 9 else "OK SHIFT 1"
+        is_last_shift = lambda: len(bench.commands) == KEY_LINES - 1
+        answer = lambda line: "OK SHIFT 1" if is_last_shift() else bench.answer(line)
         message = "scanchain: PORT: the adapter didn't answer in time; no data register was written\n"
         self.assertEqual(bench.run(f"write fpga key {KEY}", answer), (3, "", message))
         self.assertNotIn("UPDATE DR", bench.commands)
@@ -308,7 +318,7 @@ class SerialLine(unittest.TestCase):
             return bench.answer(line)
 
         self.assertEqual(bench.run(f"write fpga key {KEY}", answer)[::2], (0, ""))
-        self.assertEqual((rivals, bench.key()), ([(True, 3)] * 10, KEY))
+        self.assertEqual((rivals, bench.key()), ([(True, 3)] * KEY_LINES, KEY))
 
     def test_a_long_chain_of_the_widest_registers(self):
         Path("long.chain").write_text("".join(
