@@ -76,6 +76,11 @@ class Bench:
         return process.returncode, Path("out").read_text(), errors
 
 
+def stopped(reason):
+    """What a run gives when a path isn't as long as its frame."""
+    return 1, "", f"scanchain: {reason}; no data register was written\n"
+
+
 def mistakable_for(line):
     """The other commands of a scan that this one becomes if a byte of it is changed or lost."""
     damaged = {
@@ -180,6 +185,43 @@ class SerialLine(unittest.TestCase):
         self.assertEqual(bench.pulses(), ["CAPTURE IR", "UPDATE IR", "CAPTURE DR"] * 2 + ["UPDATE DR"])
         self.assertIn("fpga.control was 0x125\n", output)
         self.assertNotIn("fpga.idcode", output)
+
+    def test_a_register_of_another_length_is_neither_written_nor_read(self):
+        for length, held, found in [
+            (8, 0x25, 41), (16, 0x125, 49),
+            (140, 0, 173), (140, (1 << 140) - 1, 173), (140, KEY << 12 | 0x125, 173),
+        ]:
+            for request in ["write fpga control 0xa53", "read fpga control"]:
+                bench = Bench()
+                bench.chips[2].registers[0x02] = [length, held]
+                reason = f"the data path has {found} bits, but the description gives 45"
+                self.assertEqual(bench.run(request), stopped(reason))
+                self.assertEqual((bench.control(), bench.pulses()[-1]), (held, "CAPTURE DR"))
+
+    def test_an_instruction_register_of_another_length_gets_no_update(self):
+        described = (EXAMPLES / "board.chain").read_text()
+        Path("other.chain").write_text(described.replace("flash ir 3", "flash ir 4"))
+        bench = Bench(chain="other.chain")
+        reason = "the instruction path has 13 bits, but the description gives 14"
+        self.assertEqual(bench.run("read cpu idcode"), stopped(reason))
+        self.assertEqual(bench.pulses(), ["CAPTURE IR"])
+
+    def test_a_stuck_line_gets_no_update(self):
+        Path("one.chain").write_text("device dac ir 4\nregister level length 12 opcode 2\n")
+        for level in "01":
+            for bench, request in [
+                (Bench(), "read cpu idcode"),
+                (Bench(chain="one.chain"), "read dac level"),
+                (Bench(chain="one.chain"), "write dac level 0xa53"),
+            ]:
+                def answer(line):
+                    if not line.startswith("SHIFT "):
+                        return bench.answer(line)
+                    return f"OK {line} {level * len(line.split()[1])}\n"
+
+                reason = "no test bits came back through the instruction path"
+                self.assertEqual(bench.run(request, answer), stopped(reason))
+                self.assertEqual(bench.pulses(), ["CAPTURE IR"])
 
     def test_refuses_what_is_not_a_serial_device(self):
         bench = Bench()
