@@ -264,3 +264,49 @@ test "on any chain, nothing is written if any chip that shows its id is the wron
   expect send(Job.new(chain, request)).ending == :wrong_identity
   expect Adapter.update(:data) never called
 }
+
+test "on any chain, a register of another length than described stops the run" (
+  ahead: List<DrawnChip>,
+  target: DrawnChip,
+  behind: List<DrawnChip>,
+  other_length: value.Width,
+  held: [Bool; 256],
+) {
+  drawn = ahead + [DrawnChip { ..target, marking: each(:identified, :unmarked) }] + behind
+  chain = description.parse(List.filled_by(drawn.size, at => drawn[at].lines("d{at}")).join(""))
+  request = Request { device: "d{ahead.size}", register: "setting", new_value: each(none, "1") }
+
+  // It's shorter than described, or up to 128 bits longer.
+  real_length = each(other_length, target.length + other_length)
+  if real_length == target.length { return }
+
+  Adapter.chips = drawn.map(each_chip => each_chip.chip())
+  Adapter.chips[ahead.size].registers[2.to_radix(2, target.ir)] = digits(held[..real_length])
+  at_first = registers()
+
+  expect send(Job.new(chain, request)) fails _
+  expect Adapter.update(:data) never called
+  expect registers() == at_first
+}
+
+test "on any chain, an instruction register of another length than described gets no update" (
+  ahead: List<DrawnChip>,
+  target: DrawnChip,
+  behind: List<DrawnChip>,
+  choice: u8,
+  other_length: value.Width,
+) {
+  drawn = ahead + [DrawnChip { ..target, marking: each(:identified, :unmarked) }] + behind
+  chain = description.parse(List.filled_by(drawn.size, at => drawn[at].lines("d{at}")).join(""))
+  request = Request { device: "d{ahead.size}", register: "setting", new_value: each(none, "1") }
+
+  wrong = Int(choice) % drawn.size
+  real_length = each(other_length, drawn[wrong].ir + other_length)
+  if real_length == drawn[wrong].ir { return }
+
+  Adapter.chips = drawn.map(each_chip => each_chip.chip())
+  Adapter.chips[wrong].instruction = "1".repeat(real_length)
+
+  expect send(Job.new(chain, request)) fails _
+  expect Adapter.update never called
+}
