@@ -1,9 +1,7 @@
 # Notes
 
 ## Open questions
-- **Should the described lengths be checked against the board?** They're trusted. If the register
-  nearest TDI has 8 bits and is described with 12, writing 0xa53 leaves 0xa5 in it, and exits with
-  0. The alternative is to measure the chain or to read each write back, which takes more frames.
+None.
 
 ## Rules that must always hold
 1. A frame is exactly as long as the selected registers together, with one bit for each bypassed
@@ -18,7 +16,11 @@
 7. I'm never told that a write happened, or that it didn't, unless that's so.
 8. The bits that are compared and decoded are the ones that the adapter returned in this run, in
    order. A read exits with 0 only if every identification value in the frame matched.
-9. A good request is carried out, unless the adapter fails or an identification value is wrong.
+9. A good request is carried out, unless the adapter fails, an identification value is wrong, or a
+   path isn't as long as its frame.
+10. No frame is updated, and no read is reported, unless its path was found to be as long as the
+    frame.
+11. When update is pulsed, the chips hold exactly the frame, with no test bit left in them.
 
 ## Other rules
 - A name has only ASCII letters, digits, `_` and `-`, and can't start with `-`. Case matters.
@@ -36,6 +38,8 @@
 - A register with an `id` line is taken to be read-only, so a write to another device updates it
   with zeros.
 - Speeds below 600 baud aren't supported: a shift may outlast its 5 seconds, and exit with 3.
+- A wrong path's message always has the same form, with no commas in its numbers, and "1 bits".
+- Test bits that come back damaged count as not having come back.
 - The devices keep the instructions that the last run gave them, even if it then failed.
 - A run takes a lock (flock) on the serial device, and exits with 3 at once if another program has
   it. It leaves the device in raw mode, at the speed that it set. It doesn't check whether the

@@ -25,7 +25,12 @@ the time that both lines take on the wire.
   then `HELLO` with a random token. The tool ignores whatever comes before the reply to that.
   It waits 5 seconds for each of those lines, and 20 in all.
 
-This writes 0b0011 to a 4-bit register with opcode 0b01, on a chain of one device with no id:
+After each capture the tool shifts test bits, to measure the path. They're the 32 bits
+`00000101101110010110100111010011`, and then 128 more zeros than the frame has bits. The frame's own
+bits follow, unless the path is wrong. The adapter treats them all alike.
+
+This writes 0b0011 to a 4-bit register with opcode 0b01, on a chain of one device with no id. Each
+`…` stands for the rest of a line's digits:
 
     > !
     > HELLO 9c41d2e07a5b3f68
@@ -33,12 +38,24 @@ This writes 0b0011 to a 4-bit register with opcode 0b01, on a chain of one devic
     < OK HELLO 9c41d2e07a5b3f68
     > CAPTURE IR
     < OK CAPTURE IR
+    > SHIFT 00000101101…
+    < OK SHIFT 00000101101… 1000000101101…
+    > SHIFT 000…
+    < OK SHIFT 000… 000…
+    > SHIFT 000…
+    < OK SHIFT 000… 000…
     > SHIFT 10
-    < OK SHIFT 10 10
+    < OK SHIFT 10 00
     > UPDATE IR
     < OK UPDATE IR
     > CAPTURE DR
     < OK CAPTURE DR
+    > SHIFT 00000101101…
+    < OK SHIFT 00000101101… 000000000101101…
+    > SHIFT 000…
+    < OK SHIFT 000… 000…
+    > SHIFT 000…
+    < OK SHIFT 000… 000…
     > SHIFT 1100
     < OK SHIFT 1100 0000
     > UPDATE DR

@@ -64,10 +64,27 @@ run prints what the read would, and stops.
 A write isn't read back. "Wrote" means that the adapter confirmed the update, and not that a chip
 took the value.
 
+Ahead of each frame, test bits measure the path through the chips. They're no part of the frame, and
+a dry run doesn't show them. If the path isn't as long as the frame, that frame gets no update, and
+the run stops with nothing on standard output, even if an id is wrong too. It says one of these, of
+the instruction path or the data path. The second is what a line that's stuck at 0 or 1 gives.
+
+    scanchain: the data path has 41 bits, but the description gives 45; no data register was written
+    scanchain: no test bits came back through the instruction path; no data register was written
+
+These checks have limits:
+- **A path that's more than 128 bits longer than described** isn't measured, and the run says that
+  no test bits came back. But if its registers happen to hold the test bits themselves, it gets a
+  wrong length, and can even pass.
+- **Errors that cancel out** aren't found, since only the whole path is measured. One register that's
+  4 bits too long and another that's 4 too short pass, unless that puts an id out of place.
+- **A chip with no id,** or one that's marked as bypassed, can't be told from another part with the
+  same lengths. If the addressed chip has no id, that other part is written.
+
 | Exit code | Meaning |
 |-|-|
 | 0 | Done |
-| 1 | An identification value is wrong. No data register was written |
+| 1 | An identification value is wrong, or a path isn't as long as its frame. No data register was written |
 | 2 | The command line, the description or the value was refused. Nothing was sent |
 | 3 | The adapter failed. No data register was written |
 | 4 | The adapter didn't confirm a write's update, so the register may or may not have been written |
@@ -92,7 +109,10 @@ These are proved, for every chain and whatever the adapter answers.
 
 **The scan**
 - The adapter is told to update only after it has confirmed shifting all of the frame's bits, in
-  order, since that frame's capture. No frame is updated twice.
+  order, since that frame's one capture, with its test bits before them and nothing after. No frame
+  is updated twice.
+- No frame is updated, and no read is reported, unless its test bits showed a path as long as the
+  frame. After test bits that don't, nothing more is sent and no value is printed.
 - A read captures its data frame too, and no frame is dropped by connecting again.
 - A read never updates a data register, and a dry run never uses the adapter.
 - The value that's found for each device is its own part of the bits that the adapter returned, in
@@ -101,11 +121,18 @@ These are proved, for every chain and whatever the adapter answers.
   only if every id in the data frame matched.
 - If the addressed device has an id, a write first reads its first one, and goes on only if every id
   in that read matched.
-- A request that's accepted is sent once, unless it's a dry run. It exits with 0 exactly when the
-  adapter confirmed every command and every id that was read matched, and for a write that includes
-  confirming the update. If the adapter confirmed every command but an id is wrong, it exits with 1.
-  Otherwise it exits with 4 if a write's update was attempted, and with 3 if it wasn't.
+- A request that's accepted is sent once, unless it's a dry run or the read before a write stops it.
+  It exits with 0 exactly when the adapter confirmed every command, every path was right and every
+  id that was read matched, and for a write that includes confirming the update. If the adapter
+  confirmed every command but a path or an id is wrong, it exits with 1. Otherwise it exits with 4
+  if a write's update was attempted, and with 3 if it wasn't.
 - A description or a request that's refused exits with 2, and nothing is sent.
+
+**The test bits,** taking the chips together to be one shift register
+- A path that's shorter than its frame, or up to 128 bits longer, is found to have its own length,
+  whatever it holds. A line that's stuck at 0 or 1 is found to have none.
+- If such a path passes, the values that are reported are what it captured, and at the update it
+  holds exactly the frame, with no test bit left.
 
 **The serial line**
 - A capture, a shift or an update sends its own line of PROTOCOL.md, once, and connecting sends none

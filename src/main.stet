@@ -41,7 +41,7 @@ Options is cli.Cli {
   chain as "CHAIN", command as "COMMAND", port as "-p --port PATH", dry_run as "-n --dry-run"
 }
 
-const exit_wrong_identity: u8 = 1
+const exit_wrong_board: u8 = 1
 const exit_refused: u8 = 2
 const exit_adapter_failed: u8 = 3
 const exit_unconfirmed: u8 = 4
@@ -76,15 +76,20 @@ fn send(planned: Job, device: Path, baud: Baud) -> u8 {
   claim if result == 0 and planned.plan.is_write { Adapter.update(:data) returned :done }
   claim if result != 0 and result != 4 { Adapter.update(:data) never called }
 
-  // It's 0 exactly when the adapter did its part and every id matched, for a read as for a write.
-  // These are README.md's numbers, so that a slip in a constant above would show.
+  // It's 0 exactly when the adapter did its part, every path was right and every id matched, for a
+  // read as for a write. These are README.md's numbers, so that a slip in a constant above would
+  // show.
   claim if not scan.is_all_confirmed() {
     result == if Adapter.update(:data) called { 4 } else { 3 }
-  } else if every scan.exchange(_) returned outcome { outcome.ending is not :wrong_identity } {
+  } else if scan.exchange never failed
+      and every scan.exchange(_) returned outcome { outcome.ending is not :wrong_identity } {
     result == 0
   } else {
     result == 1
   }
+
+  // A run that's stopped by a wrong path, or by the adapter, prints no values.
+  claim before Console.print(_) { scan.run returned _ }
 
   outcome = scan.run(planned, device, baud) catch fault {
     return match fault {
@@ -94,6 +99,8 @@ fn send(planned: Job, device: Path, baud: Baud) -> u8 {
         exit_unconfirmed,
         "{device}: {reason}; the register may or may not have been written",
       )
+      :wrong_path(path) =>
+        complain(exit_wrong_board, "{report.wrong_path(path)}; no data register was written")
     }
   }
 
@@ -101,7 +108,7 @@ fn send(planned: Job, device: Path, baud: Baud) -> u8 {
   match outcome.ending {
     :read | :written => 0
     :wrong_identity => complain(
-      exit_wrong_identity,
+      exit_wrong_board,
       "the board doesn't match its description; no data register was written",
     )
   }

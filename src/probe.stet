@@ -12,13 +12,19 @@ const max_excess = 128
 const marker: List<Bool> = "00000101101110010110100111010011".bytes.map(digit => digit == '1')
 
 pub fn test_bits(frame_length: Size) -> List<Bool> {
-  claim result.size == marker.size + frame_length + max_excess
+  claim result == sent_before(frame_length)
 
   marker + List.filled(frame_length + max_excess, false)
 }
 
+// The same bits for claims, whose lists have no limit on their size.
+pub spec fn sent_before(frame_length: Int) -> [Bool] {
+  marker + range_list(0, frame_length + max_excess).map(_ => false)
+}
+
 // Whether these bits end with the test bits, after `length` others.
 pub spec fn shows_length(returned: [Bool], length: Int) -> Bool {
+  opaque
   0 <= length <= returned.size - marker.size
     and returned[length..length + marker.size] == marker
     and every at in length + marker.size..returned.size { not returned[at] }
@@ -43,10 +49,10 @@ spec fn left_in(held: [Bool], sent: [Bool]) -> [Bool] { (held + sent)[sent.size.
 // other, whatever it holds.
 pub proof fn measures_any_path(held: List<Bool>, frame_length: Size, length: Int) {
   require held.size <= frame_length + 128
-  claim shows_length(pushed_out(held, test_bits(frame_length)), length) == (length == held.size)
+  claim shows_length(pushed_out(held, sent_before(frame_length)), length) == (length == held.size)
 
   // Each length that's shown puts the last 1 in its own place.
-  returned = pushed_out(held, test_bits(frame_length))
+  returned = pushed_out(held, sent_before(frame_length))
   prove shows_length(returned, held.size)
   prove returned[held.size + marker.size - 1]
   prove if shows_length(returned, length) { returned[length + marker.size - 1] }
@@ -57,7 +63,7 @@ pub proof fn measures_any_path(held: List<Bool>, frame_length: Size, length: Int
 pub proof fn leaves_just_the_frame(held: List<Bool>, frame: List<Bool>) {
   require held.size <= frame.size + 128
   claim {
-    sent = test_bits(frame.size)
+    sent = sent_before(frame.size)
     if shows_length(pushed_out(held, sent), frame.size) {
       pushed_out(held, sent)[..frame.size] == held and left_in(held, sent + frame) == frame
     }

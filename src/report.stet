@@ -3,7 +3,7 @@ import unicode
 import ./chain { Field }
 import ./frame { Frame }
 import ./plan { Job, Plan, Slot }
-import ./scan { Outcome }
+import ./scan { Outcome, WrongPath }
 import ./value { Value }
 
 pub fn dry_run(job: Job) -> Text {
@@ -54,6 +54,11 @@ pub fn results(outcome: Outcome) -> Text {
   }
 
   text
+}
+
+pub fn wrong_path(path: WrongPath) -> Text {
+  found = path.found else return "no test bits came back through the {path.kind.name} path"
+  "the {path.kind.name} path has {found} bits, but the description gives {path.described}"
 }
 
 fn identity_note(slot: Slot, held: Value) -> Text {

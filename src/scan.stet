@@ -1,6 +1,7 @@
 // Sends a plan's frames through the adapter. This is the only code that pulses update.
 import ./adapter { Adapter, Baud, FrameKind, no_answer }
 import ./plan { Job, Plan }
+import ./probe
 import ./value { Value }
 
 // `plan` is the last that was sent, and `held` is what each of its registers held, before any
@@ -12,6 +13,10 @@ pub type Ending = read | written | wrong_identity
 pub type Fault =
   | not_written(reason: Text)
   | unconfirmed(reason: Text)  // The data frame's update was sent, so it may have been written.
+  | wrong_path(WrongPath)
+
+// A path that isn't as long as its frame. `found` is none if no test bits came back.
+pub data WrongPath { kind: FrameKind, found: Int?, described: Size }
 
 // Every bit that's been given to the adapter so far.
 spec fn sent_bits() -> [Bool] { Adapter.shift.calls.flat_map(call => call.args.bits) }
@@ -25,10 +30,34 @@ spec fn returned_bits() -> [Bool] {
   })
 }
 
-// Those that came back for the data frame, which follows the instruction frame.
-spec fn returned_data(plan: Plan) -> [Bool] {
+spec fn frame_of(plan: Plan, kind: FrameKind) -> [Bool] {
+  if kind is :data { plan.data.bits } else { plan.instructions.bits }
+}
+
+// What's shifted for a frame: its test bits, and then its own.
+spec fn with_test_bits(bits: [Bool]) -> [Bool] { probe.sent_before(bits.size) + bits }
+
+// What an exchange has shifted by the time that it captures this frame.
+spec fn earlier_bits(plan: Plan, kind: FrameKind) -> [Bool] {
+  if kind is :data { with_test_bits(plan.instructions.bits) } else { [] }
+}
+
+// What came back while this frame's test bits went in.
+spec fn returned_for(plan: Plan, kind: FrameKind) -> [Bool] {
   returned = returned_bits()
-  returned[min(plan.instructions.bits.size, returned.size)..]
+  start = earlier_bits(plan, kind).size
+  end = start + probe.sent_before(frame_of(plan, kind).size).size
+  if end <= returned.size { returned[start..end] } else { [] }
+}
+
+// What the data registers captured, which is the first to come out.
+spec fn returned_data(plan: Plan) -> [Bool] {
+  returned = returned_for(plan, :data)
+  returned[..min(plan.data.bits.size, returned.size)]
+}
+
+spec fn is_path_right(plan: Plan, kind: FrameKind) -> Bool {
+  probe.shows_length(returned_for(plan, kind), frame_of(plan, kind).size)
 }
 
 spec fn is_every_shift_confirmed() -> Bool {
@@ -95,13 +124,15 @@ pub fn run(job: Job, device: Path, baud: Baud) -> Outcome {
       and every at, held in result.held { held.width == result.plan.data.values[at].width }
   }
 
-  // It only fails if the adapter does.
-  claim succeeds == is_all_confirmed()
+  // It only fails if the adapter does, or for the wrong path that an exchange found.
+  claim succeeds == (is_all_confirmed() and exchange never failed)
+  claim (fails Fault.wrong_path(_)) == (is_all_confirmed() and exchange failed _)
+  claim if fails Fault.wrong_path(path) { exchange failed Fault.wrong_path(path) }
 
   // The result tells the truth about a write.
   claim if succeeds and result.ending is :written { Adapter.update(:data) returned :done }
   claim if succeeds and result.ending is not :written { Adapter.update(:data) never called }
-  claim if fails Fault.not_written(_) { Adapter.update(:data) never called }
+  claim if fails Fault.not_written(_) | Fault.wrong_path(_) { Adapter.update(:data) never called }
   claim if fails Fault.unconfirmed(_) { Adapter.update(:data) called }
 
   match Adapter.connect(device, baud) {
@@ -120,20 +151,24 @@ pub fn run(job: Job, device: Path, baud: Baud) -> Outcome {
 
 // Sends one plan's two frames.
 fn exchange(plan: Plan) -> Outcome {
-  // Update is only pulsed once the adapter has confirmed every bit of the frame.
+  // Update is only pulsed once the adapter has confirmed every bit of the frame, and no test bit
+  // has followed them.
   claim before Adapter.update(kind) {
-    is_every_shift_confirmed() and match kind {
-      :instruction => sent_bits() == plan.instructions.bits
-      :data => sent_bits() == plan.instructions.bits + plan.data.bits
-    }
+    is_every_shift_confirmed()
+      and sent_bits() == earlier_bits(plan, kind) + with_test_bits(frame_of(plan, kind))
   }
 
-  // No capture wipes out part of a frame, and each frame has begun with one.
+  // No frame is updated, and no read is reported, unless its path was as long as the frame.
+  claim before Adapter.update(kind) { is_path_right(plan, kind) }
+  claim if succeeds {
+    is_path_right(plan, :instruction) and is_path_right(plan, :data)
+  }
+
+  // No capture wipes out part of a frame, and each frame has begun with just one.
   claim before Adapter.capture(kind) {
-    match kind {
-      :instruction => sent_bits() == []
-      :data => sent_bits() == plan.instructions.bits and Adapter.update(:instruction) returned :done
-    }
+    Adapter.capture(kind) never called
+      and sent_bits() == earlier_bits(plan, kind)
+      and (kind is :instruction or Adapter.update(:instruction) returned :done)
   }
 
   claim before Adapter.update(kind) { last Adapter.capture(kind) returned :done }
@@ -169,14 +204,32 @@ fn exchange(plan: Plan) -> Outcome {
     }
   }
 
-  // It only fails if the adapter does. Otherwise both frames have gone through, even for a read.
-  claim succeeds == is_all_confirmed()
-  claim if succeeds { sent_bits() == plan.instructions.bits + plan.data.bits }
+  // It only fails if the adapter does, or a path is wrong. Otherwise both frames have gone through,
+  // even for a read.
+  claim (succeeds or fails Fault.wrong_path(_)) == is_all_confirmed()
+  claim if succeeds {
+    sent_bits() == with_test_bits(plan.instructions.bits) + with_test_bits(plan.data.bits)
+  }
+
+  // A wrong path is reported as its test bits showed it, and nothing is sent after them.
+  claim if fails Fault.wrong_path(path) {
+    path.described == frame_of(plan, path.kind).size
+      and path.found != path.described
+      and every length: Int {
+        (path.found == length) == probe.shows_length(returned_for(plan, path.kind), length)
+      }
+  }
+
+  claim if fails Fault.wrong_path(path) {
+    sent_bits() == earlier_bits(plan, path.kind) + probe.sent_before(path.described)
+      and Adapter.update(path.kind) never called
+      and (path.kind is :data or Adapter.capture(:data) never called)
+  }
 
   // The result tells the truth about a write.
   claim if succeeds and result.ending is :written { Adapter.update(:data) returned :done }
   claim if succeeds and result.ending is not :written { Adapter.update(:data) never called }
-  claim if fails Fault.not_written(_) { Adapter.update(:data) never called }
+  claim if fails Fault.not_written(_) | Fault.wrong_path(_) { Adapter.update(:data) never called }
   claim if fails Fault.unconfirmed(_) { Adapter.update(:data) called }
 
   // No update is repeated, since writing a register twice may do something twice.
@@ -185,7 +238,9 @@ fn exchange(plan: Plan) -> Outcome {
   _ = shift_frame(:instruction, plan.instructions.bits)
   if update(:instruction) is some(reason) { fail Fault.not_written(reason) }
 
+  prove returned_bits().size == earlier_bits(plan, :data).size
   returned = shift_frame(:data, plan.data.bits)
+  prove returned == returned_data(plan)
   held = List.filled_by(plan.slots.size, at => plan.data.extract(returned, at))
   for at, slot in plan.slots {
     if slot.is_wrong_identity(held[at]) { return Outcome { plan, held, ending: :wrong_identity } }
@@ -197,16 +252,32 @@ fn exchange(plan: Plan) -> Outcome {
   Outcome { plan, held, ending: :written }
 }
 
-// Captures, shifts all of the bits, and returns those that came out.
+// Captures, measures the path, and shifts all of the bits. Returns what was captured.
 fn shift_frame(kind: FrameKind, bits: [Bool]) -> List<Bool> {
   claim if succeeds {
-    sent_bits() == bits and is_every_shift_confirmed() and result.size == bits.size
+    sent_bits() == with_test_bits(bits)
+      and returned_bits().size == sent_bits().size
+      and probe.shows_length(returned_bits()[..probe.sent_before(bits.size).size], bits.size)
   }
 
-  claim if succeeds { result == returned_bits() }
+  claim if succeeds {
+    result.size == bits.size and result == returned_bits()[..bits.size]
+  }
+
   claim if succeeds { last Adapter.capture(kind) returned :done }
 
-  claim succeeds == is_all_confirmed()
+  claim if fails Fault.wrong_path(path) {
+    path.kind == kind
+      and path.described == bits.size
+      and path.found != bits.size
+      and sent_bits() == probe.sent_before(bits.size)
+      and returned_bits().size == sent_bits().size
+      and every length: Int {
+        (path.found == length) == probe.shows_length(returned_bits(), length)
+      }
+  }
+
+  claim (succeeds or fails Fault.wrong_path(_)) == is_all_confirmed()
   claim never fails Fault.unconfirmed(_)
 
   match Adapter.capture(kind) {
@@ -214,6 +285,27 @@ fn shift_frame(kind: FrameKind, bits: [Bool]) -> List<Bool> {
     :failed(reason) => fail Fault.not_written(reason)
     else => fail Fault.not_written(no_answer)
   }
+
+  returned = shift_bits(probe.test_bits(bits.size))
+  found = probe.path_length(returned)
+  if found != bits.size {
+    fail Fault.wrong_path(WrongPath { kind, found, described: bits.size })
+  }
+
+  _ = shift_bits(bits)
+  returned[..bits.size]
+}
+
+// Shifts all of the bits, and returns those that came out.
+fn shift_bits(bits: [Bool]) -> List<Bool> {
+  claim if succeeds {
+    sent_bits() == bits and is_every_shift_confirmed() and result.size == bits.size
+  }
+
+  claim if succeeds { result == returned_bits() }
+
+  claim succeeds == is_all_confirmed()
+  claim succeeds or fails Fault.not_written(_)
 
   var returned = List<Bool>()
   while returned.size < bits.size {

@@ -8,6 +8,11 @@ with Adapter = fake_board.example()
 
 fn send(planned: Job) -> Outcome { run(planned, "/dev/ttyUSB0", 115_200) }
 
+fn wrong_path_of(planned: Job) -> WrongPath? {
+  _ = send(planned) catch :wrong_path(path) { return path }
+  none
+}
+
 fn shifted_count() -> Int {
   Adapter.shift.calls.sum(call => if call.result is some(:shifted(bits)) { bits.size } else { 0 })
 }
@@ -27,12 +32,22 @@ test "a read gives each device's bits, and changes nothing" {
   expect Adapter.update(:data) never called
 }
 
+// How many bits a write of fpga.key has shifted at each update. Each frame is measured by 160 more
+// test bits than it has of its own.
+const shifted_at_updates: List<Int> = [
+  173 + 13,
+  173 + 13 + 225 + 65 + 173 + 13,
+  173 + 13 + 225 + 65 + 173 + 13 + 321 + 161,
+]
+
 test "every bit is shifted before the adapter is told to update" {
   _ = send(writing("fpga", "key", "0b{new_key}"))
-  expect Adapter.shift.calls.map(call => call.args.bits.size) == [13, 64, 1, 13, 64, 64, 33]
+  instructions: List<Int> = [64, 64, 45, 13]
+  expect Adapter.shift.calls.map(call => call.args.bits.size)
+    == instructions + [64, 64, 64, 33, 64, 1] + instructions + [64, 64, 64, 64, 64, 1, 64, 64, 33]
   expect Adapter.update.calls.map(call => call.args.kind) == [:instruction, :instruction, :data]
   expect before Adapter.update(_) {
-    shifted_count() == [13, 78 + 13, 78 + 13 + 161][Adapter.update.calls.size]
+    shifted_count() == shifted_at_updates[Adapter.update.calls.size]
   }
 
   expect key() == new_key
@@ -60,13 +75,15 @@ JammingAdapter is Adapter {
 }
 
 test "a frame that stops partway is never updated" {
-  jam = Jam.at_shift(each(1..=7), each(:failed("jammed"), :timed_out, :malformed, :canceled))
+  jam = Jam.at_shift(each(1..=23), each(:failed("jammed"), :timed_out, :malformed, :canceled))
   with Adapter = JammingAdapter { jam } {
     expect send(writing("fpga", "key", "1")) fails :not_written(_)
   }
 
   expect Adapter.update(:data) never called
-  expect before Adapter.update(_) { shifted_count() == [13, 78 + 13][Adapter.update.calls.size] }
+  expect before Adapter.update(_) {
+    shifted_count() == shifted_at_updates[Adapter.update.calls.size]
+  }
 }
 
 test "nothing is shifted after a failure to connect or to capture" {
@@ -98,7 +115,7 @@ test "a write whose update isn't confirmed is reported as such" {
   }
 }
 
-// Confirms everything, but takes `delay` over each operation that `slow` names.
+// Passes each command on to the board, but takes `delay` over each operation that `slow` names.
 type SlowAdapter { slow: Text, delay: Duration }
 
 fn SlowAdapter.work_on(self, operation: Str) {
@@ -106,32 +123,31 @@ fn SlowAdapter.work_on(self, operation: Str) {
 }
 
 SlowAdapter is Adapter {
-  fn connect(self, _device: Path, _baud: Baud) -> Adapter.connect {
+  fn connect(self, device: Path, baud: Baud) -> Adapter.connect {
     @work_on("connect")
-    :done
+    Adapter.connect(device, baud)
   }
 
-  fn capture(self, _kind: FrameKind) -> Adapter.capture {
+  fn capture(self, kind: FrameKind) -> Adapter.capture {
     @work_on("capture")
-    :done
+    Adapter.capture(kind)
   }
 
   fn shift(self, bits: [Bool]) -> Adapter.shift {
     @work_on("shift")
-    :shifted(bits)
+    Adapter.shift(bits)
   }
 
-  fn update(self, _kind: FrameKind) -> Adapter.update {
+  fn update(self, kind: FrameKind) -> Adapter.update {
     @work_on("update")
-    :done
+    Adapter.update(kind)
   }
 }
 
 test "the adapter has 5 seconds for each command, and 20 for the greeting" {
   slow = each("connect", "capture", "shift", "update")
   limit = if slow == "connect" { 20s } else { 5s }
-  chain = description.parse("device a ir 2\nregister r length 128 opcode 1")
-  planned = Job.new(chain, Request { device: "a", register: "r", new_value: "1" })
+  planned = writing("fpga", "key", "1")
   with Adapter = SlowAdapter { slow, delay: limit - 100ms } {
     expect send(planned).ending == :written
   }
@@ -175,8 +191,36 @@ test "a wrong id is noticed however far it is from the addressed device" {
 
 test "a chip that's missing from the board stops a write" {
   _ = Adapter.chips.remove(1)
-  expect send(writing("cpu", "debug", "1")).ending == :wrong_identity
-  expect Adapter.update(:data) never called
+  expect send(writing("cpu", "debug", "1")) fails :wrong_path(WrongPath {
+    kind: :instruction,
+    found: some(10),
+    described: 13,
+  })
+
+  expect Adapter.update never called
+}
+
+test "a wrong path outranks a wrong id in its frame" {
+  Adapter.chips[2].registers["001001"] = "1".repeat(31)
+  expect send(each(reading("fpga", "idcode"), writing("fpga", "control", "1"))) fails :wrong_path(
+    WrongPath { kind: :data, found: some(64), described: 65 }
+  )
+}
+
+test "a path with no chips has no bits, and one that's out of reach isn't measured" {
+  Adapter.chips[2].registers["000010"] = each("0", "1").repeat(12 + 129)
+  expect send(writing("fpga", "control", "1")) fails :wrong_path(WrongPath {
+    kind: :data,
+    found: none,
+    described: 45,
+  })
+
+  Adapter.chips = []
+  expect send(reading("fpga", "control")) fails :wrong_path(WrongPath {
+    kind: :instruction,
+    found: some(0),
+    described: 13,
+  })
 }
 
 test "whatever is lost or late, the register is old or new, and the result is true" {
@@ -188,6 +232,7 @@ test "whatever is lost or late, the register is old or new, and the result is tr
       possible = match fault {
         :not_written(_) => [old_key]
         :unconfirmed(_) => [old_key, new_key]
+        :wrong_path(_) => []  // This board is as described.
       }
     }
   })
@@ -284,7 +329,10 @@ test "on any chain, a register of another length than described stops the run" (
   Adapter.chips[ahead.size].registers[2.to_radix(2, target.ir)] = digits(held[..real_length])
   at_first = registers()
 
-  expect send(Job.new(chain, request)) fails _
+  planned = Job.new(chain, request)
+  described = planned.plan.data.bits.size
+  expect wrong_path_of(planned)
+    == WrongPath { kind: :data, found: described + real_length - target.length, described }
   expect Adapter.update(:data) never called
   expect registers() == at_first
 }
@@ -307,6 +355,8 @@ test "on any chain, an instruction register of another length than described get
   Adapter.chips = drawn.map(each_chip => each_chip.chip())
   Adapter.chips[wrong].instruction = "1".repeat(real_length)
 
-  expect send(Job.new(chain, request)) fails _
+  described = drawn.sum(each_chip => each_chip.ir)
+  expect wrong_path_of(Job.new(chain, request))
+    == WrongPath { kind: :instruction, found: described + real_length - drawn[wrong].ir, described }
   expect Adapter.update never called
 }

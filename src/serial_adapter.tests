@@ -53,7 +53,7 @@ fn write_through(adapter: concurrent fn(net.ConnId)) -> scan.Ending {
 // Answers each command as PROTOCOL.md says, after `delay` of the number that it has answered. It
 // starts with some that an earlier run left.
 fn serve(line: net.ConnId, leftovers: [Text], delay: fn(Int) -> Duration) {
-  var lines = streams.LineReader.new(100), answered = 0
+  var lines = streams.LineReader.new(100), answered = 0, path = ""
   loop {
     command: Text = if leftovers.get(answered) is some(left) {
       left
@@ -63,15 +63,25 @@ fn serve(line: net.ConnId, leftovers: [Text], delay: fn(Int) -> Duration) {
     }
 
     if tasks.sleep(delay(answered)) is not :woke { return }
-    line.add("{reply_to(command)}\n") catch _ { return }
+    line.add("{reply_to(command, edit path)}\n") catch _ { return }
     answered += 1
   }
 }
 
-fn reply_to(command: Str) -> Text {
+// `path` is what the one chip holds, starting with the bit that's next to come out.
+fn reply_to(command: Str, edit path: Text) -> Text {
   if command == "!" { return "ERROR unknown command" }
-  if command.strip_prefix("SHIFT ") is some(bits) { "OK {command} {bits}" } else { "OK {command}" }
+  if command == "CAPTURE IR" { path = "10" }
+  if command == "CAPTURE DR" { path = "0".repeat(128) }
+
+  bits = command.strip_prefix("SHIFT ") else return "OK {command}"
+  joined = path + bits
+  path = joined[bits.size..]
+  "OK {command} {joined[..bits.size]}"
 }
+
+// How many lines `write_through` sends.
+const command_count = 17
 
 // A run that's killed leaves one command unanswered, or both of the greeting's.
 const leftover_choices: List<List<Text>> = [[], ["SHIFT 1"], ["!", "HELLO 00"]]
@@ -79,10 +89,10 @@ const leftover_choices: List<List<Text>> = [[], ["SHIFT 1"], ["!", "HELLO 00"]]
 type DelayMs = Int where 0 <= it < 5000
 
 test "an adapter that answers each command within 5 seconds is never given up on" (
-  drawn: [DelayMs; 11],
+  drawn: [DelayMs; command_count + 2],
 ) {
   leftovers = each(leftover_choices)
-  delays = each([4999; 11], drawn)
+  delays = each([4999; command_count + 2], drawn)
   expect write_through(line => serve(line, leftovers, at => Duration.from_ms(delays[at])))
     == :written
 }
@@ -90,10 +100,10 @@ test "an adapter that answers each command within 5 seconds is never given up on
 const too_late = "the adapter didn't answer in time"
 
 test "an adapter that falls silent at any command is given up on after 5 seconds" {
-  silent_at = each(0..9)
-  delays = List.filled_by(9, at => if at == silent_at { 1h } else { 0s })
+  silent_at = each(0..command_count)
+  delays = List.filled_by(command_count, at => if at == silent_at { 1h } else { 0s })
   start = Clock.monotonic()
-  if silent_at == 8 {  // The data frame's update
+  if silent_at == command_count - 1 {  // The data frame's update
     expect write_through(line => serve(line, [], at => delays[at])) fails :unconfirmed(too_late)
   } else {
     expect write_through(line => serve(line, [], at => delays[at])) fails :not_written(too_late)

@@ -23,7 +23,7 @@ TCGETS2 = 0x802C542A
 KEY = 0xFEDCBA98_76543210_0F1E2D3C_4B5A6978
 
 # How many lines a write of fpga.key sends. The last is its update, after its last shift.
-KEY_LINES = 16
+KEY_LINES = 32
 
 
 class Bench:
@@ -76,6 +76,12 @@ class Bench:
         return process.returncode, Path("out").read_text(), errors
 
 
+def shifts_for(frame):
+    """The lines that PROTOCOL.md gives for a frame's test bits, and then for its own."""
+    test_bits = "00000101101110010110100111010011" + "0" * (len(frame) + 128)
+    return [f"SHIFT {piece}" for bits in [test_bits, frame] for piece in re.findall(".{1,64}", bits)]
+
+
 def stopped(reason):
     """What a run gives when a path isn't as long as its frame."""
     return 1, "", f"scanchain: {reason}; no data register was written\n"
@@ -109,10 +115,10 @@ class SerialLine(unittest.TestCase):
         self.assertEqual(bench.commands[0], "!")
         self.assertRegex(bench.commands[1], "^HELLO [0-9a-f]{16}$")
         self.assertEqual(bench.commands[2:], [
-            "CAPTURE IR", "SHIFT 0111111100100", "UPDATE IR",
-            "CAPTURE DR", f"SHIFT {'0' * 64}", "SHIFT 0",
-            "CAPTURE IR", "SHIFT 0111111010000", "UPDATE IR",
-            "CAPTURE DR", f"SHIFT {'0' * 33}110010100101", "UPDATE DR",
+            "CAPTURE IR", *shifts_for("0111111100100"), "UPDATE IR",
+            "CAPTURE DR", *shifts_for("0" * 65),
+            "CAPTURE IR", *shifts_for("0111111010000"), "UPDATE IR",
+            "CAPTURE DR", *shifts_for("0" * 33 + "110010100101"), "UPDATE DR",
         ])
         self.assertEqual(bench.baud(), 9600)
 
