@@ -51,11 +51,8 @@ pub proof fn measures_any_path(held: List<Bool>, frame_length: Size, length: Int
   require held.size <= frame_length + 128
   claim shows_length(pushed_out(held, sent_before(frame_length)), length) == (length == held.size)
 
-  // Each length that's shown puts the last 1 in its own place.
-  returned = pushed_out(held, sent_before(frame_length))
-  prove shows_length(returned, held.size)
-  prove returned[held.size + marker.size - 1]
-  prove if shows_length(returned, length) { returned[length + marker.size - 1] }
+  // It shows its own length, and any other would put the last 1 in another place.
+  prove shows_length(pushed_out(held, sent_before(frame_length)), held.size)
 }
 
 // If such a path shows the frame's length, what it captured came out first, and the frame then

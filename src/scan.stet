@@ -311,6 +311,8 @@ fn shift_bits(bits: [Bool]) -> List<Bool> {
   while returned.size < bits.size {
     // As many bits have been sent and confirmed as have come back, so none is skipped or repeated.
     invariant returned.size <= bits.size and returned == returned_bits()
+
+    // They're the first of the bits, in order.
     invariant sent_bits() == bits[..returned.size] and is_every_shift_confirmed()
 
     match Adapter.shift(bits[returned.size..].first_items(adapter.max_shift)) {
