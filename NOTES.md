@@ -21,6 +21,7 @@ None.
 10. No frame is updated, and no read is reported, unless its path was found to be as long as the
     frame.
 11. When update is pulsed, the chips hold exactly the frame, with no test bit left in them.
+    README.md gives the limits of what the test bits can find.
 
 ## Other rules
 - A name has only ASCII letters, digits, `_` and `-`, and can't start with `-`. Case matters.
