@@ -9,31 +9,45 @@ None.
 2. The bits that I extract for a device are exactly the bits that were placed for it.
 3. Update is never pulsed until every bit of the frame has been shifted.
 4. A value that's wider than its register is refused, and is never truncated.
-5. Only the register that I asked to write is written. A read writes nothing, and a dry run sends
-   nothing.
+5. Only the register that I asked to write or set is written. A read or an expect writes nothing,
+   and a dry run sends nothing.
 6. Nothing is written when an identification value in the frame differs from my description, or
-   unless the addressed chip's first id, if it has one, matched in this run.
-7. I'm never told that a write happened, or that it didn't, unless that's so.
+   unless the addressed chip's first id, if it has one, matched in this run. In a script, it has to
+   match in that same step.
+7. I'm never told that a write happened, or that it didn't, unless that's so. Codes 1 and 3 mean
+   that no step of the run wrote.
 8. The bits that are compared and decoded are the ones that the adapter returned in this run, in
    order. A read exits with 0 only if every identification value in the frame matched.
-9. A good request is carried out, unless the adapter fails, an identification value is wrong, or a
-   path isn't as long as its frame.
+9. A good request is carried out, unless the adapter fails, an identification value is wrong, a path
+   isn't as long as its frame, or it's in a script that was refused or has stopped.
 10. No frame is updated, and no read is reported, unless its path was found to be as long as the
     frame.
 11. When update is pulsed, the chips hold exactly the frame, with no test bit left in them.
     README.md gives the limits of what the test bits can find.
+12. A set changes no bit outside the fields that it names, and each of those fields gets exactly my
+    value. The other bits are written as its own data frame captured them, with no extra capture.
+13. No step is sent unless the whole script was accepted and every earlier step succeeded, and none
+    is sent twice.
+14. A run exits with 0 only if every step was done, and every expected value was there.
 
 ## Other rules
 - A name has only ASCII letters, digits, `_` and `-`, and can't start with `-`. Case matters.
 - A description is refused if it has no devices, or repeats a device's name, a register's name or
   opcode within a device, or a field's name within a register. Fields may overlap.
-- A description is UTF-8, and its lines end with LF, CR LF or a lone CR. Each counts as one line in
-  messages. It's read whole, with no limit on its size.
+- A description or a script is UTF-8, and its lines end with LF, CR LF or a lone CR. Each counts as
+  one line in messages. It's read whole, with no limit on its size.
 - A register can't have the all-ones opcode, or two `id` lines. An opcode, an id or a mask that's
   too wide is refused like any other value. A mask of 0 matches anything.
 - Zeros after 0x or 0b don't make a value too wide. A negative value is refused. Text that's no
   number at all, such as `00ff`, is refused as that, and not for its leading zero.
 - A write prints the register's old value and the new one. It doesn't read the new one back.
+- A set writes even if its fields already hold those values. It takes no whole VALUE.
+- An expect may name an identification register, and compares every bit that it names, whatever the
+  id's mask. Its message shows both values in hexadecimal, as wide as the field or the register.
+- A script opens the port and greets the adapter before its first step, even if that's a wait, and
+  keeps the port until it ends. If that fails, no heading is printed and the message names no line.
+- A wait's MS has only digits. Like a length, it may start with 0, and is still decimal.
+- A script goes on if its output can't be saved, as on a full disk, but then doesn't exit with 0.
 - When an id is wrong, what came back is still printed. A bypass bit is printed, but isn't checked.
 - Replies have no checksum. A flipped bit in a returned value isn't noticed unless it's in an id.
 - A register with an `id` line is taken to be read-only, so a write to another device updates it
