@@ -5,6 +5,11 @@ import ./value { Value }
 
 pub data FieldValue { field: Field, value: Value } where value.width == field.high - field.low + 1
 
+// Whether the field's bits of a register's value are this value's.
+pub spec fn FieldValue.is_held_by(self, whole: Value) -> Bool {
+  every position in 0..@value.width { whole.bit(@field.low + position) == @value.bit(position) }
+}
+
 pub data BadField { message: Text }
 
 // Reads words that are each FIELD=VALUE.

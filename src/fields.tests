@@ -1,4 +1,5 @@
 import ./description
+import ./samples
 
 fn setup() -> Register {
   description.parse("""
@@ -12,7 +13,7 @@ fn setup() -> Register {
     """)[0].registers[0]
 }
 
-fn parsed(line: Str) -> List<FieldValue> { parse(setup(), line.words().map(word => "{word}")) }
+fn parsed(line: Str) -> List<FieldValue> { parse(setup(), samples.words(line)) }
 
 test "reads fields in the order given, with values that are spelled as for a write" {
   expect parsed("rate=0b1_10 gain=15 on=0x0").map(given => "{given.field.name} {given.value}")

@@ -1,5 +1,7 @@
 // scanchain CHAIN read DEVICE REGISTER
 // scanchain CHAIN write DEVICE REGISTER VALUE
+// scanchain CHAIN expect DEVICE REGISTER FIELD=VALUE...
+// scanchain CHAIN expect DEVICE REGISTER VALUE
 
 // A crash after a write's update would hide that it happened.
 must only panic explicitly
@@ -36,6 +38,10 @@ data Options {
 type Command =
   | read(device: Text, register: Text)                // print a register's value
   | write(device: Text, register: Text, value: Text)  // give a register a new value
+  // check each FIELD=VALUE, or one whole VALUE
+  | expect(device: Text, register: Text, values: Words)
+
+type Words = List<Text> where it.size > 0
 
 Options is cli.Cli {
   chain as "CHAIN", command as "COMMAND", port as "-p --port PATH", dry_run as "-n --dry-run"
@@ -49,7 +55,8 @@ const exit_unconfirmed: u8 = 4
 fn Command.request(self) -> Request {
   match self {
     :read(device, register) => Request { device, register }
-    :write(device, register, value) => Request { device, register, new_value: value }
+    :write(device, register, value) => Request { device, register, action: :write(value) }
+    :expect(device, register, values) => Request { device, register, action: :expect(values) }
   }
 }
 
@@ -57,9 +64,12 @@ fn Command.request(self) -> Request {
 spec fn is_typed_request(request: Request, command: Command) -> Bool {
   match command {
     :read(device, register) =>
-      request.device == device and request.register == register and request.new_value is none
+      request.device == device and request.register == register and request.action is :read
     :write(device, register, value) =>
-      request.device == device and request.register == register and request.new_value == value
+      request.device == device and request.register == register and request.action == :write(value)
+    :expect(device, register, values) => request.device == device
+      and request.register == register
+      and request.action == :expect(values)
   }
 }
 
@@ -76,13 +86,13 @@ fn send(planned: Job, device: Path, baud: Baud) -> u8 {
   claim if result == 0 and planned.plan.is_write { Adapter.update(:data) returned :done }
   claim if result != 0 and result != 4 { Adapter.update(:data) never called }
 
-  // It's 0 exactly when the adapter did its part, every path was right and every id matched, for a
-  // read as for a write. These are README.md's numbers, so that a slip in a constant above would
+  // It's 0 exactly when the adapter did its part, every path was right, and every id and expected
+  // value matched. These are README.md's numbers, so that a slip in a constant above would
   // show.
   claim if not scan.is_all_confirmed() {
     result == if Adapter.update(:data) called { 4 } else { 3 }
   } else if scan.exchange never failed
-      and every scan.exchange(_) returned outcome { outcome.ending is not :wrong_identity } {
+      and every scan.exchange(_) returned outcome { outcome.ending is :read | :written } {
     result == 0
   } else {
     result == 1
@@ -110,6 +120,10 @@ fn send(planned: Job, device: Path, baud: Baud) -> u8 {
     :wrong_identity => complain(
       exit_wrong_board,
       "the board doesn't match its description; no data register was written",
+    )
+    :wrong_value(mismatch) => complain(
+      exit_wrong_board,
+      "{report.wrong_value(outcome.plan, mismatch)}; no data register was written",
     )
   }
 }

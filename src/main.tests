@@ -106,6 +106,25 @@ test "refuses a bad request" with scenarios {
   })
 }
 
+test "an expect's dry run is a read's" with scenarios {
+  with_tool(() => {
+    expect run_command("-n board expect fpga control {each("0x125", "mode=3 enable=1")}")
+      == run_command("-n board read fpga control")
+  })
+}
+
+test "refuses an expect whose values can't be there, or that mixes its two forms" with scenarios {
+  with_tool(() => {
+    expect run_command("-n board expect fpga control 4096")
+      == refusal("4096 doesn't fit in 12 bits")
+    expect run_command("-n board expect fpga control mode=8")
+      == refusal("mode=8 doesn't fit in 3 bits")
+    expect run_command("-n board expect fpga control {each("5 mode=2", "mode=2 5", "5 5")}")
+      == refusal("expected FIELD=VALUE, and not 5")
+    expect run_command("-n board expect fpga control").exit_code == 2
+  })
+}
+
 test "refuses a description that's missing or wrong" with scenarios {
   with_tool(() => {
     expect run_command("-n other read a r") == refusal("other: no such file or folder")

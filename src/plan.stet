@@ -1,11 +1,14 @@
 // Turns a request into the frames that carry it out, or refuses it. Nothing here sends anything.
 import u128
 import ./chain { Chain, Device, Register }
+import ./expected { Expected }
 import ./frame { Frame }
 import ./value { Value, Width }
 
-// Asks to read a register, or to write it if there's a new value.
-pub data Request { device: Text, register: Text, new_value: Text? = none }
+pub data Request { device: Text, register: Text, action: Action = :read }
+
+// What to do with a register, with the words that were typed after its name.
+pub type Action = read | write(Text) | expect(List<Text>)
 
 pub type Refusal =
   | no_such_device(device: Text)
@@ -44,12 +47,16 @@ pub type Plan {
   pub readonly slots: List<Slot>,
   pub readonly target: Size,
   pub readonly is_write: Bool,
+  pub readonly expected: Expected?,
   pub readonly instructions: Frame,
   pub readonly data: Frame,
 }
   claim @target < @slots.size
   claim @instructions.values.size == @slots.size and @data.values.size == @slots.size
   claim every at, slot in @slots { @data.values[at].width == (slot.register?.length else 1) }
+  claim if @expected is some(wanted) {
+    not @is_write and wanted.fits_in(@data.values[@target].width)
+  }
 
 pub fn Plan.new(chain: Chain, request: Request) -> Plan {
   // A good request is always accepted, and no other is.
@@ -90,8 +97,8 @@ pub fn Plan.new(chain: Chain, request: Request) -> Plan {
   }
 
   // A write carries the whole of the value that was given.
-  claim if succeeds { result.is_write == (request.new_value is not none) }
-  claim if succeeds and request.new_value is some(text) {
+  claim if succeeds { result.is_write == (request.action is :write(_)) }
+  claim if succeeds and request.action is :write(text) {
     placed = result.data.values[result.target]
     placed == Value.parse(text, placed.width)
       and value.spelled_number(text) is some(number)
@@ -105,22 +112,31 @@ pub fn Plan.new(chain: Chain, request: Request) -> Plan {
     }
   }
 
+  // An expect looks for just the values that were given, and nothing else looks for any.
+  claim if succeeds {
+    (result.expected is not none) == (request.action is :expect(_))
+  }
+
+  claim if succeeds and request.action is :expect(words) {
+    result.slots[result.target].register is some(register)
+      and result.expected is some(wanted)
+      and wanted.is_as_typed(register, words)
+  }
+
   target = chain.find_where(device => device.name == request.device)
     else fail Refusal.no_such_device(request.device)
   register = find_register(chain[target], request.register)
-  new_value: Value? = if request.new_value is some(text) {
-    value_to_write(register, text)
-  } else {
-    none
+  match request.action {
+    :read => lay_out(chain, target, register)
+    :write(text) => lay_out(chain, target, register, new_value: value_to_write(register, text))
+    :expect(words) => lay_out(chain, target, register, wanted: values_to_expect(register, words))
   }
-
-  lay_out(chain, target, register, new_value)
 }
 
 // All that a run sends. A write's own frames can't show the addressed chip's id, so a read of that
 // comes first, if the chip has one.
 pub type Job { pub readonly identity_read: Plan?, pub readonly plan: Plan }
-  claim if @identity_read is some(first) { not first.is_write }
+  claim if @identity_read is some(first) { not first.is_write and first.expected is none }
 
 pub fn Job.new(chain: Chain, request: Request) -> Job {
   claim succeeds == is_good_request(chain, request)
@@ -131,7 +147,7 @@ pub fn Job.new(chain: Chain, request: Request) -> Job {
   claim if succeeds {
     has_identity =
       chain[result.plan.target].registers.any(register => register.identity is not none)
-    (result.identity_read is not none) == (request.new_value is not none and has_identity)
+    (result.identity_read is not none) == (result.plan.is_write and has_identity)
   }
 
   claim if succeeds and result.identity_read is some(first) {
@@ -140,15 +156,22 @@ pub fn Job.new(chain: Chain, request: Request) -> Job {
 
   plan = Plan.new(chain, request)
   if plan.is_write and resting_register(chain[plan.target]) is some(register) {
-    return Job { identity_read: lay_out(chain, plan.target, register, none), plan }
+    return Job { identity_read: lay_out(chain, plan.target, register), plan }
   }
 
   Job { identity_read: none, plan }
 }
 
-fn lay_out(chain: Chain, target: Size, register: Register, new_value: Value?) -> Plan {
+fn lay_out(
+  chain: Chain,
+  target: Size,
+  register: Register,
+  new_value: Value? = none,
+  wanted: Expected? = none,
+) -> Plan {
   proved require target < chain.size
   proved require if new_value is some(written) { written.width == register.length }
+  proved require if wanted is some(values) { new_value is none and values.fits_in(register.length) }
 
   var slots = chain.map(device => Slot { device: device.name, register: resting_register(device) })
   slots[target].register = register
@@ -162,22 +185,27 @@ fn lay_out(chain: Chain, target: Size, register: Register, new_value: Value?) ->
     slots,
     target,
     is_write: new_value is not none,
+    expected: wanted,
     instructions: Frame.compose(opcodes),
     data: Frame.compose(values),
   }
 }
 
 // Whether the request names a register that can be reached, and for a write, one that can be
-// written and has room for the number.
+// written. Each number has to have room where it's meant to be.
 pub spec fn is_good_request(chain: Chain, request: Request) -> Bool {
   device = chain.first_where(candidate => candidate.name == request.device) else return false
   register =
     device.registers.first_where(candidate => candidate.name == request.register) else return false
   if device.is_bypassed { return false }
 
-  text = request.new_value else return true
-  number = value.spelled_number(text) else return false
-  register.identity is none and number < u128.pow2(register.length)
+  match request.action {
+    :read => true
+    :write(text) => register.identity is none
+      and value.spelled_number(text) is some(number)
+      and number < u128.pow2(register.length)
+    :expect(words) => expected.are_good(register, words)
+  }
 }
 
 spec fn is_laid_out(plan: Plan, at: Size, device: Device) -> Bool {
@@ -234,4 +262,8 @@ fn value_to_write(register: Register, text: Str) -> Value {
   Value.parse(text, register.length) catch reason {
     fail Refusal.bad_value(reason.explain(text, register.length))
   }
+}
+
+fn values_to_expect(register: Register, words: [Text]) -> Expected {
+  Expected.parse(register, words) catch bad { fail Refusal.bad_value(bad.message) }
 }

@@ -28,7 +28,7 @@ test "another device is bypassed if it's marked, or has no id" {
     device target ir 2
       register setting length 8 opcode 1
     """)
-  plan = Plan.new(devices, Request { device: "target", register: "setting", new_value: "1" })
+  plan = Plan.new(devices, Request { device: "target", register: "setting", action: :write("1") })
   expect shown(plan.instructions.values) == "2:0x3 2:0x3 2:0x1"
   expect shown(plan.data.values) == "1:0x0 1:0x0 8:0x01"
 }
@@ -58,7 +58,7 @@ test "only a write to a device that has an id starts with a read, and it's the t
   expect reading("fpga", each("control", "idcode")).identity_read is none
 
   devices = description.parse("device plain ir 2\nregister setting length 8 opcode 1")
-  request = Request { device: "plain", register: "setting", new_value: "1" }
+  request = Request { device: "plain", register: "setting", action: :write("1") }
   expect Job.new(devices, request).identity_read is none
 }
 

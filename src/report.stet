@@ -1,6 +1,7 @@
 // Words what the command prints.
 import unicode
 import ./chain { Field }
+import ./expected { Mismatch }
 import ./frame { Frame }
 import ./plan { Job, Plan, Slot }
 import ./scan { Outcome, WrongPath }
@@ -59,6 +60,12 @@ pub fn results(outcome: Outcome) -> Text {
 pub fn wrong_path(path: WrongPath) -> Text {
   found = path.found else return "no test bits came back through the {path.kind.name} path"
   "the {path.kind.name} path has {found} bits, but the description gives {path.described}"
+}
+
+pub fn wrong_value(plan: Plan, mismatch: Mismatch) -> Text {
+  register = plan.slots[plan.target].name()
+  name = if mismatch.field is some(field) { "{register}.{field}" } else { register }
+  "{name} is {mismatch.found}, expected {mismatch.expected}"
 }
 
 fn identity_note(slot: Slot, held: Value) -> Text {

@@ -1,7 +1,7 @@
 import ./adapter { Adapter }
 import ./description
 import ./fake_board
-import ./samples { reading, writing }
+import ./samples { expecting, reading, writing }
 
 with Adapter = fake_board.example()
 
@@ -49,7 +49,7 @@ test "a wrong id is shown beside the expected one, and nothing is said to be wri
       register idcode length 32 opcode 0x09
         id 0x0362d093
     """)
-  request = plan.Request { device: "cpu", register: "debug", new_value: "1" }
+  request = plan.Request { device: "cpu", register: "debug", action: :write("1") }
   expect printed(Job.new(chain, request)) == """
     cpu.debug was 0x400000001
     flash.(bypass) = 0x0
@@ -60,6 +60,26 @@ test "a wrong id is shown beside the expected one, and nothing is said to be wri
   Adapter.chips[0].registers["1110"] = "0".repeat(32)
   expect printed(reading("cpu", "idcode"))
     .starts_with("cpu.idcode = 0x00000000 (WRONG ID, expected 0x4ba00477 with mask 0x0fffffff)\n")
+}
+
+fn complaint(planned: Job) -> Text? {
+  outcome = scan.run(planned, "/dev/ttyUSB0", 115_200)
+  :wrong_value(mismatch) = outcome.ending else return none
+  wrong_value(outcome.plan, mismatch)
+}
+
+test "an expect names the first value that differs, in the order given" {
+  expect complaint(expecting("fpga", "control", each("0x125", "enable=1 divider=18"))) is none
+  expect complaint(expecting("fpga", "control", "0x25")) == "fpga.control is 0x125, expected 0x025"
+  expect complaint(expecting("fpga", "control", "enable=1 mode=3 divider=1"))
+    == "fpga.control.mode is 0x2, expected 0x3"
+  expect complaint(expecting("fpga", "control", "divider=1 mode=3"))
+    == "fpga.control.divider is 0x12, expected 0x01"
+}
+
+test "an expect may name an id, and compares bits that its mask leaves out" {
+  expect complaint(expecting("cpu", "idcode", "version=4"))
+    == "cpu.idcode.version is 0x5, expected 0x4"
 }
 
 test "a field can cross the middle of a 128-bit register, or fill it" {
@@ -122,7 +142,8 @@ test "any register and field is printed as the chip holds it, before and after a
   Adapter.chips = [fake_board.Chip { registers, instruction: "11" }]
   chain =
     description.parse("device d ir 2\nregister r length {length} opcode 1\nfield f {high}:{low}")
-  text = printed(Job.new(chain, plan.Request { device: "d", register: "r", new_value: new_value }))
+  text =
+    printed(Job.new(chain, plan.Request { device: "d", register: "r", action: :write(new_value) }))
 
   expect text.lines().map(line => line.words().list().join(" "))
     == ["d.r was {old_value}", old_field, "wrote {new_value} to d.r", new_field]

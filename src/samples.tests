@@ -12,5 +12,11 @@ pub fn board() -> Chain { description.parse(board_text()) }
 pub fn reading(device: Str, register: Str) -> Job { Job.new(board(), Request { device, register }) }
 
 pub fn writing(device: Str, register: Str, new_value: Str) -> Job {
-  Job.new(board(), Request { device, register, new_value })
+  Job.new(board(), Request { device, register, action: :write(new_value) })
+}
+
+pub fn words(line: Str) -> List<Text> { line.words().map(word => "{word}") }
+
+pub fn expecting(device: Str, register: Str, values: Str) -> Job {
+  Job.new(board(), Request { device, register, action: :expect(words(values)) })
 }

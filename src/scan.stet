@@ -1,5 +1,6 @@
 // Sends a plan's frames through the adapter. This is the only code that pulses update.
 import ./adapter { Adapter, Baud, FrameKind, no_answer }
+import ./expected { Mismatch }
 import ./plan { Job, Plan }
 import ./probe
 import ./value { Value }
@@ -8,7 +9,7 @@ import ./value { Value }
 // write.
 pub data Outcome { plan: Plan, held: List<Value>, ending: Ending }
 
-pub type Ending = read | written | wrong_identity
+pub type Ending = read | written | wrong_identity | wrong_value(Mismatch)
 
 pub type Fault =
   | not_written(reason: Text)
@@ -79,6 +80,14 @@ spec fn shows_every_identity(plan: Plan, returned: [Bool]) -> Bool {
       identity.is_shown_by(plan.data.extract(returned, at))
     }
   }
+}
+
+// Whether the addressed device's part of these bits has each value that the plan expects.
+spec fn shows_every_value(plan: Plan, returned: [Bool]) -> Bool {
+  returned.size == plan.data.bits.size
+    and if plan.expected is some(wanted) {
+      wanted.is_met_by(plan.data.extract(returned, plan.target))
+    }
 }
 
 pub fn run(job: Job, device: Path, baud: Baud) -> Outcome {
@@ -198,10 +207,20 @@ fn exchange(plan: Plan) -> Outcome {
   // A read or a write is called off exactly when an id is wrong, wherever it is in the chain.
   claim if succeeds {
     match result.ending {
-      :read => not plan.is_write and shows_every_identity(plan, returned_data(plan))
+      :read | :wrong_value(_) =>
+        not plan.is_write and shows_every_identity(plan, returned_data(plan))
       :written => plan.is_write and shows_every_identity(plan, returned_data(plan))
       :wrong_identity => not shows_every_identity(plan, returned_data(plan))
     }
+  }
+
+  // An expect passes only if every value was there, and is said to differ only if one wasn't.
+  claim if succeeds and result.ending is :read | :written {
+    shows_every_value(plan, returned_data(plan))
+  }
+
+  claim if succeeds and result.ending is :wrong_value(_) {
+    not shows_every_value(plan, returned_data(plan))
   }
 
   // It only fails if the adapter does, or a path is wrong. Otherwise both frames have gone through,
@@ -244,6 +263,10 @@ fn exchange(plan: Plan) -> Outcome {
   held = List.filled_by(plan.slots.size, at => plan.data.extract(returned, at))
   for at, slot in plan.slots {
     if slot.is_wrong_identity(held[at]) { return Outcome { plan, held, ending: :wrong_identity } }
+  }
+
+  if plan.expected is some(wanted) and wanted.first_mismatch(held[plan.target]) is some(mismatch) {
+    return Outcome { plan, held, ending: :wrong_value(mismatch) }
   }
 
   if not plan.is_write { return Outcome { plan, held, ending: :read } }

@@ -2,7 +2,7 @@ import sim
 import ./description
 import ./fake_board { Chip, FakeBoard }
 import ./plan { Request }
-import ./samples { reading, writing }
+import ./samples { expecting, reading, writing }
 
 with Adapter = fake_board.example()
 
@@ -174,10 +174,24 @@ test "a read checks the ids of the addressed device and of the others" {
   expect send(each(reading("fpga", "idcode"), reading("cpu", "debug"))).ending == :wrong_identity
 }
 
+test "an expect notices one wrong bit of what it names, and no other" {
+  position = each(0..12)
+  Adapter.chips[2].registers["000010"] = (0x125 ^ (1 << position)).to_radix(2, 12)
+  expect send(expecting("fpga", "control", "0x125")).ending is :wrong_value(_)
+  expect (send(expecting("fpga", "control", "enable=1 divider=0x12")).ending is :read)
+    == (1 <= position <= 3)
+  expect Adapter.update(:data) never called
+}
+
+test "a wrong id outranks a wrong value" {
+  Adapter.chips[0].registers["1110"] = "0".repeat(32)
+  expect send(expecting("fpga", "control", each("mode=2", "mode=3"))).ending == :wrong_identity
+}
+
 test "a wrong id is noticed however far it is from the addressed device" {
   target = each(0..6)
   wrong = each(0..6)
-  request = Request { device: "d{target}", register: "setting", new_value: each(none, "1") }
+  request = Request { device: "d{target}", register: "setting", action: each(:read, :write("1")) }
   drawn = DrawnChip { marking: :identified, ir: 2, length: 3, held: [false; 128] }
   chain = description.parse(List.filled_by(6, at => drawn.lines("d{at}")).join(""))
   Adapter.chips = List.filled(6, drawn.chip())
@@ -185,7 +199,7 @@ test "a wrong id is noticed however far it is from the addressed device" {
 
   // A read of another register doesn't have the addressed device's own id in its frame.
   is_called_off = send(Job.new(chain, request)).ending is :wrong_identity
-  expect is_called_off == (wrong != target or request.new_value is not none)
+  expect is_called_off == (wrong != target or request.action is :write(_))
   if is_called_off { expect Adapter.update(:data) never called }
 }
 
@@ -272,7 +286,11 @@ test "on any chain, a write changes its own register and no other" (
   drawn = ahead + [DrawnChip { ..target, marking: :identified }] + behind
   chain = description.parse(List.filled_by(drawn.size, at => drawn[at].lines("d{at}")).join(""))
   new_digits = digits(written[..target.length])
-  request = Request { device: "d{ahead.size}", register: "setting", new_value: "0b{new_digits}" }
+  request = Request {
+    device: "d{ahead.size}",
+    register: "setting",
+    action: :write("0b{new_digits}"),
+  }
 
   Adapter.chips = drawn.map(each_chip => each_chip.chip())
   var expected = registers()
@@ -296,7 +314,7 @@ test "on any chain, nothing is written if any chip that shows its id is the wron
 ) {
   drawn = ahead + [DrawnChip { ..target, marking: each(:identified, :unmarked) }] + behind
   chain = description.parse(List.filled_by(drawn.size, at => drawn[at].lines("d{at}")).join(""))
-  request = Request { device: "d{ahead.size}", register: "setting", new_value: "1" }
+  request = Request { device: "d{ahead.size}", register: "setting", action: :write("1") }
 
   identified = List.filled_by(drawn.size, at => at).filter(at => drawn[at].marking is :identified)
   if identified.is_empty() { return }
@@ -319,7 +337,11 @@ test "on any chain, a register of another length than described stops the run" (
 ) {
   drawn = ahead + [DrawnChip { ..target, marking: each(:identified, :unmarked) }] + behind
   chain = description.parse(List.filled_by(drawn.size, at => drawn[at].lines("d{at}")).join(""))
-  request = Request { device: "d{ahead.size}", register: "setting", new_value: each(none, "1") }
+  request = Request {
+    device: "d{ahead.size}",
+    register: "setting",
+    action: each(:read, :write("1")),
+  }
 
   // It's shorter than described, or up to 128 bits longer.
   real_length = each(other_length, target.length + other_length)
@@ -346,7 +368,11 @@ test "on any chain, an instruction register of another length than described get
 ) {
   drawn = ahead + [DrawnChip { ..target, marking: each(:identified, :unmarked) }] + behind
   chain = description.parse(List.filled_by(drawn.size, at => drawn[at].lines("d{at}")).join(""))
-  request = Request { device: "d{ahead.size}", register: "setting", new_value: each(none, "1") }
+  request = Request {
+    device: "d{ahead.size}",
+    register: "setting",
+    action: each(:read, :write("1")),
+  }
 
   wrong = Int(choice) % drawn.size
   real_length = each(other_length, drawn[wrong].ir + other_length)

@@ -192,6 +192,15 @@ class SerialLine(unittest.TestCase):
         self.assertIn("fpga.control was 0x125\n", output)
         self.assertNotIn("fpga.idcode", output)
 
+    def test_an_expect_sends_and_prints_what_a_read_does(self):
+        reader = Bench()
+        output = reader.run("read fpga control")[1]
+        differs = "scanchain: fpga.control.mode is 0x2, expected 0x3; no data register was written\n"
+        for values, code, errors in [("0x125", 0, ""), ("mode=2", 0, ""), ("mode=3", 1, differs)]:
+            bench = Bench()
+            self.assertEqual(bench.run(f"expect fpga control {values}"), (code, output, errors))
+            self.assertEqual(bench.commands[2:], reader.commands[2:])
+
     def test_a_register_of_another_length_is_neither_written_nor_read(self):
         for length, held, found in [
             (8, 0x25, 41), (16, 0x125, 49),
