@@ -10,6 +10,30 @@ pub spec fn FieldValue.is_held_by(self, whole: Value) -> Bool {
   every position in 0..@value.width { whole.bit(@field.low + position) == @value.bit(position) }
 }
 
+// Gives each of these fields its value.
+pub fn apply(changes: [FieldValue], held: Value) -> Value {
+  proved require are_apart(changes), fit_in(changes, held.width)
+  claim is_changed_by(changes, held, result)
+
+  var bits = held.bits()
+  for change in changes {
+    for position, bit in change.value.bits() { bits[change.field.low + position] = bit }
+  }
+
+  Value.from_bits(bits)
+}
+
+// Whether each field has exactly its value in `new`, and every other bit is as it was.
+pub spec fn is_changed_by(changes: [FieldValue], was: Value, new: Value) -> Bool {
+  new.width == was.width
+    and every change in changes { change.is_held_by(new) }
+    and every position in 0..was.width {
+      if every change in changes { position < change.field.low or position > change.field.high } {
+        new.bit(position) == was.bit(position)
+      }
+    }
+}
+
 pub data BadField { message: Text }
 
 // Reads words that are each FIELD=VALUE.

@@ -1,5 +1,6 @@
 // scanchain CHAIN read DEVICE REGISTER
 // scanchain CHAIN write DEVICE REGISTER VALUE
+// scanchain CHAIN set DEVICE REGISTER FIELD=VALUE...
 // scanchain CHAIN expect DEVICE REGISTER FIELD=VALUE...
 // scanchain CHAIN expect DEVICE REGISTER VALUE
 
@@ -38,6 +39,7 @@ data Options {
 type Command =
   | read(device: Text, register: Text)                // print a register's value
   | write(device: Text, register: Text, value: Text)  // give a register a new value
+  | set(device: Text, register: Text, fields: Words)  // change each FIELD=VALUE, and keep the rest
   // check each FIELD=VALUE, or one whole VALUE
   | expect(device: Text, register: Text, values: Words)
 
@@ -56,6 +58,7 @@ fn Command.request(self) -> Request {
   match self {
     :read(device, register) => Request { device, register }
     :write(device, register, value) => Request { device, register, action: :write(value) }
+    :set(device, register, fields) => Request { device, register, action: :set(fields) }
     :expect(device, register, values) => Request { device, register, action: :expect(values) }
   }
 }
@@ -67,6 +70,8 @@ spec fn is_typed_request(request: Request, command: Command) -> Bool {
       request.device == device and request.register == register and request.action is :read
     :write(device, register, value) =>
       request.device == device and request.register == register and request.action == :write(value)
+    :set(device, register, fields) =>
+      request.device == device and request.register == register and request.action == :set(fields)
     :expect(device, register, values) => request.device == device
       and request.register == register
       and request.action == :expect(values)

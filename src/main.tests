@@ -106,6 +106,67 @@ test "refuses a bad request" with scenarios {
   })
 }
 
+const adc_chain = """
+  device cpu ir 4
+    register idcode length 8 opcode 0xe
+      id 0x77
+  device adc ir 3
+    register part length 4 opcode 2
+      id 0x9
+      field maker 3:2
+    register setup length 10 opcode 1
+      field gain 9:6
+      field rate 3:1
+      field on 0
+      field low 1:0
+  """
+
+test "a set's dry run is a write's, with x for each bit that's kept" with scenarios {
+  with_tool(() => {
+    write_file("b.chain", adc_chain)
+    expect run_command("b.chain set adc setup rate=0b110 gain=13 --dry-run") == CommandResult {
+      stdout: """
+        instruction frame, 7 bits: 0111010
+          offset  bits  register    value
+               0     4  cpu.idcode  0xe
+               4     3  adc.part    0x2
+        data frame, 12 bits: 000000000000
+          offset  bits  register    value
+               0     8  cpu.idcode  0x00
+               8     4  adc.part    0x0
+        the write goes on only if every id above matches
+        instruction frame, 7 bits: 0111100
+          offset  bits  register    value
+               0     4  cpu.idcode  0xe
+               4     3  adc.setup   0x1
+        data frame, 18 bits: 00000000x011xx1011
+          offset  bits  register    value
+               0     8  cpu.idcode  0x00
+               8    10  adc.setup   0b1101xx110x
+        dry run: nothing was sent, and the data frame would be followed by an update
+
+        """,
+    }
+
+    // It's in binary even if no bit is kept.
+    expect run_command("-n board set fpga control divider=1 mode=0 enable=1").stdout
+      .contains("fpga.control    0b000000010001\n")
+  })
+}
+
+test "refuses a set of fields that share a bit, of an id, or of a whole value" with scenarios {
+  with_tool(() => {
+    write_file("b.chain", adc_chain)
+    expect run_command("b.chain set adc setup rate=1 low=2 --dry-run")
+      == refusal("rate and low share a bit")
+    expect run_command("b.chain set adc part maker=2 --dry-run")
+      == refusal("part is an identification register, so it can't be written")
+    expect run_command("-n b.chain set adc setup {each("5", "on=1 5")}")
+      == refusal("expected FIELD=VALUE, and not 5")
+    expect run_command("-n b.chain set adc setup").exit_code == 2
+  })
+}
+
 test "an expect's dry run is a read's" with scenarios {
   with_tool(() => {
     expect run_command("-n board expect fpga control {each("0x125", "mode=3 enable=1")}")

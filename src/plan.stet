@@ -2,13 +2,14 @@
 import u128
 import ./chain { Chain, Device, Register }
 import ./expected { Expected }
+import ./fields { FieldValue }
 import ./frame { Frame }
 import ./value { Value, Width }
 
 pub data Request { device: Text, register: Text, action: Action = :read }
 
 // What to do with a register, with the words that were typed after its name.
-pub type Action = read | write(Text) | expect(List<Text>)
+pub type Action = read | write(Text) | set(List<Text>) | expect(List<Text>)
 
 pub type Refusal =
   | no_such_device(device: Text)
@@ -43,10 +44,14 @@ fn Slot.length(self) -> Width { @register?.length else 1 }
 
 // The instruction frame makes each device select its slot's register, and the data frame then goes
 // through those registers. `target` is the position of the device that was asked for.
+//
+// A set is a write that has `changes`. Its value depends on what its data frame captures, so `data`
+// has zeros in its place, and `data_for` gives the frame to send.
 pub type Plan {
   pub readonly slots: List<Slot>,
   pub readonly target: Size,
   pub readonly is_write: Bool,
+  pub readonly changes: List<FieldValue>,
   pub readonly expected: Expected?,
   pub readonly instructions: Frame,
   pub readonly data: Frame,
@@ -54,6 +59,8 @@ pub type Plan {
   claim @target < @slots.size
   claim @instructions.values.size == @slots.size and @data.values.size == @slots.size
   claim every at, slot in @slots { @data.values[at].width == (slot.register?.length else 1) }
+  claim @is_write or @changes.is_empty()
+  claim fields.are_apart(@changes) and fields.fit_in(@changes, @data.values[@target].width)
   claim if @expected is some(wanted) {
     not @is_write and wanted.fits_in(@data.values[@target].width)
   }
@@ -97,7 +104,7 @@ pub fn Plan.new(chain: Chain, request: Request) -> Plan {
   }
 
   // A write carries the whole of the value that was given.
-  claim if succeeds { result.is_write == (request.action is :write(_)) }
+  claim if succeeds { result.is_write == (request.action is :write(_) | :set(_)) }
   claim if succeeds and request.action is :write(text) {
     placed = result.data.values[result.target]
     placed == Value.parse(text, placed.width)
@@ -108,8 +115,15 @@ pub fn Plan.new(chain: Chain, request: Request) -> Plan {
   // Apart from that value, the data frame is all zeros.
   claim if succeeds {
     every at, placed in result.data.values {
-      if at != result.target or not result.is_write { placed.number.value() == 0 }
+      if at != result.target or request.action is not :write(_) { placed.number.value() == 0 }
     }
+  }
+
+  // A set changes just the fields that were named, and nothing else changes any.
+  claim if succeeds { result.changes.is_empty() == (request.action is not :set(_)) }
+  claim if succeeds and request.action is :set(words) {
+    result.slots[result.target].register is some(register)
+      and fields.are_as_typed(result.changes, register, words)
   }
 
   // An expect looks for just the values that were given, and nothing else looks for any.
@@ -129,12 +143,46 @@ pub fn Plan.new(chain: Chain, request: Request) -> Plan {
   match request.action {
     :read => lay_out(chain, target, register)
     :write(text) => lay_out(chain, target, register, new_value: value_to_write(register, text))
+    :set(words) => lay_out(
+      chain,
+      target,
+      register,
+      new_value: Value.zeros(register.length),
+      changes: fields_to_set(register, words),
+    )
     :expect(words) => lay_out(chain, target, register, wanted: values_to_expect(register, words))
   }
 }
 
-// All that a run sends. A write's own frames can't show the addressed chip's id, so a read of that
-// comes first, if the chip has one.
+// What's shifted into the addressed register, once it has captured `held`.
+pub fn Plan.value_for(self, held: Value) -> Value {
+  proved require held.width == @data.values[@target].width
+  claim @is_value_for(held, result)
+
+  if @changes.is_empty() { @data.values[@target] } else { fields.apply(@changes, held) }
+}
+
+pub spec fn Plan.is_value_for(self, held: Value, sent: Value) -> Bool {
+  if @changes.is_empty() {
+    sent == @data.values[@target]
+  } else {
+    fields.is_changed_by(@changes, held, sent)
+  }
+}
+
+// The data frame, with that value in the addressed register's place.
+pub fn Plan.data_for(self, held: Value) -> Frame {
+  proved require held.width == @data.values[@target].width
+  claim result.values == @data.values.with_item_at(@target, @value_for(held))
+  claim result.bits.size == @data.bits.size
+
+  var values = @data.values
+  values[@target] = @value_for(held)
+  Frame.compose(values)
+}
+
+// All that a request sends. A write's own frames can't show the addressed chip's id, so a read of
+// that comes first, if the chip has one.
 pub type Job { pub readonly identity_read: Plan?, pub readonly plan: Plan }
   claim if @identity_read is some(first) { not first.is_write and first.expected is none }
 
@@ -167,10 +215,13 @@ fn lay_out(
   target: Size,
   register: Register,
   new_value: Value? = none,
+  changes: List<FieldValue> = [],
   wanted: Expected? = none,
 ) -> Plan {
   proved require target < chain.size
   proved require if new_value is some(written) { written.width == register.length }
+  proved require new_value is not none or changes.is_empty()
+  proved require fields.are_apart(changes), fields.fit_in(changes, register.length)
   proved require if wanted is some(values) { new_value is none and values.fits_in(register.length) }
 
   var slots = chain.map(device => Slot { device: device.name, register: resting_register(device) })
@@ -185,6 +236,7 @@ fn lay_out(
     slots,
     target,
     is_write: new_value is not none,
+    changes,
     expected: wanted,
     instructions: Frame.compose(opcodes),
     data: Frame.compose(values),
@@ -204,6 +256,7 @@ pub spec fn is_good_request(chain: Chain, request: Request) -> Bool {
     :write(text) => register.identity is none
       and value.spelled_number(text) is some(number)
       and number < u128.pow2(register.length)
+    :set(words) => register.identity is none and fields.are_good(register, words)
     :expect(words) => expected.are_good(register, words)
   }
 }
@@ -262,6 +315,11 @@ fn value_to_write(register: Register, text: Str) -> Value {
   Value.parse(text, register.length) catch reason {
     fail Refusal.bad_value(reason.explain(text, register.length))
   }
+}
+
+fn fields_to_set(register: Register, words: [Text]) -> List<FieldValue> {
+  if register.identity is not none { fail Refusal.read_only(register.name) }
+  fields.parse(register, words) catch bad { fail Refusal.bad_value(bad.message) }
 }
 
 fn values_to_expect(register: Register, words: [Text]) -> Expected {

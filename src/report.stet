@@ -2,6 +2,7 @@
 import unicode
 import ./chain { Field }
 import ./expected { Mismatch }
+import ./fields { FieldValue }
 import ./frame { Frame }
 import ./plan { Job, Plan, Slot }
 import ./scan { Outcome, WrongPath }
@@ -20,19 +21,35 @@ pub fn dry_run(job: Job) -> Text {
 }
 
 fn both_frames(plan: Plan) -> Text {
-  frame_layout("instruction", plan, plan.instructions) + frame_layout("data", plan, plan.data)
+  frame_layout("instruction", plan, plan.instructions, [])
+    + frame_layout("data", plan, plan.data, plan.changes)
 }
 
-fn frame_layout(title: Str, plan: Plan, shown: Frame) -> Text {
+fn frame_layout(title: Str, plan: Plan, shown: Frame, changes: [FieldValue]) -> Text {
   require shown.values.size == plan.slots.size
 
   var rows: List<List<Text>> = [["  offset", "bits", "register", "value"]]
+  var digits = ""
   for at, placed in shown.values {
-    rows.push(["{shown.offset(at)}", "{placed.width}", plan.slots[at].name(), "{placed}"])
+    (shifted, value) = if at == plan.target and not changes.is_empty() {
+      pattern = List.filled_by(placed.width, position => set_digit(changes, position))
+      (pattern.join(""), "0b" + pattern.reversed().join(""))
+    } else {
+      (frame.bits_text(placed.bits()), "{placed}")
+    }
+
+    digits.add(shifted)
+    rows.push(["{shown.offset(at)}", "{placed.width}", plan.slots[at].name(), value])
   }
 
-  "{title} frame, {shown.bits.size.with_noun("bit", "bits")}: {frame.bits_text(shown.bits)}\n"
+  "{title} frame, {shown.bits.size.with_noun("bit", "bits")}: {digits}\n"
     + unicode.format_table(rows, [:right, :right])
+}
+
+// What a set does to this bit of its register. It's x if the bit is kept.
+fn set_digit(changes: [FieldValue], position: Int) -> Text {
+  change = changes.first_where(one => one.field.low <= position <= one.field.high) else return "x"
+  if change.value.bits()[position - change.field.low] { "1" } else { "0" }
 }
 
 // Lists what each device returned, and then what was written.
@@ -45,13 +62,13 @@ pub fn results(outcome: Outcome) -> Text {
   for at, slot in plan.slots {
     held = outcome.held[at]
     was = if plan.is_write and at == plan.target { "was" } else { "=" }
-    text.add("{slot.name()} {was} {held}{identity_note(slot, held)}\n{fields(slot, held)}")
+    text.add("{slot.name()} {was} {held}{identity_note(slot, held)}\n{field_table(slot, held)}")
   }
 
   if outcome.ending is :written {
     slot = plan.slots[plan.target]
-    written = plan.data.values[plan.target]
-    text.add("wrote {written} to {slot.name()}\n{fields(slot, written)}")
+    written = plan.value_for(outcome.held[plan.target])
+    text.add("wrote {written} to {slot.name()}\n{field_table(slot, written)}")
   }
 
   text
@@ -76,7 +93,7 @@ fn identity_note(slot: Slot, held: Value) -> Text {
   " (WRONG ID, expected {identity.expected}{mask})"
 }
 
-fn fields(slot: Slot, whole: Value) -> Text {
+fn field_table(slot: Slot, whole: Value) -> Text {
   require if slot.register is some(selected) { whole.width == selected.length }
 
   register = slot.register else return ""

@@ -17,6 +17,10 @@ pub fn writing(device: Str, register: Str, new_value: Str) -> Job {
 
 pub fn words(line: Str) -> List<Text> { line.words().map(word => "{word}") }
 
+pub fn setting(device: Str, register: Str, fields: Str) -> Job {
+  Job.new(board(), Request { device, register, action: :set(words(fields)) })
+}
+
 pub fn expecting(device: Str, register: Str, values: Str) -> Job {
   Job.new(board(), Request { device, register, action: :expect(words(values)) })
 }

@@ -31,8 +31,8 @@ spec fn returned_bits() -> [Bool] {
   })
 }
 
-spec fn frame_of(plan: Plan, kind: FrameKind) -> [Bool] {
-  if kind is :data { plan.data.bits } else { plan.instructions.bits }
+spec fn length_of(plan: Plan, kind: FrameKind) -> Int {
+  if kind is :data { plan.data.bits.size } else { plan.instructions.bits.size }
 }
 
 // What's shifted for a frame: its test bits, and then its own.
@@ -47,7 +47,7 @@ spec fn earlier_bits(plan: Plan, kind: FrameKind) -> [Bool] {
 spec fn returned_for(plan: Plan, kind: FrameKind) -> [Bool] {
   returned = returned_bits()
   start = earlier_bits(plan, kind).size
-  end = start + probe.sent_before(frame_of(plan, kind).size).size
+  end = start + probe.sent_before(length_of(plan, kind)).size
   if end <= returned.size { returned[start..end] } else { [] }
 }
 
@@ -57,8 +57,22 @@ spec fn returned_data(plan: Plan) -> [Bool] {
   returned[..min(plan.data.bits.size, returned.size)]
 }
 
+// Whether all that's been shifted ends with this frame. The data frame is the one for what the
+// addressed register captured in it.
+spec fn has_shifted(plan: Plan, kind: FrameKind) -> Bool {
+  if kind is :data {
+    captured = returned_data(plan)
+    captured.size == plan.data.bits.size
+      and sent_bits()
+        == earlier_bits(plan, kind)
+          + with_test_bits(plan.data_for(plan.data.extract(captured, plan.target)).bits)
+  } else {
+    sent_bits() == with_test_bits(plan.instructions.bits)
+  }
+}
+
 spec fn is_path_right(plan: Plan, kind: FrameKind) -> Bool {
-  probe.shows_length(returned_for(plan, kind), frame_of(plan, kind).size)
+  probe.shows_length(returned_for(plan, kind), length_of(plan, kind))
 }
 
 spec fn is_every_shift_confirmed() -> Bool {
@@ -162,10 +176,7 @@ pub fn run(job: Job, device: Path, baud: Baud) -> Outcome {
 fn exchange(plan: Plan) -> Outcome {
   // Update is only pulsed once the adapter has confirmed every bit of the frame, and no test bit
   // has followed them.
-  claim before Adapter.update(kind) {
-    is_every_shift_confirmed()
-      and sent_bits() == earlier_bits(plan, kind) + with_test_bits(frame_of(plan, kind))
-  }
+  claim before Adapter.update(kind) { is_every_shift_confirmed() and has_shifted(plan, kind) }
 
   // No frame is updated, and no read is reported, unless its path was as long as the frame.
   claim before Adapter.update(kind) { is_path_right(plan, kind) }
@@ -226,13 +237,11 @@ fn exchange(plan: Plan) -> Outcome {
   // It only fails if the adapter does, or a path is wrong. Otherwise both frames have gone through,
   // even for a read.
   claim (succeeds or fails Fault.wrong_path(_)) == is_all_confirmed()
-  claim if succeeds {
-    sent_bits() == with_test_bits(plan.instructions.bits) + with_test_bits(plan.data.bits)
-  }
+  claim if succeeds { has_shifted(plan, :data) }
 
   // A wrong path is reported as its test bits showed it, and nothing is sent after them.
   claim if fails Fault.wrong_path(path) {
-    path.described == frame_of(plan, path.kind).size
+    path.described == length_of(plan, path.kind)
       and path.found != path.described
       and every length: Int {
         (path.found == length) == probe.shows_length(returned_for(plan, path.kind), length)
@@ -254,13 +263,15 @@ fn exchange(plan: Plan) -> Outcome {
   // No update is repeated, since writing a register twice may do something twice.
   claim before Adapter.update(kind) { Adapter.update(kind) never called }
 
-  _ = shift_frame(:instruction, plan.instructions.bits)
+  _ = begin_frame(:instruction, plan.instructions.bits.size)
+  _ = shift_bits(plan.instructions.bits)
   if update(:instruction) is some(reason) { fail Fault.not_written(reason) }
 
   prove returned_bits().size == earlier_bits(plan, :data).size
-  returned = shift_frame(:data, plan.data.bits)
+  returned = begin_frame(:data, plan.data.bits.size)
   prove returned == returned_data(plan)
   held = List.filled_by(plan.slots.size, at => plan.data.extract(returned, at))
+  _ = shift_bits(plan.data_for(held[plan.target]).bits)
   for at, slot in plan.slots {
     if slot.is_wrong_identity(held[at]) { return Outcome { plan, held, ending: :wrong_identity } }
   }
@@ -275,25 +286,23 @@ fn exchange(plan: Plan) -> Outcome {
   Outcome { plan, held, ending: :written }
 }
 
-// Captures, measures the path, and shifts all of the bits. Returns what was captured.
-fn shift_frame(kind: FrameKind, bits: [Bool]) -> List<Bool> {
+// Captures, and measures the path for a frame of this size. Returns what was captured.
+fn begin_frame(kind: FrameKind, size: Size) -> List<Bool> {
   claim if succeeds {
-    sent_bits() == with_test_bits(bits)
+    sent_bits() == probe.sent_before(size)
       and returned_bits().size == sent_bits().size
-      and probe.shows_length(returned_bits()[..probe.sent_before(bits.size).size], bits.size)
+      and probe.shows_length(returned_bits(), size)
   }
 
-  claim if succeeds {
-    result.size == bits.size and result == returned_bits()[..bits.size]
-  }
+  claim if succeeds { result.size == size and result == returned_bits()[..size] }
 
   claim if succeeds { last Adapter.capture(kind) returned :done }
 
   claim if fails Fault.wrong_path(path) {
     path.kind == kind
-      and path.described == bits.size
-      and path.found != bits.size
-      and sent_bits() == probe.sent_before(bits.size)
+      and path.described == size
+      and path.found != size
+      and sent_bits() == probe.sent_before(size)
       and returned_bits().size == sent_bits().size
       and every length: Int {
         (path.found == length) == probe.shows_length(returned_bits(), length)
@@ -309,14 +318,13 @@ fn shift_frame(kind: FrameKind, bits: [Bool]) -> List<Bool> {
     else => fail Fault.not_written(no_answer)
   }
 
-  returned = shift_bits(probe.test_bits(bits.size))
+  returned = shift_bits(probe.test_bits(size))
   found = probe.path_length(returned)
-  if found != bits.size {
-    fail Fault.wrong_path(WrongPath { kind, found, described: bits.size })
+  if found != size {
+    fail Fault.wrong_path(WrongPath { kind, found, described: size })
   }
 
-  _ = shift_bits(bits)
-  returned[..bits.size]
+  returned[..size]
 }
 
 // Shifts all of the bits, and returns those that came out.

@@ -2,7 +2,7 @@ import sim
 import ./description
 import ./fake_board { Chip, FakeBoard }
 import ./plan { Request }
-import ./samples { expecting, reading, writing }
+import ./samples { expecting, reading, setting, writing }
 
 with Adapter = fake_board.example()
 
@@ -300,6 +300,58 @@ test "on any chain, a write changes its own register and no other" (
   expect outcome.ending == :written
   expect outcome.held[ahead.size]
     == Value.parse("0b" + digits(target.held[..target.length]), target.length)
+  expect registers() == expected
+}
+
+test "a set keeps what its own frame captured, and not what the register held before" {
+  planned = setting("fpga", "control", "mode=7 enable=0")
+  Adapter.chips[2].registers["000010"] = 0xa51.to_radix(2, 12)
+  expect send(planned).ending == :written
+  expect Adapter.chips[2].registers["000010"] == 0xa5e.to_radix(2, 12)
+  expect Adapter.capture.calls.size == 4
+}
+
+// What a drawn set does with one bit of its register.
+type BitUse = kept | starts_field(Bool) | extends_field(Bool)
+
+test "on any chain, a set changes the bits of its fields and no others" (
+  ahead: List<DrawnChip>,
+  target: DrawnChip,
+  behind: List<DrawnChip>,
+  bit_uses: [BitUse; 128],
+) {
+  // Each named field has its lowest position, and its digits.
+  var named = List<(Int, Text)>(), new_digits = ""
+  for position, bit_use in bit_uses[..target.length] {
+    digit = match bit_use {
+      :kept => digits([target.held[target.length - 1 - position]])
+      :starts_field(bit) | :extends_field(bit) => digits([bit])
+    }
+
+    new_digits = digit + new_digits
+    if bit_use is :kept { continue }
+    if bit_use is :extends_field(_) and position > 0 and bit_uses[position - 1] is not :kept {
+      named[named.size - 1].1 = digit + named[named.size - 1].1
+    } else {
+      named.push((position, digit))
+    }
+  }
+
+  if named.is_empty() { return }
+
+  drawn = ahead + [DrawnChip { ..target, marking: :unmarked }] + behind
+  var lines = List.filled_by(drawn.size, at => drawn[at].lines("d{at}"))
+  for (low, text) in named {
+    lines[ahead.size].add("field f{low} {low + text.size - 1}:{low}\n")
+  }
+
+  words = each(named, named.reversed()).map(((low, text)) => "f{low}=0b{text}")
+  request = Request { device: "d{ahead.size}", register: "setting", action: :set(words) }
+  Adapter.chips = drawn.map(each_chip => each_chip.chip())
+  var expected = registers()
+  expected[ahead.size][2.to_radix(2, target.ir)] = new_digits
+
+  expect send(Job.new(description.parse(lines.join("")), request)).ending == :written
   expect registers() == expected
 }
 

@@ -201,6 +201,26 @@ class SerialLine(unittest.TestCase):
             self.assertEqual(bench.run(f"expect fpga control {values}"), (code, output, errors))
             self.assertEqual(bench.commands[2:], reader.commands[2:])
 
+    def test_a_set_sends_and_prints_what_a_write_of_its_result_does(self):
+        bench, writer = Bench(), Bench()
+        result = bench.run("set fpga control mode=7 enable=0")
+        self.assertEqual((result[0], bench.control()), (0, 0x12E))
+        self.assertEqual(result, writer.run("write fpga control 0x12e"))
+        self.assertEqual(bench.commands[2:], writer.commands[2:])
+        self.assertEqual(bench.pulses(), ["CAPTURE IR", "UPDATE IR", "CAPTURE DR"] * 2 + ["UPDATE DR"])
+
+        output = bench.run("read fpga control")[1]
+        self.assertEqual(bench.run("expect fpga control divider=18 mode=7"), (0, output, ""))
+        message = "scanchain: fpga.control is 0x12e, expected 0x125; no data register was written\n"
+        self.assertEqual(bench.run("expect fpga control 0x125"), (1, output, message))
+        self.assertEqual(bench.commands.count("UPDATE DR"), 1)
+
+    def test_the_wrong_chip_is_not_set(self):
+        bench = Bench()
+        bench.chips[2].registers[0x09][1] = 0x13631093
+        self.assertEqual(bench.run("set fpga control mode=7 enable=0")[0], 1)
+        self.assertEqual((bench.control(), bench.pulses()[-1]), (0x125, "CAPTURE DR"))
+
     def test_a_register_of_another_length_is_neither_written_nor_read(self):
         for length, held, found in [
             (8, 0x25, 41), (16, 0x125, 49),
