@@ -1,5 +1,6 @@
 // Reads the file that describes a chain. README.md gives its format.
 import ./chain { Chain, Device, Field, Identity, Register }
+import ./lines
 import ./value { Value, Width }
 
 pub type BadDescription = no_devices | bad_line(line_number: Int, message: Text)
@@ -17,10 +18,8 @@ data Mistake { message: Text }
 
 pub fn parse(text: Str) -> Chain {
   var devices = List<Device>()
-  with_lf_endings = text.replace("\r\n", "\n").replace("\r", "\n")
-  for index, line in with_lf_endings.trim_prefix("\u{feff}").lines() {
-    (content, _comment) = line.cut('#')
-    add_line(edit devices, content.words().list()) catch mistake {
+  for index, line in lines.of(text) {
+    add_line(edit devices, line.words().list()) catch mistake {
       fail BadDescription.bad_line(index + 1, mistake.message)
     }
   }
