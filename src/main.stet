@@ -9,17 +9,23 @@ must only panic explicitly
 
 import cli
 import io
-import system
 import ./adapter { Adapter, Baud }
 import ./description
+import ./output { complain, print }
 import ./plan { Job, Request }
 import ./report
 import ./scan
 import ./serial_adapter { SerialAdapter }
+import ./session { send }
 
 // There's no way to the adapter that goes around the claims of `scan.run` and `send`.
-claim never uses Adapter except [scan.run]
+claim never uses Adapter except [scan.connect, scan.run]
+claim never uses scan.connect except [send]
 claim never uses scan.run except [send]
+
+// Connecting makes the adapter drop a frame, so it's done once, before the first.
+claim before scan.connect(_, _) { scan.connect never called and scan.run never called }
+claim before scan.run(_) { scan.connect returned _ }
 
 // Nor is there one to the serial line that goes around those of `SerialAdapter`. The device is also
 // a file, which is only opened and locked.
@@ -49,10 +55,7 @@ Options is cli.Cli {
   chain as "CHAIN", command as "COMMAND", port as "-p --port PATH", dry_run as "-n --dry-run"
 }
 
-const exit_wrong_board: u8 = 1
 const exit_refused: u8 = 2
-const exit_adapter_failed: u8 = 3
-const exit_unconfirmed: u8 = 4
 
 fn Command.request(self) -> Request {
   match self {
@@ -78,68 +81,13 @@ spec fn is_typed_request(request: Request, command: Command) -> Bool {
   }
 }
 
-fn complain(exit_code: u8, message: Str) -> u8 {
-  io.report(exit_code, "scanchain: {system.unquoted_line(message)}")
-}
-
-fn print(text: Str) { Console.print(text.trim_suffix("\n")) }
-
-fn send(planned: Job, device: Path, baud: Baud) -> u8 {
-  claim before scan.run(sent, _, _) { scan.run never called and identical(sent, planned) }
-
-  // The exit code tells the truth about a write.
-  claim if result == 0 and planned.plan.is_write { Adapter.update(:data) returned :done }
-  claim if result != 0 and result != 4 { Adapter.update(:data) never called }
-
-  // It's 0 exactly when the adapter did its part, every path was right, and every id and expected
-  // value matched. These are README.md's numbers, so that a slip in a constant above would
-  // show.
-  claim if not scan.is_all_confirmed() {
-    result == if Adapter.update(:data) called { 4 } else { 3 }
-  } else if scan.exchange never failed
-      and every scan.exchange(_) returned outcome { outcome.ending is :read | :written } {
-    result == 0
-  } else {
-    result == 1
-  }
-
-  // A run that's stopped by a wrong path, or by the adapter, prints no values.
-  claim before Console.print(_) { scan.run returned _ }
-
-  outcome = scan.run(planned, device, baud) catch fault {
-    return match fault {
-      :not_written(reason) =>
-        complain(exit_adapter_failed, "{device}: {reason}; no data register was written")
-      :unconfirmed(reason) => complain(
-        exit_unconfirmed,
-        "{device}: {reason}; the register may or may not have been written",
-      )
-      :wrong_path(path) =>
-        complain(exit_wrong_board, "{report.wrong_path(path)}; no data register was written")
-    }
-  }
-
-  print(report.results(outcome))
-  match outcome.ending {
-    :read | :written => 0
-    :wrong_identity => complain(
-      exit_wrong_board,
-      "the board doesn't match its description; no data register was written",
-    )
-    :wrong_value(mismatch) => complain(
-      exit_wrong_board,
-      "{report.wrong_value(outcome.plan, mismatch)}; no data register was written",
-    )
-  }
-}
-
 spec fn is_dry_run() -> Bool {
   any cli.read<Options>(_, _, _, _, _) returned given { given.dry_run }
 }
 
 fn main() -> u8 {
   // A dry run doesn't touch the adapter.
-  claim before scan.run(_, _, _) {
+  claim before scan.connect(_, _) {
     any cli.read<Options>(_, _, _, _, _) returned given { not given.dry_run }
   }
 

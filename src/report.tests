@@ -5,7 +5,7 @@ import ./samples { expecting, reading, writing }
 
 with Adapter = fake_board.example()
 
-fn printed(planned: Job) -> Text { results(scan.run(planned, "/dev/ttyUSB0", 115_200)) }
+fn printed(planned: Job) -> Text { results(scan.run(planned)) }
 
 test "a read shows every device, with its fields" {
   expect printed(reading("fpga", "control")) == """
@@ -63,7 +63,7 @@ test "a wrong id is shown beside the expected one, and nothing is said to be wri
 }
 
 fn complaint(planned: Job) -> Text? {
-  outcome = scan.run(planned, "/dev/ttyUSB0", 115_200)
+  outcome = scan.run(planned)
   :wrong_value(mismatch) = outcome.ending else return none
   wrong_value(outcome.plan, mismatch)
 }

@@ -104,12 +104,24 @@ spec fn shows_every_value(plan: Plan, returned: [Bool]) -> Bool {
     }
 }
 
-pub fn run(job: Job, device: Path, baud: Baud) -> Outcome {
-  // There's no way to the chips that goes around the claims of `exchange`.
-  claim never uses Adapter except [Adapter.connect, exchange]
+// Opens the serial device, and greets the adapter.
+pub fn connect(device: Path, baud: Baud) {
+  claim never uses Adapter except [Adapter.connect]
+  claim Adapter.connect.calls.size == 1
+  claim succeeds == is_all_confirmed()
+  claim succeeds or fails Fault.not_written(_)
 
-  // Connecting makes the adapter drop a frame, so it only comes before the first.
-  claim before Adapter.connect(_, _) { Adapter.capture never called }
+  match Adapter.connect(device, baud) {
+    :done => {}
+    :failed(reason) => fail Fault.not_written(reason)
+    else => fail Fault.not_written(no_answer)
+  }
+}
+
+// Sends one request, through an adapter that's connected.
+pub fn run(job: Job) -> Outcome {
+  // There's no way to the chips that goes around the claims of `exchange`.
+  claim never uses Adapter except [exchange]
 
   // The read of the id comes first. The request follows it once, and only if every id matched.
   claim before exchange(plan) {
@@ -124,7 +136,8 @@ pub fn run(job: Job, device: Path, baud: Baud) -> Outcome {
     }
   }
 
-  // No data register is written unless the addressed chip's id, if it has one, matched in this run.
+  // No data register is written unless the addressed chip's id, if it has one, matched in this
+  // call.
   claim before Adapter.update(kind) {
     kind is :instruction
       or job.plan.is_write
@@ -157,12 +170,6 @@ pub fn run(job: Job, device: Path, baud: Baud) -> Outcome {
   claim if succeeds and result.ending is not :written { Adapter.update(:data) never called }
   claim if fails Fault.not_written(_) | Fault.wrong_path(_) { Adapter.update(:data) never called }
   claim if fails Fault.unconfirmed(_) { Adapter.update(:data) called }
-
-  match Adapter.connect(device, baud) {
-    :done => {}
-    :failed(reason) => fail Fault.not_written(reason)
-    else => fail Fault.not_written(no_answer)
-  }
 
   if job.identity_read is some(first) {
     outcome = exchange(first)

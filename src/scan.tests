@@ -6,7 +6,10 @@ import ./samples { expecting, reading, setting, writing }
 
 with Adapter = fake_board.example()
 
-fn send(planned: Job) -> Outcome { run(planned, "/dev/ttyUSB0", 115_200) }
+fn send(planned: Job) -> Outcome {
+  connect("/dev/ttyUSB0", 115_200)
+  run(planned)
+}
 
 fn wrong_path_of(planned: Job) -> WrongPath? {
   _ = send(planned) catch :wrong_path(path) { return path }

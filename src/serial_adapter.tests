@@ -46,7 +46,13 @@ fn write_through(adapter: concurrent fn(net.ConnId)) -> scan.Ending {
   chain = description.parse("device a ir 2\nregister r length 128 opcode 1")
   planned = Job.new(chain, Request { device: "a", register: "r", action: :write("1") })
   with Adapter = SerialAdapter.new() {
-    tasks.cancel_when(() => scan.run(planned, "tty", 115_200).ending, () => adapter(far))
+    tasks.cancel_when(
+      () => {
+        scan.connect("tty", 115_200)
+        scan.run(planned).ending
+      },
+      () => adapter(far),
+    )
   }
 }
 
