@@ -269,3 +269,65 @@ test "needs a port unless it's a dry run" with scenarios {
     expect result.exit_code == 2 and result.stderr.contains("--port or --dry-run is needed")
   })
 }
+
+const dac_chain = "device dac ir 2\nregister level length 6 opcode 1\nfield code 5:2\nfield on 0\n"
+
+test "a script's dry run prints each heading and that step's, and doesn't wait" with scenarios {
+  with_tool(() => {
+    write_file("b.chain", dac_chain)
+    write_file(
+      "up.steps",
+      "# Start the output.\r\nwrite dac level 0x20\r\n\r\n  set   dac level on=1  # last\n"
+        + "wait 60000\rexpect dac level code=8 on=0b1",
+    )
+
+    start = Clock.monotonic()
+    expect run_command("b.chain run up.steps --dry-run") == CommandResult {
+      stdout: """
+        line 2: write dac level 0x20
+        instruction frame, 2 bits: 10
+          offset  bits  register   value
+               0     2  dac.level  0x1
+        data frame, 6 bits: 000001
+          offset  bits  register   value
+               0     6  dac.level  0x20
+        dry run: nothing was sent, and the data frame would be followed by an update
+        line 4: set dac level on=1
+        instruction frame, 2 bits: 10
+          offset  bits  register   value
+               0     2  dac.level  0x1
+        data frame, 6 bits: 1xxxxx
+          offset  bits  register   value
+               0     6  dac.level  0bxxxxx1
+        dry run: nothing was sent, and the data frame would be followed by an update
+        line 5: wait 60000
+        line 6: expect dac level code=8 on=0b1
+        instruction frame, 2 bits: 10
+          offset  bits  register   value
+               0     2  dac.level  0x1
+        data frame, 6 bits: 000000
+          offset  bits  register   value
+               0     6  dac.level  0x00
+        dry run: nothing was sent, and the data frame would be followed by no update
+
+        """,
+    }
+
+    expect Clock.monotonic() - start < 1s
+  })
+}
+
+test "a script is refused whole, before the port is opened" with scenarios {
+  with_tool(() => {
+    command = "b.chain run up.steps {each("--port no-such-port", "--dry-run")}"
+    write_file("b.chain", dac_chain)
+    expect run_command(command) == refusal("up.steps: no such file or folder")
+    write_file("up.steps", "# To do.\n")
+    expect run_command(command) == refusal("up.steps: it has no steps")
+    write_file(
+      "up.steps",
+      "write dac level 0x20\n\nset dac level code=16\nset dac level volume=1\n",
+    )
+    expect run_command(command) == refusal("up.steps: line 3: code=16 doesn't fit in 4 bits")
+  })
+}

@@ -6,7 +6,10 @@ import ./fields { FieldValue }
 import ./frame { Frame }
 import ./plan { Job, Plan, Slot }
 import ./scan { Outcome, WrongPath }
+import ./script { Step }
 import ./value { Value }
+
+pub fn heading(step: Step) -> Text { "line {step.line_number}: {step.text}\n" }
 
 pub fn dry_run(job: Job) -> Text {
   var text = ""

@@ -22,6 +22,13 @@ pub spec fn is_good_task(chain: Chain, task: Task) -> Bool {
   if task is :send(request) { plan.is_good_request(chain, request) }
 }
 
+// Plans a step's request, which was accepted with its script.
+pub fn job(chain: Chain, request: Request) -> Job {
+  proved require plan.is_good_request(chain, request)
+
+  Job.new(chain, request) catch _ { never }
+}
+
 pub type BadScript = no_steps | bad_line(line_number: Int, message: Text)
 
 pub BadScript is Shown {

@@ -1,13 +1,18 @@
 // Uses the adapter from its greeting to the end of a run, and gives the run's exit code.
+import system { Stdout }
 import ./adapter { Adapter, Baud }
+import ./chain { Chain }
 import ./output { complain, print }
 import ./plan { Job }
 import ./report
 import ./scan { Fault }
+import ./script { Script, Step }
 
 const exit_wrong_board: u8 = 1
 const exit_adapter_failed: u8 = 3
 const exit_unconfirmed: u8 = 4
+const exit_wrong_board_after_write: u8 = 5
+const exit_adapter_failed_after_write: u8 = 6
 
 // Why a run can't go on, in words for the user.
 type Stop = wrong_board(reason: Text) | adapter_failed(reason: Text) | unconfirmed(reason: Text)
@@ -46,6 +51,83 @@ pub fn send(planned: Job, device: Path, baud: Baud) -> u8 {
   0
 }
 
+spec fn is_every_write_confirmed() -> Bool {
+  every Adapter.update(kind) returned answer { kind is :instruction or answer is :done }
+}
+
+pub fn send_script(accepted: Script, device: Path, baud: Baud) -> u8 {
+  // The steps are taken in order, once each, and none after one that failed.
+  claim never uses scan.run except [take_step]
+  claim before take_step(chain, step) {
+    take_step never failed
+      and chain == accepted.chain
+      and take_step.calls.size < accepted.steps.size
+      and step == accepted.steps[take_step.calls.size]
+  }
+
+  // It exits with 0 exactly when all of them were done.
+  claim (result == 0) == (take_step.calls.size == accepted.steps.size and take_step never failed)
+
+  // Otherwise the code says what went wrong, and tells the truth about the whole run's writes.
+  claim if not is_every_write_confirmed() {
+    result == 4
+  } else if not scan.is_all_confirmed() {
+    result == if Adapter.update(:data) called { 6 } else { 3 }
+  } else if not is_board_right() {
+    result == if Adapter.update(:data) called { 5 } else { 1 }
+  } else {
+    result == 0
+  }
+
+  scan.connect(device, baud) catch fault { return explain(stop_for(fault), device) }
+
+  var last_write: Int? = none
+  for step in accepted.steps {
+    has_written = take_step(accepted.chain, step) catch stop {
+      return explain(stop, device, step.line_number, last_write)
+    }
+
+    if has_written { last_write = step.line_number }
+  }
+
+  0
+}
+
+// Returns whether the step wrote a data register.
+fn take_step(chain: Chain, step: Step) -> Bool {
+  proved require script.is_good_task(chain, step.task)
+
+  // A request is planned as it would be alone, and sent once.
+  claim before Job.new(described, request) { described == chain and step.task == :send(request) }
+  claim before scan.run(sent) {
+    scan.run never called and last Job.new returned made and identical(made, sent)
+  }
+
+  claim if succeeds {
+    match step.task {
+      :send(_) => scan.run returned _
+      :wait(ms) => Timer.sleep(Duration.from_ms(ms)) returned :woke
+    }
+  }
+
+  print(report.heading(step))
+
+  // A run that's killed has to show how far it got. The runtime reports any output that's lost.
+  _ = Stdout.flush()
+
+  match step.task {
+    :send(request) => {
+      planned = script.job(chain, request)
+      carry_out(planned)
+      planned.plan.is_write
+    }
+    :wait(ms) => {
+      if Timer.sleep(Duration.from_ms(ms)) is not :woke { panic("nothing cancels a wait") }
+      false
+    }
+  }
+}
+
 // Sends one request, and prints what came back.
 fn carry_out(planned: Job) {
   outcome = scan.run(planned) catch fault { fail stop_for(fault) }
@@ -65,14 +147,25 @@ fn stop_for(fault: Fault) -> Stop {
   }
 }
 
-fn explain(stop: Stop, device: Path) -> u8 {
-  written = "no data register was written"
+// In a script, `line` is the step that stopped, and `last_write` is the last before it that wrote.
+fn explain(stop: Stop, device: Path, line: Int? = none, last_write: Int? = none) -> u8 {
+  (wrong_board, adapter_failed, written) = if last_write is some(number) {
+    (
+      exit_wrong_board_after_write,
+      exit_adapter_failed_after_write,
+      "the last write was on line {number}",
+    )
+  } else {
+    (exit_wrong_board, exit_adapter_failed, "no data register was written")
+  }
+
+  place = if line is some(number) { "line {number}: " } else { "" }
   match stop {
-    :wrong_board(reason) => complain(exit_wrong_board, "{reason}; {written}")
-    :adapter_failed(reason) => complain(exit_adapter_failed, "{device}: {reason}; {written}")
+    :wrong_board(reason) => complain(wrong_board, "{place}{reason}; {written}")
+    :adapter_failed(reason) => complain(adapter_failed, "{place}{device}: {reason}; {written}")
     :unconfirmed(reason) => complain(
       exit_unconfirmed,
-      "{device}: {reason}; the register may or may not have been written",
+      "{place}{device}: {reason}; the register may or may not have been written",
     )
   }
 }

@@ -25,6 +25,15 @@ KEY = 0xFEDCBA98_76543210_0F1E2D3C_4B5A6978
 # How many lines a write of fpga.key sends. The last is its update, after its last shift.
 KEY_LINES = 32
 
+BRING_UP = """\
+set fpga control enable=0
+set fpga control divider=0xa5 mode=1
+# Let it settle.
+wait 200
+expect fpga control divider=0xa5 enable=1
+write fpga key 1
+"""
+
 
 class Bench:
     """An adapter and its board. The line starts in a terminal's usual modes, with echo on."""
@@ -74,6 +83,10 @@ class Bench:
                 os.write(self.adapter_end, (answer or self.answer)(line.decode()).encode("latin-1"))
         errors = process.communicate()[1].replace(self.path, "PORT")
         return process.returncode, Path("out").read_text(), errors
+
+    def run_script(self, text, answer=None):
+        Path("up.steps").write_text(text)
+        return self.run("run up.steps", answer)
 
 
 def shifts_for(frame):
@@ -413,6 +426,52 @@ class SerialLine(unittest.TestCase):
         for arguments in ["read d0 key", "write d0 key 1"]:
             code, output, _ = Bench(chips, "long.chain").run(arguments)
             self.assertEqual((code, output.count("WRONG ID"), chips[0].registers[2][1]), (1, 1, 0))
+
+
+class Scripts(unittest.TestCase):
+    def test_stops_at_a_wrong_value_and_names_the_last_write(self):
+        bench = Bench()
+        start = time.monotonic()
+        code, output, errors = bench.run_script(BRING_UP)
+        self.assertGreaterEqual(time.monotonic() - start, 0.2)
+        self.assertEqual((code, bench.control(), bench.key()), (5, 0xA52, 0))
+        count = lambda start: sum(line.startswith(start) for line in bench.commands)
+        self.assertEqual([count("HELLO"), count("CAPTURE"), count("UPDATE DR")], [1, 10, 2])
+        self.assertEqual(re.findall(r"(?m)^line (\d+): ", output), ["1", "2", "4", "5"])
+        self.assertTrue(output.endswith("enable=1\n" + bench.run("read fpga control")[1]))
+        self.assertEqual(
+            errors,
+            "scanchain: line 5: fpga.control.enable is 0x0, expected 0x1; the last write was on line 2\n",
+        )
+
+    def test_each_step_sends_and_prints_what_it_would_alone(self):
+        script = BRING_UP.replace("enable=1", "enable=0")
+        alone, output, commands = Bench(), "", []
+        for number, line in enumerate(script.splitlines(), 1):
+            if not line.startswith("#"):
+                output += f"line {number}: {line}\n"
+            if not line.startswith(("#", "wait")):
+                alone.commands = []
+                output += alone.run(line)[1]
+                commands += alone.commands[2:]
+
+        bench = Bench()
+        self.assertEqual(bench.run_script(script), (0, output, ""))
+        self.assertEqual((bench.commands[2:], bench.control(), bench.key()), (commands, 0xA52, 1))
+
+    def test_an_error_from_the_adapter_says_what_was_written(self):
+        for command, nth, code, line, ending, control in [
+            ("CAPTURE IR", 1, 3, 1, "no data register was written", 0x125),
+            ("CAPTURE IR", 3, 6, 2, "the last write was on line 1", 0x124),
+            ("UPDATE DR", 2, 4, 2, "the register may or may not have been written", 0x124),
+        ]:
+            bench = Bench()
+            is_due = lambda: bench.commands.count(command) == nth
+            answer = lambda sent: "ERROR no power\n" if is_due() else bench.answer(sent)
+            message = f'scanchain: line {line}: PORT: the adapter refused "{command}": no power; {ending}\n'
+            self.assertEqual(bench.run_script(BRING_UP, answer)[::2], (code, message))
+            self.assertEqual((bench.commands[-1], bench.control()), (command, control))
+            self.assertEqual(bench.commands.count(command), nth)
 
 
 unittest.main()
