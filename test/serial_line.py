@@ -71,16 +71,20 @@ class Bench:
                 command, stdout=out, stderr=subprocess.PIPE, text=True, start_new_session=True
             )
 
+    def serve(self, answer=None):
+        """Answers the commands that have arrived."""
+        if select.select([self.adapter_end], [], [], 0.001)[0]:
+            self.unread += os.read(self.adapter_end, 4096)
+        *lines, self.unread = self.unread.split(b"\n")
+        for line in lines:
+            self.commands.append(line.decode())
+            os.write(self.adapter_end, (answer or self.answer)(line.decode()).encode("latin-1"))
+
     def run(self, arguments, answer=None):
         """Serves one run to its end, and returns its exit code, output and errors."""
         process = self.start(arguments)
         while process.poll() is None:
-            if select.select([self.adapter_end], [], [], 0.001)[0]:
-                self.unread += os.read(self.adapter_end, 4096)
-            *lines, self.unread = self.unread.split(b"\n")
-            for line in lines:
-                self.commands.append(line.decode())
-                os.write(self.adapter_end, (answer or self.answer)(line.decode()).encode("latin-1"))
+            self.serve(answer)
         errors = process.communicate()[1].replace(self.path, "PORT")
         return process.returncode, Path("out").read_text(), errors
 
@@ -472,6 +476,37 @@ class Scripts(unittest.TestCase):
             self.assertEqual(bench.run_script(BRING_UP, answer)[::2], (code, message))
             self.assertEqual((bench.commands[-1], bench.control()), (command, control))
             self.assertEqual(bench.commands.count(command), nth)
+
+    def test_a_killed_run_shows_how_far_it_got_and_kept_its_port(self):
+        bench, read = Bench(), Bench().run("read fpga control")[1]
+        Path("up.steps").write_text("read fpga control\nwait 60000\nwrite fpga key 1\n")
+        process = bench.start("run up.steps")
+        deadline = time.monotonic() + 30
+        while "line 2" not in Path("out").read_text() and time.monotonic() < deadline:
+            bench.serve()
+
+        # No other run can come between two steps.
+        command = [os.environ["PROGRAM"], bench.chain, "write", "fpga", "key", "2", "-p", bench.path]
+        rival = subprocess.run(command, capture_output=True, text=True)
+        process.kill()
+        process.communicate()
+        self.assertEqual(
+            Path("out").read_text(), f"line 1: read fpga control\n{read}line 2: wait 60000\n"
+        )
+        self.assertEqual((rival.returncode, bench.key()), (3, 0))
+        self.assertIn("another program is using it", rival.stderr)
+
+    def test_a_heading_is_out_before_its_step_sends_anything(self):
+        bench = Bench()
+        seen = []
+
+        def answer(line):
+            if line == "CAPTURE IR":
+                seen.append(Path("out").read_text().splitlines()[-1])
+            return bench.answer(line)
+
+        self.assertEqual(bench.run_script("read cpu debug\nread fpga key", answer)[0], 0)
+        self.assertEqual(seen, ["line 1: read cpu debug", "line 2: read fpga key"])
 
 
 unittest.main()

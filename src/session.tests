@@ -1,0 +1,125 @@
+import sim
+import system { FakeStdout }
+import ./adapter { FrameKind }
+import ./description
+import ./fake_board
+import ./samples
+
+with Adapter = fake_board.example(), Stdout, Console = FakeStdout.new()
+
+fn run(text: Str) -> u8 {
+  send_script(script.parse(samples.board(), text), "tty", 115_200)
+}
+
+fn control() -> Text { Adapter.chips[2].registers["000010"] }
+
+fn message() -> Text { Log.line.calls.map(call => "{call.args.s}").join("\n") }
+
+fn headings() -> List<Text> {
+  Stdout.out.utf8_lossy().lines().filter(line => line.starts_with("line ")).map(line => "{line}")
+}
+
+test "a port that can't be opened is no step's failure" {
+  Adapter.connect.answer_next(:failed("jammed"))
+  expect run("wait 1\nwrite fpga control 1") == 3
+  expect message() == "scanchain: tty: jammed; no data register was written"
+  expect Stdout.out.is_empty() and Adapter.capture never called
+}
+
+test "a wait takes its time, and adds nothing to its heading" {
+  start = Clock.monotonic()
+  expect run("wait 60000\nwait 1") == 0
+  expect 60001ms <= Clock.monotonic() - start < 60100ms
+  expect Stdout.out.utf8_lossy() == "line 1: wait 60000\nline 2: wait 1\n"
+}
+
+test "a wrong id or path after a write names that write" {
+  (id, reason) = each(
+    ("1".repeat(32), "the board doesn't match its description"),
+    ("1".repeat(31), "the data path has 64 bits, but the description gives 65"),
+  )
+
+  // It's the chip's second id, so only the step that reads it can find it wrong.
+  Adapter.chips[2].registers["001010"] = id
+  chain = description.parse(samples.board_text() + "register user length 32 opcode 0xa\nid 0\n")
+  steps = "write fpga control 1\nread fpga control\nread fpga user\nwrite fpga control 2"
+  expect send_script(script.parse(chain, steps), "tty", 115_200) == 5
+  expect message() == "scanchain: line 3: {reason}; the last write was on line 1"
+  expect control() == 1.to_radix(2, 12)
+}
+
+// With so few values, an expect often finds its own.
+type Small = Int where 0 <= it <= 2
+type DrawnStep = comment | wait | read | write(Small) | set_mode(Small) | expect_mode(Small)
+
+table DrawnStep.line(self) -> Text {
+  :comment           => "# Nothing"
+  :wait              => "wait 5"
+  :read              => "read fpga control"
+  :write(mode)       => "write fpga control {0xff0 + 2 * mode}"
+  :set_mode(mode)    => "set fpga control mode={mode}"
+  :expect_mode(mode) => "expect fpga control mode={mode}"
+}
+
+test "any script does what a plain model does" (drawn: List<DrawnStep>) {
+  steps = drawn + [:read]
+  var held = 0x125, writes = List<Int>(), started = List<Text>(), code: u8 = 0, complaint = ""
+  for at, step in steps {
+    if step is not :comment { started.push("line {at + 1}: {step.line()}") }
+    if step is :write(mode) { held = 0xff0 + 2 * mode }
+    if step is :set_mode(mode) { held = (held & 0xff1) + 2 * mode }
+    if step is :write(_) | :set_mode(_) { writes.push(at + 1) }
+    if step is :expect_mode(mode) and held / 2 % 8 != mode {
+      code = if writes.is_empty() { 1 } else { 5 }
+      complaint =
+        "scanchain: line {at + 1}: fpga.control.mode is 0x{held / 2 % 8}, expected 0x{mode}; "
+          + (writes.last().map(line => "the last write was on line {line}")
+            else "no data register was written")
+      break
+    }
+  }
+
+  expect run(steps.map(step => step.line()).join("\n")) == code
+  expect message() == complaint and headings() == started
+  expect control() == held.to_radix(2, 12)
+  expect Adapter.update(:data).calls.size == writes.size and Adapter.connect.calls.size == 1
+}
+
+// Passes each command on to the board, unless the simulation has it answer with an error.
+type FlakyAdapter {}
+
+FlakyAdapter is Adapter {
+  fn connect(self, device: Path, baud: Baud) -> Adapter.connect { Adapter.connect(device, baud) }
+
+  fn capture(self, kind: FrameKind) -> Adapter.capture {
+    if sim.should_fail("capture") { :failed("jammed") } else { Adapter.capture(kind) }
+  }
+
+  fn shift(self, bits: [Bool]) -> Adapter.shift {
+    if sim.should_fail("shift") { :failed("jammed") } else { Adapter.shift(bits) }
+  }
+
+  fn update(self, kind: FrameKind) -> Adapter.update {
+    if sim.should_fail("update") { :failed("jammed") } else { Adapter.update(kind) }
+  }
+}
+
+test "whatever is refused, lost or late, the exit code and the message are true of the board" {
+  var code: u8 = 0
+  simulate(() => {
+    with Adapter = FlakyAdapter {} {
+      code = run("write fpga control 1\nexpect fpga control 1\nset fpga control mode=1")
+    }
+  })
+
+  possible: List<Int> = match code {
+    0 => [3]
+    3 => [0x125]
+    4 => if message().contains("line 1: ") { [0x125, 1] } else { [1, 3] }
+    6 => [1]
+    else => []
+  }
+
+  expect possible.any(held => control() == held.to_radix(2, 12))
+  if code == 6 { expect message().ends_with("; the last write was on line 1") }
+}
