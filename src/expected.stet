@@ -63,12 +63,27 @@ pub fn Expected.first_mismatch(self, held: Value) -> Mismatch? {
   proved require @fits_in(held.width)
   claim (result is none) == @is_met_by(held)
 
+  // It's the first field that differs, in the order given.
+  claim if result is some(mismatch) and self is :fields(given) {
+    any at, one in given {
+      mismatch.field == one.field.name
+        and mismatch.expected == one.value
+        and mismatch.found == one.field.extract(held)
+        and not one.is_held_by(held)
+        and every earlier in 0..at { given[earlier].is_held_by(held) }
+    }
+  }
+
   match self {
     :whole(expected) => if held != expected {
       return Mismatch { field: none, found: held, expected }
     }
     :fields(given) => for one in given {
       found = one.field.extract(held)
+      prove if one.is_held_by(held) { found == one.value } by {
+        value.bits_settle_a_value(found, one.value)
+      }
+
       if found != one.value {
         return Mismatch { field: one.field.name, found, expected: one.value }
       }

@@ -15,12 +15,27 @@ pub fn apply(changes: [FieldValue], held: Value) -> Value {
   proved require are_apart(changes), fit_in(changes, held.width)
   claim is_changed_by(changes, held, result)
 
-  var bits = held.bits()
-  for change in changes {
-    for position, bit in change.value.bits() { bits[change.field.low + position] = bit }
+  var changed = held
+  for at, change in changes {
+    invariant is_changed_by(changes[..at], held, changed)
+
+    changed = change.put_in(changed)
   }
 
-  Value.from_bits(bits)
+  changed
+}
+
+fn FieldValue.put_in(self, whole: Value) -> Value {
+  proved require @field.high < whole.width
+  claim result.width == whole.width and @is_held_by(result)
+  claim every position in 0..whole.width {
+    if position < @field.low or position > @field.high {
+      result.bit(position) == whole.bit(position)
+    }
+  }
+
+  bits = whole.bits()
+  Value.from_bits(bits[..@field.low] + @value.bits() + bits[@field.high + 1..])
 }
 
 // Whether each field has exactly its value in `new`, and every other bit is as it was.

@@ -218,11 +218,12 @@ fn lay_out(
   changes: List<FieldValue> = [],
   wanted: Expected? = none,
 ) -> Plan {
-  proved require target < chain.size
+  proved require target < chain.size, register.opcode.width == chain[target].instruction_length
   proved require if new_value is some(written) { written.width == register.length }
   proved require new_value is not none or changes.is_empty()
   proved require fields.are_apart(changes), fields.fit_in(changes, register.length)
   proved require if wanted is some(values) { new_value is none and values.fits_in(register.length) }
+  claim result.instructions.bits.size == chain.sum(device => device.instruction_length)
 
   var slots = chain.map(device => Slot { device: device.name, register: resting_register(device) })
   slots[target].register = register

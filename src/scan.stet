@@ -87,6 +87,16 @@ pub spec fn is_all_confirmed() -> Bool {
     and every Adapter.update(_) returned answer { answer is :done }
 }
 
+pub spec fn is_every_write_confirmed() -> Bool {
+  every Adapter.update(kind) returned answer { kind is :instruction or answer is :done }
+}
+
+// Whether every path was right, and every id and expected value matched.
+pub spec fn is_board_right() -> Bool {
+  exchange never failed
+    and every exchange(_) returned outcome { outcome.ending is :read | :written }
+}
+
 // Whether each id in the plan matches its device's part of these bits.
 spec fn shows_every_identity(plan: Plan, returned: [Bool]) -> Bool {
   returned.size == plan.data.bits.size and every at, slot in plan.slots {
@@ -155,6 +165,11 @@ pub fn run(job: Job) -> Outcome {
     result.ending is :wrong_identity or identical(result.plan, job.plan)
   }
 
+  claim if succeeds { is_board_right() == (result.ending is :read | :written) }
+  claim if succeeds and result.ending is :read | :written {
+    (result.ending is :written) == job.plan.is_write
+  }
+
   claim if succeeds {
     result.held.size == result.plan.slots.size
       and every at, held in result.held { held.width == result.plan.data.values[at].width }
@@ -169,7 +184,7 @@ pub fn run(job: Job) -> Outcome {
   claim if succeeds and result.ending is :written { Adapter.update(:data) returned :done }
   claim if succeeds and result.ending is not :written { Adapter.update(:data) never called }
   claim if fails Fault.not_written(_) | Fault.wrong_path(_) { Adapter.update(:data) never called }
-  claim if fails Fault.unconfirmed(_) { Adapter.update(:data) called }
+  claim if fails Fault.unconfirmed(_) { not is_every_write_confirmed() }
 
   if job.identity_read is some(first) {
     outcome = exchange(first)
@@ -265,7 +280,7 @@ fn exchange(plan: Plan) -> Outcome {
   claim if succeeds and result.ending is :written { Adapter.update(:data) returned :done }
   claim if succeeds and result.ending is not :written { Adapter.update(:data) never called }
   claim if fails Fault.not_written(_) | Fault.wrong_path(_) { Adapter.update(:data) never called }
-  claim if fails Fault.unconfirmed(_) { Adapter.update(:data) called }
+  claim if fails Fault.unconfirmed(_) { not is_every_write_confirmed() }
 
   // No update is repeated, since writing a register twice may do something twice.
   claim before Adapter.update(kind) { Adapter.update(kind) never called }
@@ -278,7 +293,12 @@ fn exchange(plan: Plan) -> Outcome {
   returned = begin_frame(:data, plan.data.bits.size)
   prove returned == returned_data(plan)
   held = List.filled_by(plan.slots.size, at => plan.data.extract(returned, at))
+  spec measured = returned_for(plan, :data)
+  prove probe.shows_length(measured, plan.data.bits.size)
   _ = shift_bits(plan.data_for(held[plan.target]).bits)
+  prove returned_for(plan, :data) == measured
+  prove returned == returned_data(plan)
+  prove has_shifted(plan, :data)
   for at, slot in plan.slots {
     if slot.is_wrong_identity(held[at]) { return Outcome { plan, held, ending: :wrong_identity } }
   }

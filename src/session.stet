@@ -5,7 +5,7 @@ import ./chain { Chain }
 import ./output { complain, print }
 import ./plan { Job }
 import ./report
-import ./scan { Fault }
+import ./scan { Fault, is_all_confirmed, is_board_right, is_every_write_confirmed }
 import ./script { Script, Step }
 
 const exit_wrong_board: u8 = 1
@@ -17,12 +17,6 @@ const exit_adapter_failed_after_write: u8 = 6
 // Why a run can't go on, in words for the user.
 type Stop = wrong_board(reason: Text) | adapter_failed(reason: Text) | unconfirmed(reason: Text)
 
-// Whether every path was right, and every id and expected value matched.
-spec fn is_board_right() -> Bool {
-  scan.exchange never failed
-    and every scan.exchange(_) returned outcome { outcome.ending is :read | :written }
-}
-
 pub fn send(planned: Job, device: Path, baud: Baud) -> u8 {
   claim before scan.run(sent) { scan.run never called and identical(sent, planned) }
 
@@ -32,7 +26,7 @@ pub fn send(planned: Job, device: Path, baud: Baud) -> u8 {
 
   // It's 0 exactly when the adapter did its part and the board was right. These are README.md's
   // numbers, so that a slip in a constant above would show.
-  claim if not scan.is_all_confirmed() {
+  claim if not is_all_confirmed() {
     result == if Adapter.update(:data) called { 4 } else { 3 }
   } else if is_board_right() {
     result == 0
@@ -51,10 +45,6 @@ pub fn send(planned: Job, device: Path, baud: Baud) -> u8 {
   0
 }
 
-spec fn is_every_write_confirmed() -> Bool {
-  every Adapter.update(kind) returned answer { kind is :instruction or answer is :done }
-}
-
 pub fn send_script(accepted: Script, device: Path, baud: Baud) -> u8 {
   // The steps are taken in order, once each, and none after one that failed.
   claim never uses scan.run except [take_step]
@@ -71,7 +61,7 @@ pub fn send_script(accepted: Script, device: Path, baud: Baud) -> u8 {
   // Otherwise the code says what went wrong, and tells the truth about the whole run's writes.
   claim if not is_every_write_confirmed() {
     result == 4
-  } else if not scan.is_all_confirmed() {
+  } else if not is_all_confirmed() {
     result == if Adapter.update(:data) called { 6 } else { 3 }
   } else if not is_board_right() {
     result == if Adapter.update(:data) called { 5 } else { 1 }
@@ -82,7 +72,11 @@ pub fn send_script(accepted: Script, device: Path, baud: Baud) -> u8 {
   scan.connect(device, baud) catch fault { return explain(stop_for(fault), device) }
 
   var last_write: Int? = none
-  for step in accepted.steps {
+  for at, step in accepted.steps {
+    invariant take_step.calls.size == at and take_step never failed
+    invariant is_all_confirmed() and is_board_right()
+    invariant (last_write is not none) == (Adapter.update(:data) called)
+
     has_written = take_step(accepted.chain, step) catch stop {
       return explain(stop, device, step.line_number, last_write)
     }
@@ -109,6 +103,12 @@ fn take_step(chain: Chain, step: Step) -> Bool {
       :wait(ms) => Timer.sleep(Duration.from_ms(ms)) returned :woke
     }
   }
+
+  claim succeeds == (is_all_confirmed() and is_board_right())
+  claim if succeeds { result == (Adapter.update(:data) called) }
+  claim (fails Stop.unconfirmed(_)) == not is_every_write_confirmed()
+  claim (fails Stop.wrong_board(_)) == (is_all_confirmed() and not is_board_right())
+  claim if fails Stop.wrong_board(_) | Stop.adapter_failed(_) { Adapter.update(:data) never called }
 
   print(report.heading(step))
 

@@ -26,6 +26,18 @@ test "a port that can't be opened is no step's failure" {
   expect Stdout.out.is_empty() and Adapter.capture never called
 }
 
+test "an error from the adapter before any write stops the run with 3" {
+  match each(0..3) {
+    0 => Adapter.capture.answer_next(:failed("jammed"))
+    1 => Adapter.shift.answer_next(:failed("jammed"))
+    else => Adapter.update.answer_next(:failed("jammed"))
+  }
+
+  expect run("wait 1\nwrite fpga control 1\nwrite fpga control 2") == 3
+  expect message() == "scanchain: line 2: tty: jammed; no data register was written"
+  expect Adapter.capture.calls.size == 1 and headings().size == 2
+}
+
 test "a wait takes its time, and adds nothing to its heading" {
   start = Clock.monotonic()
   expect run("wait 60000\nwait 1") == 0
