@@ -17,6 +17,7 @@ pub fn apply(changes: [FieldValue], held: Value) -> Value {
 
   var changed = held
   for at, change in changes {
+    // The fields are apart, so this change leaves the earlier ones as they are.
     invariant is_changed_by(changes[..at], held, changed)
 
     changed = change.put_in(changed)

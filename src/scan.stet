@@ -272,7 +272,10 @@ fn exchange(plan: Plan) -> Outcome {
 
   claim if fails Fault.wrong_path(path) {
     sent_bits() == earlier_bits(plan, path.kind) + probe.sent_before(path.described)
-      and Adapter.update(path.kind) never called
+  }
+
+  claim if fails Fault.wrong_path(path) {
+    Adapter.update(path.kind) never called
       and (path.kind is :data or Adapter.capture(:data) never called)
   }
 
@@ -289,16 +292,21 @@ fn exchange(plan: Plan) -> Outcome {
   _ = shift_bits(plan.instructions.bits)
   if update(:instruction) is some(reason) { fail Fault.not_written(reason) }
 
+  // All that has gone either way so far belongs to the instruction frame.
+  prove Adapter.update(:data) never called
   prove returned_bits().size == earlier_bits(plan, :data).size
   returned = begin_frame(:data, plan.data.bits.size)
   prove returned == returned_data(plan)
   held = List.filled_by(plan.slots.size, at => plan.data.extract(returned, at))
+
+  // The frame's own bits don't change what came back for its test bits.
   spec measured = returned_for(plan, :data)
   prove probe.shows_length(measured, plan.data.bits.size)
   _ = shift_bits(plan.data_for(held[plan.target]).bits)
   prove returned_for(plan, :data) == measured
   prove returned == returned_data(plan)
   prove has_shifted(plan, :data)
+
   for at, slot in plan.slots {
     if slot.is_wrong_identity(held[at]) { return Outcome { plan, held, ending: :wrong_identity } }
   }
@@ -338,6 +346,7 @@ fn begin_frame(kind: FrameKind, size: Size) -> List<Bool> {
 
   claim (succeeds or fails Fault.wrong_path(_)) == is_all_confirmed()
   claim never fails Fault.unconfirmed(_)
+  claim if kind is :instruction { Adapter.capture(:data) never called }
 
   match Adapter.capture(kind) {
     :done => {}
