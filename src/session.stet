@@ -130,6 +130,9 @@ fn take_step(chain: Chain, step: Step) -> Bool {
 
 // Sends one request, and prints what came back.
 fn carry_out(planned: Job) {
+  // A step that's stopped by a wrong path, or by the adapter, prints no values either.
+  claim before Console.print(_) { scan.run returned _ }
+
   outcome = scan.run(planned) catch fault { fail stop_for(fault) }
   print(report.results(outcome))
   match outcome.ending {
