@@ -12,4 +12,15 @@ done > long.chain
 grep -q '^data frame, 640,000 bits: 0*$' out
 grep -q '^  *639872  *128  d5000.idcode ' out
 
+# A script that's far longer than any bring-up, with the most fields that a set can name.
+{
+  echo "device d ir 2"
+  echo "register r length 128 opcode 1"
+  seq 0 127 | sed 's/.*/field f& &/'
+} > fields.chain
+yes "set d r $(seq -s ' ' -f 'f%g=1' 0 127)" | head -n 2000 > long.steps
+
+"$PROGRAM" fields.chain run long.steps --dry-run > out
+test "$(grep -c '^data frame, 128 bits: 1*$' out)" = 2000
+
 "$PROGRAM" --help | grep -q usage
