@@ -24,6 +24,8 @@ the time that both lines take on the wire.
 - A run starts with the line `!`, which spoils any half of a line that an earlier run left, and
   then `HELLO` with a random token. The tool ignores whatever comes before the reply to that.
   It waits 5 seconds for each of those lines, and 20 in all.
+- A script's steps all follow one `HELLO`. The line is idle during a `wait`, and after a read that
+  leaves a data frame with no update.
 
 After each capture the tool shifts test bits, to measure the path. They're the 32 bits
 `00000101101110010110100111010011`, and then 128 more zeros than the frame has bits. The frame's own

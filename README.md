@@ -4,8 +4,12 @@ Reads or writes a register of one chip on a daisy-chained test line. It composes
 the whole chain, sends it through an adapter on a serial device, checks the identification values
 that come back, and prints each device's bits with their fields decoded.
 
-    scanchain CHAIN read DEVICE REGISTER          --port PATH [--baud N]
-    scanchain CHAIN write DEVICE REGISTER VALUE   --port PATH [--baud N]
+    scanchain CHAIN read DEVICE REGISTER                    --port PATH [--baud N]
+    scanchain CHAIN write DEVICE REGISTER VALUE             --port PATH [--baud N]
+    scanchain CHAIN set DEVICE REGISTER FIELD=VALUE...      --port PATH [--baud N]
+    scanchain CHAIN expect DEVICE REGISTER FIELD=VALUE...   --port PATH [--baud N]
+    scanchain CHAIN expect DEVICE REGISTER VALUE            --port PATH [--baud N]
+    scanchain CHAIN run SCRIPT                              --port PATH [--baud N]
 
 With `--dry-run` it prints the frames and sends nothing, and needs no port. The speed is 115200 baud
 unless you give another. A value is written as `165`, `0xa5` or `0b1010_0101`. One such as `0010`,
@@ -21,6 +25,7 @@ with a leading zero and no `0x` or `0b`, is refused, here and as an opcode, an i
     sleep 1
     tmp/main examples/board.chain write fpga control 0xa53 --port tmp/adapter
     tmp/main examples/board.chain read fpga control --port tmp/adapter
+    tmp/main examples/board.chain run examples/bring-up.steps --port tmp/adapter
     kill $!
 
 The read prints:
@@ -34,6 +39,47 @@ The read prints:
       divider  [11:4]  0xa5  165
       mode     [3:1]   0x1     1
       enable   [0]     0x1     1
+
+## Setting and checking fields
+`set` changes the fields that it names, and keeps every other bit as its data frame captured it. It
+sends and prints just what a `write` of the resulting value would, with no extra capture. An
+identification register is refused. Its dry run has an `x` for each kept bit, as in
+`0bxxxxxxxx011x`.
+
+**Whatever came back is written back,** even a status bit, or one that was damaged on its way. If
+that would do harm, name that bit's field too, or use `write`.
+
+`expect` sends and prints just what `read` would. If a value differs, it exits with 1 and names the
+first that does, in the order given. A wrong id outranks that.
+
+    scanchain: fpga.control.mode is 0x2, expected 0x3; no data register was written
+
+Both refuse an unknown field, a value that's too wide for its field, two fields that share a bit, a
+field that's named twice, and a whole VALUE that's given with fields.
+
+## Scripts
+`run` carries out a file's steps in order, and opens the port and greets the adapter once. A line is
+a `read`, `write`, `set` or `expect` without options, or `wait MS`, which pauses for at least that
+many milliseconds, from 1 to 60000 in decimal. Comments, spacing, blank lines and line endings are
+as in a description. This is [examples/bring-up.steps](examples/bring-up.steps):
+
+    # Bring up the fpga of board.chain.
+    expect cpu idcode part=0xba00
+    set fpga control enable=0
+    set fpga control divider=0xa5 mode=1
+    wait 200  # Let it settle.
+    set fpga control enable=1
+    expect fpga control 0xa53
+
+- The whole script is checked first. If a line is refused, the message names the first such line,
+  and nothing is sent or printed. A script with no steps is refused too.
+- Before each step it prints a heading, such as `line 5: wait 200`. The step then sends and prints
+  just what it would alone. Output appears as the run goes, so a killed run shows how far it got.
+- A dry run prints each heading and that step's dry run, and doesn't wait.
+- The first step that fails stops the run, and earlier writes stay. Its message names its line, and
+  the last line that wrote:
+
+      scanchain: line 7: fpga.control is 0xa52, expected 0xa53; the last write was on line 6
 
 ## Describing a chain
 List the devices in order, **starting with the one nearest TDO**, as in
@@ -56,6 +102,8 @@ The data frame then goes through those registers, and is all zeros apart from a 
 written. Frames are printed in the order that they're shifted: the first device first, and its
 least significant bit first.
 
+Here and below, a `set` counts as a write, and an `expect` as a read.
+
 The data frame is followed by an update only for a write, and only if every identification value in
 it matched. The addressed device's own isn't in that frame, so if it has an identification register,
 a write begins by reading its first one, just as `read` would. If any id in that read is wrong, the
@@ -66,8 +114,8 @@ took the value.
 
 Ahead of each frame, test bits measure the path through the chips. They're no part of the frame, and
 a dry run doesn't show them. If the path isn't as long as the frame, that frame gets no update, and
-the run stops with nothing on standard output, even if an id is wrong too. It says one of these, of
-the instruction path or the data path. The second is what a line that's stuck at 0 or 1 gives.
+the run stops without printing that request's values, even if an id is wrong too. It says one of
+these, of the instruction path or the data path. A line that's stuck at 0 or 1 gives the second.
 
     scanchain: the data path has 41 bits, but the description gives 45; no data register was written
     scanchain: no test bits came back through the instruction path; no data register was written
@@ -84,10 +132,12 @@ These checks have limits:
 | Exit code | Meaning |
 |-|-|
 | 0 | Done |
-| 1 | An identification value is wrong, or a path isn't as long as its frame. No data register was written |
-| 2 | The command line, the description or the value was refused. Nothing was sent |
+| 1 | An identification value or an expected value is wrong, or a path isn't as long as its frame. No data register was written |
+| 2 | The command line, the description, the script or a value was refused. Nothing was sent |
 | 3 | The adapter failed. No data register was written |
 | 4 | The adapter didn't confirm a write's update, so the register may or may not have been written |
+| 5 | As for 1, but an earlier step of the script has written |
+| 6 | As for 3, but an earlier step of the script has written |
 
 Any other code, as when the run is killed or its output is lost, doesn't say whether it wrote.
 
@@ -100,12 +150,16 @@ These are proved, for every chain and whatever the adapter answers.
 - Extracting a device's bits from a composed frame gives exactly the value that was placed for it.
   A value's bits are its binary digits, with the least significant first.
 - A typed number is refused as too wide exactly when it doesn't fit its register, even one beyond
-  128 bits, and otherwise goes into the frame whole. The rest of the data frame is zeros.
+  128 bits, and otherwise goes into the frame whole. The rest of the data frame is zeros, apart
+  from the bits that a set keeps.
 - A value with a leading zero and no `0x` or `0b` is refused, and is never read as decimal.
 - A request is accepted exactly when it names a register of a device that isn't marked as bypassed,
-  and for a write, when that isn't an identification register and the value is a number that fits.
+  and for a write, when that isn't an identification register. Each value has to be a number that
+  fits, and any fields have to be that register's, with no bit shared.
 - The addressed device is told to select the named register. Every other device is told to select
   its first identification register, or bypass if it's marked so or has none.
+- A set gives each field that it names exactly the typed value. Every other bit of the register is
+  as the adapter returned it from that data frame's one capture.
 
 **The scan**
 - The adapter is told to update only after it has confirmed shifting all of the frame's bits, in
@@ -121,12 +175,23 @@ These are proved, for every chain and whatever the adapter answers.
   only if every id in the data frame matched.
 - If the addressed device has an id, a write first reads its first one, and goes on only if every id
   in that read matched.
-- A request that's accepted is sent once, unless it's a dry run or the read before a write stops it.
-  It exits with 0 exactly when the adapter confirmed every command, every path was right and every
-  id that was read matched, and for a write that includes confirming the update. If the adapter
-  confirmed every command but a path or an id is wrong, it exits with 1. Otherwise it exits with 4
-  if a write's update was attempted, and with 3 if it wasn't.
-- A description or a request that's refused exits with 2, and nothing is sent.
+- An expect whose ids match passes exactly when every typed value is in the bits that came back.
+- A lone request that's accepted is sent once, unless it's a dry run, the adapter fails, or a wrong
+  path or the read before a write stops it. It exits with 0 exactly when the adapter confirmed every
+  command, every path was right, and every id that was read and every expected value matched. For a
+  write that includes confirming the update. If the adapter confirmed every command but a path, an
+  id or a value is wrong, it exits with 1. Otherwise it exits with 4 if a write's update was
+  attempted, and with 3 if it wasn't.
+- A description, a request or a script that's refused exits with 2, and nothing is sent.
+
+**A script**
+- Nothing is sent, and no heading is printed, until the script has been accepted, and then every
+  request in it is one that would be accepted alone.
+- It connects once. Its steps are taken in order, none twice, and none after one that failed. Each
+  request is planned and sent as it would be alone, and each wait sleeps for its time.
+- It exits with 0 exactly when every step was done, with every id and expected value there.
+- It exits with 4 exactly when a write's update wasn't confirmed. Any other failure of the adapter
+  gives 3, and a wrong path, id or value gives 1. Those are 6 and 5 exactly when a step has written.
 
 **The test bits,** taking the chips together to be one shift register
 - A path that's shorter than its frame, or up to 128 bits longer, is found to have its own length,
@@ -142,13 +207,15 @@ These are proved, for every chain and whatever the adapter answers.
   three operations write to the line.
 
 No index, sum or `require` in this program's own code can fail. That leaves out the libraries and
-running out of memory. Two things are checked at run time, and would stop the run: that a port was
-given, and that the adapter was connected before it's used.
+running out of memory. Three things are checked at run time, and would stop the run: that a port was
+given, that the adapter was connected before it's used, and that a wait wasn't cut short.
 
-The proofs start from the parsed command line and description, and stop at whole lines of the
+The proofs start from the parsed command line, description and steps, and stop at whole lines of the
 protocol and at the values to print. So these are only tested:
-- Reading the command line and the description, including that a good one is accepted.
-- The printed text, with each number's hexadecimal and decimal digits.
+- Reading the command line, the description and the script, including that a good one is accepted,
+  and that each of a script's lines becomes the step that it spells.
+- The printed text, with each number's hexadecimal and decimal digits, a dry run's `x`, and the
+  field and the lines that a message names. So is that output appears as a run goes.
 - Opening the named port, its speed and framing, and its lock against a second run.
 - Turning lines into bytes and back, the time limits, and that the HELLO token is new each time,
   which keeps an earlier run's replies from passing for this one's.

@@ -9,6 +9,7 @@ import struct
 import subprocess
 import sys
 import termios
+import textwrap
 import time
 import tty
 import unittest
@@ -224,7 +225,8 @@ class SerialLine(unittest.TestCase):
         self.assertEqual((result[0], bench.control()), (0, 0x12E))
         self.assertEqual(result, writer.run("write fpga control 0x12e"))
         self.assertEqual(bench.commands[2:], writer.commands[2:])
-        self.assertEqual(bench.pulses(), ["CAPTURE IR", "UPDATE IR", "CAPTURE DR"] * 2 + ["UPDATE DR"])
+        both_frames = ["CAPTURE IR", "UPDATE IR", "CAPTURE DR"]
+        self.assertEqual(bench.pulses(), both_frames * 2 + ["UPDATE DR"])
 
         output = bench.run("read fpga control")[1]
         self.assertEqual(bench.run("expect fpga control divider=18 mode=7"), (0, output, ""))
@@ -445,7 +447,8 @@ class Scripts(unittest.TestCase):
         self.assertTrue(output.endswith("enable=1\n" + bench.run("read fpga control")[1]))
         self.assertEqual(
             errors,
-            "scanchain: line 5: fpga.control.enable is 0x0, expected 0x1; the last write was on line 2\n",
+            "scanchain: line 5: fpga.control.enable is 0x0, expected 0x1; "
+            "the last write was on line 2\n",
         )
 
     def test_each_step_sends_and_prints_what_it_would_alone(self):
@@ -463,6 +466,12 @@ class Scripts(unittest.TestCase):
         self.assertEqual(bench.run_script(script), (0, output, ""))
         self.assertEqual((bench.commands[2:], bench.control(), bench.key()), (commands, 0xA52, 1))
 
+    def test_the_readmes_script_runs_as_shown(self):
+        script = (EXAMPLES / "bring-up.steps").read_text()
+        self.assertIn(textwrap.indent(script, "    "), (EXAMPLES.parent / "README.md").read_text())
+        bench = Bench()
+        self.assertEqual((bench.run_script(script)[::2], bench.control()), ((0, ""), 0xA53))
+
     def test_an_error_from_the_adapter_says_what_was_written(self):
         for command, nth, code, line, ending, control in [
             ("CAPTURE IR", 1, 3, 1, "no data register was written", 0x125),
@@ -472,7 +481,8 @@ class Scripts(unittest.TestCase):
             bench = Bench()
             is_due = lambda: bench.commands.count(command) == nth
             answer = lambda sent: "ERROR no power\n" if is_due() else bench.answer(sent)
-            message = f'scanchain: line {line}: PORT: the adapter refused "{command}": no power; {ending}\n'
+            reason = f'the adapter refused "{command}": no power'
+            message = f"scanchain: line {line}: PORT: {reason}; {ending}\n"
             self.assertEqual(bench.run_script(BRING_UP, answer)[::2], (code, message))
             self.assertEqual((bench.commands[-1], bench.control()), (command, control))
             self.assertEqual(bench.commands.count(command), nth)
@@ -486,8 +496,8 @@ class Scripts(unittest.TestCase):
             bench.serve()
 
         # No other run can come between two steps.
-        command = [os.environ["PROGRAM"], bench.chain, "write", "fpga", "key", "2", "-p", bench.path]
-        rival = subprocess.run(command, capture_output=True, text=True)
+        command = [os.environ["PROGRAM"], bench.chain, "write", "fpga", "key", "2"]
+        rival = subprocess.run([*command, "--port", bench.path], capture_output=True, text=True)
         process.kill()
         process.communicate()
         self.assertEqual(
