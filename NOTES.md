@@ -1,14 +1,20 @@
 # Notes
 
 ## Open questions
-None.
+- What should a nudge do if its result is below 0, or too wide for its field? The ticket doesn't
+  say. By rule 4 it's refused, and neither wraps nor stops at the field's limit. None of that set's
+  fields is written. It exits with 1, or with 5 after a script's earlier write, and not with 2,
+  since frames have been sent.
+- How should `trim` be nudged down, if its register also has a field named `trim-`? Today it can't
+  be. `trim-=1` has always set `trim-` to 1, and by rule 16 it still does.
 
 ## Rules that must always hold
 1. A frame is exactly as long as the selected registers together, with one bit for each bypassed
    device.
 2. The bits that I extract for a device are exactly the bits that were placed for it.
 3. Update is never pulsed until every bit of the frame has been shifted.
-4. A value that's wider than its register is refused, and is never truncated.
+4. A value that's wider than its register is refused, and is never truncated. So is a nudge's
+   result that doesn't fit its field.
 5. Only the register that I asked to write or set is written. A read or an expect writes nothing,
    and a dry run sends nothing.
 6. Nothing is written when an identification value in the frame differs from my description, or
@@ -19,16 +25,20 @@ None.
 8. The bits that are compared and decoded are the ones that the adapter returned in this run, in
    order. A read exits with 0 only if every identification value in the frame matched.
 9. A good request is carried out, unless the adapter fails, an identification value is wrong, a path
-   isn't as long as its frame, or it's in a script that was refused or has stopped.
+   isn't as long as its frame, a nudge's result doesn't fit its field, or it's in a script that was
+   refused or has stopped.
 10. No frame is updated, and no read is reported, unless its path was found to be as long as the
     frame.
 11. When update is pulsed, the chips hold exactly the frame, with no test bit left in them.
     README.md gives the limits of what the test bits can find.
 12. A set changes no bit outside the fields that it names, and each of those fields gets exactly my
-    value. The other bits are written as its own data frame captured them, with no extra capture.
+    value, or my nudge's result. The other bits are written as its own data frame captured them,
+    with no extra capture.
 13. No step is sent unless the whole script was accepted and every earlier step succeeded, and none
     is sent twice.
 14. A run exits with 0 only if every step was done, and every expected value was there.
+15. A nudge is applied once, to the value that the same step captured.
+16. Every request and script that was accepted before there were nudges does just what it did.
 
 ## Other rules
 - A name has only ASCII letters, digits, `_` and `-`, and can't start with `-`. Case matters.
@@ -42,6 +52,8 @@ None.
   number at all, such as `00ff`, is refused as that, and not for its leading zero.
 - A write prints the register's old value and the new one. It doesn't read the new one back.
 - A set writes even if its fields already hold those values. It takes no whole VALUE.
+- A set whose nudge doesn't fit still shifts a whole data frame, with the register's captured value
+  in it, and sends no update. It prints what came back, as for a wrong id.
 - An expect may name an identification register, and compares every bit that it names, whatever the
   id's mask. Its message shows both values in hexadecimal, as wide as the field or the register.
 - A script opens the port and greets the adapter before its first step, even if that's a wait, and
