@@ -31,6 +31,24 @@ pub fn Value.ones(width: Width) -> Value {
   Value { width, number: u128.max_value.shr(max_width - width) }
 }
 
+// Returns none if the sum needs more than this value's width.
+pub fn Value.checked_add(self, other: Value) -> Value? {
+  spec sum = @number.value() + other.number.value()
+  claim (result is none) == (sum >= u128.pow2(@width))
+  claim if result is some(value) { value.number.value() == sum and value.width == @width }
+
+  Value.of(try @number.checked_add(other.number), @width)
+}
+
+// Returns none if the difference is below 0.
+pub fn Value.checked_sub(self, other: Value) -> Value? {
+  spec difference = @number.value() - other.number.value()
+  claim (result is none) == (difference < 0)
+  claim if result is some(value) { value.number.value() == difference and value.width == @width }
+
+  Value.of(try @number.checked_sub(other.number), @width)
+}
+
 fn has_bit_set(number: U128, position: Int) -> Bool {
   require 0 <= position < max_width
   claim never panics

@@ -25,6 +25,23 @@ test "a number beyond 128 bits doesn't wrap around" {
   expect Value.parse("0x1_00000000_00000000_00000000_00000001", 8) fails :too_wide
 }
 
+test "at every width, a sum or a difference reaches the limit and never passes it" {
+  width = each(1..=128)
+  (zero, one, largest) = (Value.zeros(width), Value.parse("1", width), Value.ones(width))
+  next_largest = Value.parse("0b" + "1".repeat(width - 1) + "0", width)
+  expect next_largest.checked_add(one) == largest and largest.checked_add(zero) == largest
+  expect largest.checked_sub(one) == next_largest and largest.checked_sub(largest) == zero
+  expect largest.checked_add(one) is none and largest.checked_add(largest) is none
+  expect zero.checked_sub(one) is none and next_largest.checked_sub(largest) is none
+}
+
+test "a sum carries past 64 bits, and a difference borrows from there" {
+  (below, above) =
+    (Value.parse("0xffffffff_ffffffff", 65), Value.parse("0x1_00000000_00000002", 65))
+  expect below.checked_add(Value.parse("3", 65)) == above
+  expect above.checked_sub(Value.parse("3", 65)) == below
+}
+
 test "leading zeros don't count toward the width" {
   expect Value.parse("0x" + "0".repeat(100) + "1", 1) == Value.ones(1)
 }
