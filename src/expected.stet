@@ -24,13 +24,20 @@ pub fn Expected.parse(register: Register, words: [Text]) -> Expected {
     return :whole(whole)
   }
 
-  :fields(fields.parse(register, words))
+  given = fields.parse(register, words)
+  if given.find_where(one => one.operator is not :assign) is some(at) {
+    fail BadField { message: "expected FIELD=VALUE, and not {words[at]}" }
+  }
+
+  :fields(given)
 }
 
 spec fn is_whole(words: [Text]) -> Bool { words.size == 1 and not words[0].has('=') }
 
 pub spec fn are_good(register: Register, words: [Text]) -> Bool {
-  if not is_whole(words) { return fields.are_good(register, words) }
+  if not is_whole(words) {
+    return fields.are_good(register, words) and fields.have_no_nudge(register, words)
+  }
 
   value.spelled_number(words[0]) is some(number) and number < u128.pow2(register.length)
 }

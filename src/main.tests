@@ -167,6 +167,38 @@ test "refuses a set of fields that share a bit, of an id, or of a whole value" w
   })
 }
 
+test "a set's dry run has ? for each bit that's nudged" with scenarios {
+  with_tool(() => {
+    write_file("b.chain", adc_chain)
+    expect run_command("b.chain set adc setup gain+=2 on=1 rate-=0x1 --dry-run") == CommandResult {
+      stdout: """
+        instruction frame, 7 bits: 0111010
+          offset  bits  register    value
+               0     4  cpu.idcode  0xe
+               4     3  adc.part    0x2
+        data frame, 12 bits: 000000000000
+          offset  bits  register    value
+               0     8  cpu.idcode  0x00
+               8     4  adc.part    0x0
+        the write goes on only if every id above matches
+        instruction frame, 7 bits: 0111100
+          offset  bits  register    value
+               0     4  cpu.idcode  0xe
+               4     3  adc.setup   0x1
+        data frame, 18 bits: 000000001???xx????
+          offset  bits  register    value
+               0     8  cpu.idcode  0x00
+               8    10  adc.setup   0b????xx???1
+        dry run: nothing was sent, and the data frame would be followed by an update
+
+        """,
+    }
+
+    expect run_command("-n board set fpga control divider+=3 enable=0").stdout
+      .contains("fpga.control    0b????????xxx0\n")
+  })
+}
+
 test "an expect's dry run is a read's" with scenarios {
   with_tool(() => {
     expect run_command("-n board expect fpga control {each("0x125", "mode=3 enable=1")}")
@@ -329,5 +361,62 @@ test "a script is refused whole, before the port is opened" with scenarios {
       "write dac level 0x20\n\nset dac level code=16\nset dac level volume=1\n",
     )
     expect run_command(command) == refusal("up.steps: line 3: code=16 doesn't fit in 4 bits")
+  })
+}
+
+test "a script's dry run has ? for a nudge, even of 0" with scenarios {
+  with_tool(() => {
+    write_file("b.chain", dac_chain)
+    write_file(
+      "trim.steps",
+      "set dac level code-=0b11  # a little lower\nwait 50\nset dac level on+=0 code=12\n",
+    )
+
+    expect run_command("b.chain run trim.steps --dry-run") == CommandResult {
+      stdout: """
+        line 1: set dac level code-=0b11
+        instruction frame, 2 bits: 10
+          offset  bits  register   value
+               0     2  dac.level  0x1
+        data frame, 6 bits: xx????
+          offset  bits  register   value
+               0     6  dac.level  0b????xx
+        dry run: nothing was sent, and the data frame would be followed by an update
+        line 2: wait 50
+        line 3: set dac level on+=0 code=12
+        instruction frame, 2 bits: 10
+          offset  bits  register   value
+               0     2  dac.level  0x1
+        data frame, 6 bits: ?x0011
+          offset  bits  register   value
+               0     6  dac.level  0b1100x?
+        dry run: nothing was sent, and the data frame would be followed by an update
+
+        """,
+    }
+  })
+}
+
+test "refuses a nudge of a field that shares a bit, or that's named twice" with scenarios {
+  with_tool(() => {
+    write_file("b.chain", adc_chain)
+    expect run_command("b.chain set adc setup rate+=1 low=2 --dry-run")
+      == refusal("rate and low share a bit")
+
+    write_file("b.chain", dac_chain)
+    write_file("trim.steps", "set dac level code+=1\nset dac level code+=2 code-=1\n")
+    expect run_command("b.chain run trim.steps --port no-such-port")
+      == refusal("trim.steps: line 2: code is named twice")
+  })
+}
+
+test "an expect refuses a nudge, but takes a field whose name ends with a dash" with scenarios {
+  with_tool(() => {
+    write_file("b.chain", dac_chain + "field on- 1\n")
+    nudge = each("code+=1", "code-=0")
+    expect run_command("b.chain expect dac level {each("", "on=1 ")}{nudge} --dry-run")
+      == refusal("expected FIELD=VALUE, and not {nudge}")
+    expect run_command("-n b.chain expect dac level on-=1")
+      == run_command("-n b.chain read dac level")
   })
 }

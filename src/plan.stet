@@ -154,19 +154,24 @@ pub fn Plan.new(chain: Chain, request: Request) -> Plan {
   }
 }
 
-// What's shifted into the addressed register, once it has captured `held`.
+// What's shifted into the addressed register, once it has captured `held`. A set whose nudge
+// doesn't fit gets no update, and has no new value, so it shifts `held` back in.
 pub fn Plan.value_for(self, held: Value) -> Value {
   proved require held.width == @data.values[@target].width
   claim @is_value_for(held, result)
 
-  if @changes.is_empty() { @data.values[@target] } else { fields.apply(@changes, held) }
+  if @changes.is_empty() { return @data.values[@target] }
+  if fields.first_out_of_range(@changes, held) is not none { return held }
+  fields.apply(@changes, held)
 }
 
 pub spec fn Plan.is_value_for(self, held: Value, sent: Value) -> Bool {
   if @changes.is_empty() {
     sent == @data.values[@target]
-  } else {
+  } else if fields.stay_in_range(@changes, held) {
     fields.is_changed_by(@changes, held, sent)
+  } else {
+    sent == held
   }
 }
 

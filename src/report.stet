@@ -2,7 +2,7 @@
 import unicode
 import ./chain { Field }
 import ./expected { Mismatch }
-import ./fields { FieldValue }
+import ./fields { FieldValue, OutOfRange }
 import ./frame { Frame }
 import ./plan { Job, Plan, Slot }
 import ./scan { Outcome, WrongPath }
@@ -49,9 +49,10 @@ fn frame_layout(title: Str, plan: Plan, shown: Frame, changes: [FieldValue]) -> 
     + unicode.format_table(rows, [:right, :right])
 }
 
-// What a set does to this bit of its register. It's x if the bit is kept.
+// What a set does to this bit of its register. It's x if the bit is kept, and ? if it's nudged.
 fn set_digit(changes: [FieldValue], position: Int) -> Text {
   change = changes.first_where(one => one.field.low <= position <= one.field.high) else return "x"
+  if change.operator is not :assign { return "?" }
   if change.value.bits()[position - change.field.low] { "1" } else { "0" }
 }
 
@@ -86,6 +87,17 @@ pub fn wrong_value(plan: Plan, mismatch: Mismatch) -> Text {
   register = plan.slots[plan.target].name()
   name = if mismatch.field is some(field) { "{register}.{field}" } else { register }
   "{name} is {mismatch.found}, expected {mismatch.expected}"
+}
+
+pub fn out_of_range(plan: Plan, refused: OutOfRange) -> Text {
+  nudge = refused.nudge
+  effect = if nudge.operator is :add {
+    "adding {nudge.value} would take it above {Value.ones(nudge.value.width)}"
+  } else {
+    "subtracting {nudge.value} would take it below 0"
+  }
+
+  "{plan.slots[plan.target].name()}.{nudge.field.name} is {refused.found}, so {effect}"
 }
 
 fn identity_note(slot: Slot, held: Value) -> Text {

@@ -1,6 +1,7 @@
 // Sends a plan's frames through the adapter. This is the only code that pulses update.
 import ./adapter { Adapter, Baud, FrameKind, no_answer }
 import ./expected { Mismatch }
+import ./fields { OutOfRange }
 import ./plan { Job, Plan }
 import ./probe
 import ./value { Value }
@@ -9,7 +10,7 @@ import ./value { Value }
 // write.
 pub data Outcome { plan: Plan, held: List<Value>, ending: Ending }
 
-pub type Ending = read | written | wrong_identity | wrong_value(Mismatch)
+pub type Ending = read | written | wrong_identity | wrong_value(Mismatch) | out_of_range(OutOfRange)
 
 pub type Fault =
   | not_written(reason: Text)
@@ -91,7 +92,7 @@ pub spec fn is_every_write_confirmed() -> Bool {
   every Adapter.update(kind) returned answer { kind is :instruction or answer is :done }
 }
 
-// Whether every path was right, and every id and expected value matched.
+// Whether every path was right, every id and expected value matched, and every nudge fit.
 pub spec fn is_board_right() -> Bool {
   exchange never failed
     and every exchange(_) returned outcome { outcome.ending is :read | :written }
@@ -112,6 +113,13 @@ spec fn shows_every_value(plan: Plan, returned: [Bool]) -> Bool {
     and if plan.expected is some(wanted) {
       wanted.is_met_by(plan.data.extract(returned, plan.target))
     }
+}
+
+// Whether each nudge's result fits its field, starting from the addressed device's part of these
+// bits.
+spec fn has_room_for_nudges(plan: Plan, returned: [Bool]) -> Bool {
+  returned.size == plan.data.bits.size
+    and fields.stay_in_range(plan.changes, plan.data.extract(returned, plan.target))
 }
 
 // Opens the serial device, and greets the adapter.
@@ -229,6 +237,15 @@ fn exchange(plan: Plan) -> Outcome {
     kind is :instruction or shows_every_identity(plan, returned_data(plan))
   }
 
+  // Nothing is written unless every nudge fits, and a nudge is only refused if one doesn't.
+  claim before Adapter.update(kind) {
+    kind is :instruction or has_room_for_nudges(plan, returned_data(plan))
+  }
+
+  claim if succeeds and result.ending is :out_of_range(_) {
+    not has_room_for_nudges(plan, returned_data(plan))
+  }
+
   // Each device is reported to have held its own part of what the adapter returned.
   claim if succeeds {
     identical(result.plan, plan)
@@ -242,7 +259,8 @@ fn exchange(plan: Plan) -> Outcome {
     match result.ending {
       :read | :wrong_value(_) =>
         not plan.is_write and shows_every_identity(plan, returned_data(plan))
-      :written => plan.is_write and shows_every_identity(plan, returned_data(plan))
+      :written | :out_of_range(_) =>
+        plan.is_write and shows_every_identity(plan, returned_data(plan))
       :wrong_identity => not shows_every_identity(plan, returned_data(plan))
     }
   }
@@ -316,6 +334,10 @@ fn exchange(plan: Plan) -> Outcome {
   }
 
   if not plan.is_write { return Outcome { plan, held, ending: :read } }
+
+  if fields.first_out_of_range(plan.changes, held[plan.target]) is some(refused) {
+    return Outcome { plan, held, ending: :out_of_range(refused) }
+  }
 
   if update(:data) is some(reason) { fail Fault.unconfirmed(reason) }
   Outcome { plan, held, ending: :written }

@@ -314,6 +314,27 @@ test "a set keeps what its own frame captured, and not what the register held be
   expect Adapter.capture.calls.size == 4
 }
 
+test "a nudge starts from its own capture, and nothing is written unless its result fits" {
+  (was, amount) = (each(0..8), each(0..8))
+  (sign, mode) = each(("+", was + amount), ("-", was - amount))
+  planned = setting("fpga", "control", "enable=0 mode{sign}={amount} divider+=1")
+  Adapter.chips[2].registers["000010"] = (0xa51 + 2 * was).to_radix(2, 12)
+  at_first = registers()
+
+  ending = send(planned).ending
+  expect Adapter.capture.calls.size == 4
+  if 0 <= mode <= 7 {
+    expect ending == :written
+    expect Adapter.chips[2].registers["000010"] == (0xa60 + 2 * mode).to_radix(2, 12)
+  } else {
+    expect ending is :out_of_range(refused) and refused.nudge.field.name == "mode"
+    expect Adapter.update(:data) never called and registers() == at_first
+
+    // Even a stray update would change nothing.
+    expect Adapter.chips[2].shifter == at_first[2]["000010"]
+  }
+}
+
 // What a drawn set does with one bit of its register.
 type BitUse = kept | starts_field(Bool) | extends_field(Bool)
 

@@ -139,6 +139,7 @@ fn carry_out(planned: Job) {
     :read | :written => {}
     :wrong_identity => fail Stop.wrong_board("the board doesn't match its description")
     :wrong_value(mismatch) => fail Stop.wrong_board(report.wrong_value(outcome.plan, mismatch))
+    :out_of_range(refused) => fail Stop.wrong_board(report.out_of_range(outcome.plan, refused))
   }
 }
 

@@ -60,6 +60,22 @@ test "a wrong id or path after a write names that write" {
   expect control() == 1.to_radix(2, 12)
 }
 
+test "a nudge that doesn't fit stops the run, and the first such field is named" {
+  (nudges, reason) = each(
+    ("divider+=0xee mode-=3", "divider is 0x12, so adding 0xee would take it above 0xff"),
+    ("mode-=3 divider+=0xee", "mode is 0x2, so subtracting 0x3 would take it below 0"),
+  )
+
+  (first, code, written) = each(
+    ("wait 1", 1, "no data register was written"),
+    ("write fpga key 1", 5, "the last write was on line 1"),
+  )
+
+  expect run("{first}\nset fpga control enable=0 {nudges}\nwrite fpga control 2") == code
+  expect message() == "scanchain: line 2: fpga.control.{reason}; {written}"
+  expect control() == 0x125.to_radix(2, 12) and headings().size == 2
+}
+
 // With so few values, an expect often finds its own.
 type Small = Int where 0 <= it <= 2
 type DrawnStep = comment | wait | read | write(Small) | set_mode(Small) | expect_mode(Small)
