@@ -335,6 +335,60 @@ test "a nudge starts from its own capture, and nothing is written unless its res
   }
 }
 
+test "a wrong id outranks a nudge that doesn't fit" {
+  // With no id of its own, the fpga has no read first, so the set's own frame finds both.
+  chain = description.parse(samples.board_text().replace("id 0x0362d093", ""))
+  Adapter.chips[0].registers["1110"] = "0".repeat(32)
+  request = Request { device: "fpga", register: "control", action: :set(["enable+=1"]) }
+  expect send(Job.new(chain, request)).ending == :wrong_identity
+  expect Adapter.capture.calls.size == 2 and Adapter.update(:data) never called
+}
+
+// Adds or subtracts as on paper, with the most significant bit first. Returns none if a carry or a
+// borrow is left over.
+fn by_hand(was: [Bool], amount: [Bool], sign: Int) -> Text? {
+  var total = "", carry = 0
+  for at in reverse 0..was.size {
+    column = (if was[at] { 1 } else { 0 }) + (if amount[at] { sign } else { 0 }) + carry
+    total = "{column.floor_mod(2)}{total}"
+    carry = column.floor_div(2)
+  }
+
+  if carry == 0 { total } else { none }
+}
+
+test "on any chain, a nudge of any field does the sum by hand, or writes nothing" (
+  ahead: List<DrawnChip>,
+  target: DrawnChip,
+  behind: List<DrawnChip>,
+  margins: (u8, u8),
+  amount: [Bool; 128],
+) {
+  above = Int(margins.0) % target.length
+  low = Int(margins.1) % (target.length - above)
+  width = target.length - above - low
+  drawn = ahead + [DrawnChip { ..target, marking: :unmarked }] + behind
+  var lines = List.filled_by(drawn.size, at => drawn[at].lines("d{at}"))
+  lines[ahead.size].add("field f {low + width - 1}:{low}\n")
+
+  (operator, sign) = each(("+=", 1), ("-=", -1))
+  word = "f{operator}0b{digits(amount[..width])}"
+  request = Request { device: "d{ahead.size}", register: "setting", action: :set([word]) }
+  Adapter.chips = drawn.map(each_chip => each_chip.chip())
+  var expected = registers()
+
+  ending = send(Job.new(description.parse(lines.join("")), request)).ending
+  if by_hand(target.held[above..above + width], amount[..width], sign) is some(total) {
+    expect ending == :written
+    expected[ahead.size][2.to_radix(2, target.ir)] =
+      digits(target.held[..above]) + total + digits(target.held[above + width..target.length])
+  } else {
+    expect ending is :out_of_range(_) and Adapter.update(:data) never called
+  }
+
+  expect registers() == expected
+}
+
 // What a drawn set does with one bit of its register.
 type BitUse = kept | starts_field(Bool) | extends_field(Bool)
 

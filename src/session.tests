@@ -78,15 +78,26 @@ test "a nudge that doesn't fit stops the run, and the first such field is named"
 
 // With so few values, an expect often finds its own.
 type Small = Int where 0 <= it <= 2
-type DrawnStep = comment | wait | read | write(Small) | set_mode(Small) | expect_mode(Small)
+
+type DrawnStep =
+  | comment
+  | wait
+  | read
+  | write(Small)
+  | set_mode(Small)
+  | raise_mode(Small)
+  | lower_mode(Small)
+  | expect_mode(Small)
 
 table DrawnStep.line(self) -> Text {
-  :comment           => "# Nothing"
-  :wait              => "wait 5"
-  :read              => "read fpga control"
-  :write(mode)       => "write fpga control {0xff0 + 2 * mode}"
-  :set_mode(mode)    => "set fpga control mode={mode}"
-  :expect_mode(mode) => "expect fpga control mode={mode}"
+  :comment            => "# Nothing"
+  :wait               => "wait 5"
+  :read               => "read fpga control"
+  :write(mode)        => "write fpga control {0xff0 + 2 * mode}"
+  :set_mode(mode)     => "set fpga control mode={mode}"
+  :raise_mode(amount) => "set fpga control mode+={amount}"
+  :lower_mode(amount) => "set fpga control mode-={amount}"
+  :expect_mode(mode)  => "expect fpga control mode={mode}"
 }
 
 test "any script does what a plain model does" (drawn: List<DrawnStep>) {
@@ -94,17 +105,29 @@ test "any script does what a plain model does" (drawn: List<DrawnStep>) {
   var held = 0x125, writes = List<Int>(), started = List<Text>(), code: u8 = 0, complaint = ""
   for at, step in steps {
     if step is not :comment { started.push("line {at + 1}: {step.line()}") }
-    if step is :write(mode) { held = 0xff0 + 2 * mode }
-    if step is :set_mode(mode) { held = (held & 0xff1) + 2 * mode }
-    if step is :write(_) | :set_mode(_) { writes.push(at + 1) }
-    if step is :expect_mode(mode) and held / 2 % 8 != mode {
+
+    was = held / 2 % 8
+    var reason: Text? = none
+    match step {
+      :write(mode) => held = 0xff0 + 2 * mode
+      :set_mode(mode) => held = (held & 0xff1) + 2 * mode
+      :raise_mode(amount) if was + amount <= 7 => held += 2 * amount
+      :raise_mode(amount) => reason = "so adding 0x{amount} would take it above 0x7"
+      :lower_mode(amount) if was - amount >= 0 => held -= 2 * amount
+      :lower_mode(amount) => reason = "so subtracting 0x{amount} would take it below 0"
+      :expect_mode(mode) if was != mode => reason = "expected 0x{mode}"
+      else => {}
+    }
+
+    if reason is some(text) {
       code = if writes.is_empty() { 1 } else { 5 }
-      complaint =
-        "scanchain: line {at + 1}: fpga.control.mode is 0x{held / 2 % 8}, expected 0x{mode}; "
-          + (writes.last().map(line => "the last write was on line {line}")
-            else "no data register was written")
+      complaint = "scanchain: line {at + 1}: fpga.control.mode is 0x{was}, {text}; "
+        + (writes.last().map(line => "the last write was on line {line}")
+          else "no data register was written")
       break
     }
+
+    if step is :write(_) | :set_mode(_) | :raise_mode(_) | :lower_mode(_) { writes.push(at + 1) }
   }
 
   expect run(steps.map(step => step.line()).join("\n")) == code
@@ -150,4 +173,20 @@ test "whatever is refused, lost or late, the exit code and the message are true 
 
   expect possible.any(held => control() == held.to_radix(2, 12))
   if code == 6 { expect message().ends_with("; the last write was on line 1") }
+}
+
+test "whatever is refused, lost or late, a nudge is applied at most once" {
+  var code: u8 = 0
+  simulate(() => {
+    with Adapter = FlakyAdapter {} { code = run("set fpga control divider+=3") }
+  })
+
+  possible: List<Int> = match code {
+    0 => [0x155]
+    3 => [0x125]
+    4 => [0x125, 0x155]
+    else => []
+  }
+
+  expect possible.any(held => control() == held.to_radix(2, 12))
 }

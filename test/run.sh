@@ -23,4 +23,8 @@ yes "set d r $(seq -s ' ' -f 'f%g=1' 0 127)" | head -n 2000 > long.steps
 "$PROGRAM" fields.chain run long.steps --dry-run > out
 test "$(grep -c '^data frame, 128 bits: 1*$' out)" = 2000
 
+sed 's/=/-=/g' long.steps > nudges.steps
+"$PROGRAM" fields.chain run nudges.steps --dry-run > out
+test "$(grep -c '^data frame, 128 bits: ?*$' out)" = 2000
+
 "$PROGRAM" --help | grep -q usage

@@ -234,6 +234,24 @@ class SerialLine(unittest.TestCase):
         self.assertEqual(bench.run("expect fpga control 0x125"), (1, output, message))
         self.assertEqual(bench.commands.count("UPDATE DR"), 1)
 
+    def test_a_nudge_sends_and_prints_what_a_write_of_its_result_does(self):
+        bench, writer = Bench(), Bench()
+        result = bench.run("set fpga control divider+=3 mode-=1")
+        self.assertEqual((result[0], bench.control()), (0, 0x153))
+        self.assertEqual(result, writer.run("write fpga control 0x153"))
+        self.assertEqual(bench.commands[2:], writer.commands[2:])
+        self.assertEqual(bench.pulses(), ["CAPTURE IR", "UPDATE IR", "CAPTURE DR"] * 2 + ["UPDATE DR"])
+
+    def test_a_nudge_that_does_not_fit_writes_nothing(self):
+        bench = Bench()
+        output = bench.run("read fpga control")[1].replace("control =", "control was")
+        reason = "fpga.control.mode is 0x2, so subtracting 0x3 would take it below 0"
+        self.assertEqual(
+            bench.run("set fpga control divider+=3 mode-=3"),
+            (1, output, f"scanchain: {reason}; no data register was written\n"),
+        )
+        self.assertEqual((bench.control(), bench.pulses()[-1]), (0x125, "CAPTURE DR"))
+
     def test_the_wrong_chip_is_not_set(self):
         bench = Bench()
         bench.chips[2].registers[0x09][1] = 0x13631093
@@ -465,6 +483,24 @@ class Scripts(unittest.TestCase):
         bench = Bench()
         self.assertEqual(bench.run_script(script), (0, output, ""))
         self.assertEqual((bench.commands[2:], bench.control(), bench.key()), (commands, 0xA52, 1))
+
+    def test_each_nudge_starts_from_its_own_capture(self):
+        bench, written = Bench(), []
+
+        def answer(line):
+            reply = bench.answer(line)
+            if line == "UPDATE DR":
+                written.append(bench.control())
+            return reply
+
+        script = (
+            "set fpga control enable=0 divider+=0x10\n"
+            "set fpga control divider+=0x10 mode-=0\n"
+            "set fpga control divider-=3\n"
+            "expect fpga control 0x2f4\n"
+        )
+        self.assertEqual(bench.run_script(script, answer)[::2], (0, ""))
+        self.assertEqual(written, [0x224, 0x324, 0x2F4])
 
     def test_the_readmes_script_runs_as_shown(self):
         script = (EXAMPLES / "bring-up.steps").read_text()
