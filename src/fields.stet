@@ -108,6 +108,23 @@ pub spec fn is_changed_by(changes: [FieldValue], was: Value, new: Value) -> Bool
     }
 }
 
+// Reading a field back after a change gives the number that was asked for. So a nudge never wraps:
+// one that adds never lowers its field, and one that subtracts never raises it.
+pub proof fn reads_back_as_asked(changes: [FieldValue], was: Value, new: Value, at: Size) {
+  require at < changes.size, is_changed_by(changes, was, new)
+
+  spec change = changes[at]
+  spec start = change.field.extract(was).number.value()
+  spec end = change.field.extract(new).number.value()
+  claim end == change.asked_for(was)
+  claim if change.operator is :add { end >= start }
+  claim if change.operator is :subtract { end <= start }
+
+  if change.result_for(was) is some(part) {
+    value.bits_settle_a_value(change.field.extract(new), part)
+  }
+}
+
 pub data BadField { message: Text }
 
 // Reads words that are each FIELD=VALUE, FIELD+=N or FIELD-=N.
@@ -136,6 +153,13 @@ fn parse_word(register: Register, word: Str) -> FieldValue {
   claim succeeds == is_good_word(register, word)
   claim if succeeds {
     is_as_typed(result, register, word) and result.field.high < register.length
+  }
+
+  // A word that was good before there were nudges is still accepted, and isn't taken for one.
+  claim if assigned_field(register, word) is some(field)
+      and given_number(word) is some(number)
+      and number < u128.pow2(field.high - field.low + 1) {
+    succeeds and result.field == field and result.operator is :assign
   }
 
   (left, some(text)) = word.cut('=')

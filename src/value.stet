@@ -37,6 +37,8 @@ pub fn Value.checked_add(self, other: Value) -> Value? {
   claim (result is none) == (sum >= u128.pow2(@width))
   claim if result is some(value) { value.number.value() == sum and value.width == @width }
 
+  // A sum that's beyond 128 bits is too wide for any value.
+  prove u128.pow2(@width) <= 1 << 128 by { cases @width }
   Value.of(try @number.checked_add(other.number), @width)
 }
 
