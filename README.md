@@ -7,6 +7,7 @@ that come back, and prints each device's bits with their fields decoded.
     scanchain CHAIN read DEVICE REGISTER                    --port PATH [--baud N]
     scanchain CHAIN write DEVICE REGISTER VALUE             --port PATH [--baud N]
     scanchain CHAIN set DEVICE REGISTER FIELD=VALUE...      --port PATH [--baud N]
+    scanchain CHAIN set DEVICE REGISTER FIELD+=N FIELD-=N   --port PATH [--baud N]
     scanchain CHAIN expect DEVICE REGISTER FIELD=VALUE...   --port PATH [--baud N]
     scanchain CHAIN expect DEVICE REGISTER VALUE            --port PATH [--baud N]
     scanchain CHAIN run SCRIPT                              --port PATH [--baud N]
@@ -57,6 +58,24 @@ first that does, in the order given. A wrong id outranks that.
 Both refuse an unknown field, a value that's too wide for its field, two fields that share a bit, a
 field that's named twice, and a whole VALUE that's given with fields.
 
+## Nudging a field
+In a `set`, `FIELD+=N` and `FIELD-=N` give a field the value that the set's own data frame captured
+for it, plus or minus N. They can be mixed with each other and with `FIELD=VALUE`, in any order:
+
+    scanchain board.chain set fpga control divider+=3 mode-=1 enable=1 --port PATH
+
+N follows the rules for a field's VALUE, and may be 0. A dry run has a `?` for each bit of a nudged
+field, so `divider+=3 enable=0` shows as `0b????????xxx0`. `expect` refuses both forms.
+
+**A nudge never wraps around.** If a result is below 0 or too wide for its field, none of the set's
+fields is written. It exits with 1 and names the first such field, in the order given. A wrong id
+outranks that.
+
+    scanchain: fpga.control.mode is 0x2, so subtracting 0x3 would take it below 0; no data register was written
+
+A field's name may end with `-`. If the register has a field named `trim-`, then `trim-=1` sets it
+to 1, and `trim--=1` nudges it down. A field named `trim` beside it can then only be nudged up.
+
 ## Scripts
 `run` carries out a file's steps in order, and opens the port and greets the adapter once. A line is
 a `read`, `write`, `set` or `expect` without options, or `wait MS`, which pauses for at least that
@@ -104,10 +123,10 @@ least significant bit first.
 
 Here and below, a `set` counts as a write, and an `expect` as a read.
 
-The data frame is followed by an update only for a write, and only if every identification value in
-it matched. The addressed device's own isn't in that frame, so if it has an identification register,
-a write begins by reading its first one, just as `read` would. If any id in that read is wrong, the
-run prints what the read would, and stops.
+The data frame is followed by an update only for a write, and only if every nudge fit and every
+identification value in it matched. The addressed device's own isn't in that frame, so if it has an
+identification register, a write begins by reading its first one, just as `read` would. If any id in
+that read is wrong, the run prints what the read would, and stops.
 
 A write isn't read back. "Wrote" means that the adapter confirmed the update, and not that a chip
 took the value.
@@ -132,7 +151,7 @@ These checks have limits:
 | Exit code | Meaning |
 |-|-|
 | 0 | Done |
-| 1 | An identification value or an expected value is wrong, or a path isn't as long as its frame. No data register was written |
+| 1 | An identification value or an expected value is wrong, a nudge's result doesn't fit its field, or a path isn't as long as its frame. No data register was written |
 | 2 | The command line, the description, the script or a value was refused. Nothing was sent |
 | 3 | The adapter failed. No data register was written |
 | 4 | The adapter didn't confirm a write's update, so the register may or may not have been written |
@@ -151,15 +170,20 @@ These are proved, for every chain and whatever the adapter answers.
   A value's bits are its binary digits, with the least significant first.
 - A typed number is refused as too wide exactly when it doesn't fit its register, even one beyond
   128 bits, and otherwise goes into the frame whole. The rest of the data frame is zeros, apart
-  from the bits that a set keeps.
+  from the bits that a set keeps or nudges.
 - A value with a leading zero and no `0x` or `0b` is refused, and is never read as decimal.
 - A request is accepted exactly when it names a register of a device that isn't marked as bypassed,
   and for a write, when that isn't an identification register. Each value has to be a number that
-  fits, and any fields have to be that register's, with no bit shared.
+  fits, and any fields have to be that register's, with no bit shared. An expect can't have a nudge.
 - The addressed device is told to select the named register. Every other device is told to select
   its first identification register, or bypass if it's marked so or has none.
-- A set gives each field that it names exactly the typed value. Every other bit of the register is
-  as the adapter returned it from that data frame's one capture.
+- A set gives each field that it names exactly the typed value, or for a nudge, what the adapter
+  returned for it from that data frame's one capture, plus or minus N. Every other bit of the
+  register is as it was returned from that capture.
+- Unless the adapter fails or a path or an id is wrong, a set is called off exactly when a nudge's
+  result is below 0 or too wide for its field. Adding never lowers a field, and subtracting never
+  raises one.
+- `FIELD=VALUE` is never taken for a nudge, even if the field's name ends with `-`.
 
 **The scan**
 - The adapter is told to update only after it has confirmed shifting all of the frame's bits, in
@@ -178,10 +202,10 @@ These are proved, for every chain and whatever the adapter answers.
 - An expect whose ids match passes exactly when every typed value is in the bits that came back.
 - A lone request that's accepted is sent once, unless it's a dry run, the adapter fails, or a wrong
   path or the read before a write stops it. It exits with 0 exactly when the adapter confirmed every
-  command, every path was right, and every id that was read and every expected value matched. For a
-  write that includes confirming the update. If the adapter confirmed every command but a path, an
-  id or a value is wrong, it exits with 1. Otherwise it exits with 4 if a write's update was
-  attempted, and with 3 if it wasn't.
+  command, every path was right, every id that was read and every expected value matched, and every
+  nudge fit. For a write that includes confirming the update. If the adapter confirmed every command
+  but a path, an id, a value or a nudge's result is wrong, it exits with 1. Otherwise it exits with
+  4 if a write's update was attempted, and with 3 if it wasn't.
 - A description, a request or a script that's refused exits with 2, and nothing is sent.
 
 **A script**
@@ -191,7 +215,8 @@ These are proved, for every chain and whatever the adapter answers.
   request is planned and sent as it would be alone, and each wait sleeps for its time.
 - It exits with 0 exactly when every step was done, with every id and expected value there.
 - It exits with 4 exactly when a write's update wasn't confirmed. Any other failure of the adapter
-  gives 3, and a wrong path, id or value gives 1. Those are 6 and 5 exactly when a step has written.
+  gives 3, and a wrong path, id or value gives 1, as does a nudge that doesn't fit. Those are 6 and
+  5 exactly when a step has written.
 
 **The test bits,** taking the chips together to be one shift register
 - A path that's shorter than its frame, or up to 128 bits longer, is found to have its own length,
@@ -214,8 +239,8 @@ The proofs start from the parsed command line, description and steps, and stop a
 protocol and at the values to print. So these are only tested:
 - Reading the command line, the description and the script, including that a good one is accepted,
   and that each of a script's lines becomes the step that it spells.
-- The printed text, with each number's hexadecimal and decimal digits, a dry run's `x`, and the
-  field and the lines that a message names. So is that output appears as a run goes.
+- The printed text, with each number's hexadecimal and decimal digits, a dry run's `x` and `?`, and
+  the field and the lines that a message names. So is that output appears as a run goes.
 - Opening the named port, its speed and framing, and its lock against a second run.
 - Turning lines into bytes and back, the time limits, and that the HELLO token is new each time,
   which keeps an earlier run's replies from passing for this one's.

@@ -1,6 +1,7 @@
 // scanchain CHAIN read DEVICE REGISTER
 // scanchain CHAIN write DEVICE REGISTER VALUE
 // scanchain CHAIN set DEVICE REGISTER FIELD=VALUE...
+// scanchain CHAIN set DEVICE REGISTER FIELD+=N FIELD-=N
 // scanchain CHAIN expect DEVICE REGISTER FIELD=VALUE...
 // scanchain CHAIN expect DEVICE REGISTER VALUE
 // scanchain CHAIN run SCRIPT
@@ -48,11 +49,16 @@ data Options {
 } where dry_run or port is not none, "--port or --dry-run is needed"
 
 type Command =
-  | read(device: Text, register: Text)                   // print a register's value
-  | write(device: Text, register: Text, value: Text)     // give a register a new value
-  | set(device: Text, register: Text, fields: Words)     // change just these, each FIELD=VALUE
-  | expect(device: Text, register: Text, values: Words)  // check each FIELD=VALUE, or one VALUE
-  | run(script: cli.File)                                // carry out a file's steps in order
+  // print a register's value
+  | read(device: Text, register: Text)
+  // give a register a new value
+  | write(device: Text, register: Text, value: Text)
+  // change just these, each FIELD=VALUE, FIELD+=N or FIELD-=N
+  | set(device: Text, register: Text, fields: Words)
+  // check each FIELD=VALUE, or one VALUE
+  | expect(device: Text, register: Text, values: Words)
+  // carry out a file's steps in order
+  | run(script: cli.File)
 
 type Words = List<Text> where it.size > 0
 

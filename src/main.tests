@@ -295,6 +295,12 @@ test "a length, a bit position or a number after 0x or 0b may start with 0" with
   })
 }
 
+test "the help shows each form that a set takes" with scenarios {
+  with_tool(() => {
+    expect run_command("--help").stdout.contains("FIELD=VALUE, FIELD+=N or FIELD-=N")
+  })
+}
+
 test "needs a port unless it's a dry run" with scenarios {
   with_tool(() => {
     result = run_command("board read cpu idcode")
