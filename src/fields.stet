@@ -177,11 +177,11 @@ fn parse_word(register: Register, word: Str) -> FieldValue {
 
 // Takes what's to the left of a word's =.
 fn split_operator(register: Register, left: Str) -> (Str, Operator) {
+  name = (left.strip_suffix("+") else left.strip_suffix("-")) else return (left, :assign)
+
   // A name may end with a dash, so `trim-=1` is no nudge if there's a field named `trim-`.
   if register.fields.any(field => field.name == left) { return (left, :assign) }
-  if left.strip_suffix("+") is some(name) { return (name, :add) }
-  if left.strip_suffix("-") is some(name) { return (name, :subtract) }
-  (left, :assign)
+  (name, if left.ends_with("+") { :add } else { :subtract })
 }
 
 fn check_apart(earlier: Field, later: Field) {
