@@ -161,7 +161,12 @@ These checks have limits:
 Any other code, as when the run is killed or its output is lost, doesn't say whether it wrote.
 
 ## What's proved, and what's tested
-These are proved, for every chain and whatever the adapter answers.
+The rules below are proved for every chain, with two limits:
+- They're about what the tool sends, and what it makes of any replies. What happens in the chips
+  relies on an adapter that follows PROTOCOL.md. Replies have no checksum, so a value that's damaged
+  on its way back is taken as true.
+- The exit codes are for a run that isn't killed and whose output isn't lost. Otherwise it may exit
+  with another code, even though it wrote.
 
 **The frames**
 - A frame's length is the sum of the selected registers' lengths, with one bit for each bypassed
@@ -172,27 +177,27 @@ These are proved, for every chain and whatever the adapter answers.
   128 bits, and otherwise goes into the frame whole. The rest of the data frame is zeros, apart
   from the bits that a set keeps or nudges.
 - A value with a leading zero and no `0x` or `0b` is refused, and is never read as decimal.
-- A request is accepted exactly when it names a register of a device that isn't marked as bypassed,
-  and for a write, when that isn't an identification register. Each value has to be a number that
-  fits, and any fields have to be that register's, with no bit shared. An expect can't have a nudge.
+- A request is accepted exactly when all of these hold:
+  - It names a register of a device that isn't marked as bypassed.
+  - It doesn't write an identification register, and isn't an expect with a nudge.
+  - Each value is a number that fits, and any fields are that register's, with no bit shared.
 - The addressed device is told to select the named register. Every other device is told to select
   its first identification register, or bypass if it's marked so or has none.
-- A set gives each field that it names exactly the typed value, or for a nudge, what the adapter
-  returned for it from that data frame's one capture, plus or minus N. Every other bit of the
-  register is as it was returned from that capture.
+- A set starts from the value that the adapter returned in its own data frame. Each field that it
+  names gets exactly the typed value, or for a nudge, its returned value plus or minus N. Every
+  other bit stays as it was returned.
 - Unless the adapter fails or a path or an id is wrong, a set is called off exactly when a nudge's
   result is below 0 or too wide for its field. Adding never lowers a field, and subtracting never
   raises one.
 - `FIELD=VALUE` is never taken for a nudge, even if the field's name ends with `-`.
 
 **The scan**
-- The adapter is told to update only after it has confirmed shifting all of the frame's bits, in
-  order, since that frame's one capture, with its test bits before them and nothing after. No frame
-  is updated twice.
+- The adapter is told to update only after it has confirmed one capture, the test bits and every bit
+  of the frame, in that order and with nothing else shifted. No frame is updated twice.
 - No frame is updated, and no read is reported, unless its test bits showed a path as long as the
   frame. After test bits that don't, nothing more is sent and no value is printed.
-- A read captures its data frame too, and no frame is dropped by connecting again.
-- A read never updates a data register, and a dry run never uses the adapter.
+- A read's bits come from a fresh capture. The tool never reconnects in the middle of a frame.
+- A read never tells the adapter to update a data register, and a dry run never uses the adapter.
 - The value that's found for each device is its own part of the bits that the adapter returned, in
   order. A field's value is its own bits of that.
 - An id matches exactly when it's as described in every bit of its mask. A write's update is sent
@@ -200,12 +205,11 @@ These are proved, for every chain and whatever the adapter answers.
 - If the addressed device has an id, a write first reads its first one, and goes on only if every id
   in that read matched.
 - An expect whose ids match passes exactly when every typed value is in the bits that came back.
-- A lone request that's accepted is sent once, unless it's a dry run, the adapter fails, or a wrong
-  path or the read before a write stops it. It exits with 0 exactly when the adapter confirmed every
-  command, every path was right, every id that was read and every expected value matched, and every
-  nudge fit. For a write that includes confirming the update. If the adapter confirmed every command
-  but a path, an id, a value or a nudge's result is wrong, it exits with 1. Otherwise it exits with
-  4 if a write's update was attempted, and with 3 if it wasn't.
+- A request on the command line that's accepted is sent once, unless it's a dry run, or a failed
+  adapter, a wrong path or a wrong id stops it first. Apart from a dry run, it exits with:
+  - 4 if the adapter didn't confirm a write's update, and 3 if it failed in any other way
+  - otherwise 1 if a path, an id or an expected value was wrong, or a nudge didn't fit
+  - otherwise 0, and for a write that means that the adapter confirmed the update
 - A description, a request or a script that's refused exits with 2, and nothing is sent.
 
 **A script**
@@ -218,7 +222,7 @@ These are proved, for every chain and whatever the adapter answers.
   gives 3, and a wrong path, id or value gives 1, as does a nudge that doesn't fit. Those are 6 and
   5 exactly when a step has written.
 
-**The test bits,** taking the chips together to be one shift register
+**The test bits,** if the chips act as one shift register and the adapter reports its bits correctly
 - A path that's shorter than its frame, or up to 128 bits longer, is found to have its own length,
   whatever it holds. A line that's stuck at 0 or 1 is found to have none.
 - If such a path passes, the values that are reported are what it captured, and at the update it
@@ -239,8 +243,8 @@ The proofs start from the parsed command line, description and steps, and stop a
 protocol and at the values to print. So these are only tested:
 - Reading the command line, the description and the script, including that a good one is accepted,
   and that each of a script's lines becomes the step that it spells.
-- The printed text, with each number's hexadecimal and decimal digits, a dry run's `x` and `?`, and
-  the field and the lines that a message names. So is that output appears as a run goes.
+- All that's printed, and that it appears as a run goes. That includes a dry run's frames, the value
+  after `wrote`, each number's digits, and the field and the lines that a message names.
 - Opening the named port, its speed and framing, and its lock against a second run.
 - Turning lines into bytes and back, the time limits, and that the HELLO token is new each time,
   which keeps an earlier run's replies from passing for this one's.
