@@ -44,3 +44,51 @@ first.
    `write fpga control 0xa53`, less its last digit, wrote 0x0a5.
 8. **A path that's over 128 bits too long can pass.** A 168-bit register that was described as 8 was
    written, with exit code 0. I had to put the test bits in it, so this is unlikely by chance.
+
+## 2027-01-07, at f5fd9be
+**I found no bug.** I looked where the review above didn't, again with the simulator and no hardware.
+
+The owner has already answered its gaps 1, 3 and 5. The ticket in 78ea0f2 says that the adapter can
+leave a scan without an update, that replies need no checksum, and that a register with an id is
+read-only. That was before `set` and nudges, which make gap 3 matter more.
+
+### What I tried
+- 12,000 dry runs of mutated descriptions and scripts, beside a build from before nudges (ea3d611).
+  None panicked. The 2,239 that the old build accepted printed the same, and 213 of those, run on a
+  board, also sent the same lines.
+- Options that are repeated, joined or put among the fields. Names such as `help`, `run` and `1`.
+  Paths with colons, `/./` or bytes that aren't UTF-8. A pipe, a folder or `/dev/tty` as the port.
+- The wire: replies a byte at a time, the pace of 600 baud, a loopback, a line that's stopped or
+  full of old text, and another program that reads the port without the lock.
+- A reset of the adapter, a reset of the chips and a line that sticks, at each of a nudge's 28
+  commands. No wrong value was written.
+- Size, over a pseudo-terminal. A write to a chain of 16,000 devices took 6 s. A script of 20,000
+  nudges took 47 s, in a steady 9 MB. A step after `wait 60000` worked.
+
+### For the owner to decide
+I saw each of these, and the worst is first.
+
+1. **In a file, a `#` in the middle of a word cuts a number short.** VHDL spells hexadecimal as
+   `16#A53#`. The command line refuses that, but the step `write fpga control 16#A53#` wrote 0x010
+   and exited with 0. `set fpga control divider=16#A5# enable=0` lost its `enable=0` too. With
+   `opcode 16#02#`, a write went to a register of the same length at opcode 16. README.md does say
+   that `#` starts a comment. Should it need a space before it?
+2. **A write doesn't check a chip's second id.** I gave fpga a `usercode` with `id 0x1234`, as one
+   would to name its bitstream, and the chip held 0x9999. `write fpga control 0xa53` wrote it and
+   exited with 0. An `expect` checks none of the addressed chip's ids, so `expect fpga control 0x125`
+   passed on the wrong part. A script can guard against both by first reading each id register.
+3. **A set wipes the other fields of a register that doesn't read back.** With control at 0x125 but
+   capturing zeros, `set fpga control enable=1` wrote 0x001 and exited with 0. README.md says that
+   whatever came back is written back, but a description can't mark a register as write-only.
+4. **An instruction stays selected after a read, and is dropped between two writes.**
+   `read fpga control` left opcode 2 selected. Two writes in a script selected 9, 2, 9 and 2, since
+   each first reads the id. If an instruction drives the pins, as EXTEST does, a read would leave
+   them driven, and each write would let go of them for a moment.
+5. **A chip that resets late in a write is reported as written.** I reset the chips after the test
+   bits. The run printed `wrote 0x135 to fpga.control` and exited with 0, and control kept 0x125.
+   README.md does say that a write isn't read back.
+6. **An adapter that restarts when its port is opened can never be reached,** and many Arduino
+   boards do that. `HELLO` is sent once, at once. With the first 1.5 s of input lost, the run exited
+   with 3.
+7. **Code 4 doesn't name a script's last write,** though README.md says that a failed step's message
+   does. The ticket in 266dae2 asked for that message as it is, so it's README.md that says too much.
