@@ -426,3 +426,85 @@ test "an expect refuses a nudge, but takes a field whose name ends with a dash" 
       == run_command("-n b.chain read dac level")
   })
 }
+
+const joined_comment = "a comment needs a space before its #"
+
+test "refuses a line whose first # is part of a word" with scenarios {
+  with_tool(() => {
+    write_file("b.chain", "device dac ir 5\n  register level length 8 opcode 16#02#\n")
+    expect run_command("b.chain write dac level 0xa5 --dry-run")
+      == refusal("b.chain: line 2: {joined_comment}")
+
+    write_file(
+      "b.chain",
+      "device dac ir 5\n  register level length 8 opcode 2\n    field code 7:1\n    field on 0\n",
+    )
+    write_file("up.steps", "set dac level on=0\nset dac level code=16#5A# on=1\n")
+    expect run_command("b.chain run up.steps --port no-such-port")
+      == refusal("up.steps: line 2: {joined_comment}")
+
+    write_file("up.steps", "# Start.\nwrite dac level 0x20 # low\nwait 50#settle\n")
+    expect run_command("b.chain run up.steps --dry-run")
+      == refusal("up.steps: line 3: {joined_comment}")
+
+    write_file("up.steps", "write fpga control 16#A53#\n")
+    expect run_command("board run up.steps --dry-run")
+      == refusal("up.steps: line 1: {joined_comment}")
+  })
+}
+
+const three_ids_chain = """
+  #The converter has three ids.
+  device cpu ir 4\t#nearest TDO
+    register idcode length 8 opcode 0xe
+      id 0x77
+    register build length 2 opcode 1
+      id 3
+  device adc ir 3
+    register serial length 6 opcode 4
+      id 0x21  # 16#21# in the data sheet
+    register setup length 4 opcode 1
+      field gain 3:1
+      field on 0
+    register part length 4 opcode 2
+      id 0x9
+    register usercode length 5 opcode 3
+      id 0x10 mask 0x18
+
+  """
+
+test "a comment starts a line, or follows a space or a tab, and may hold a #" with scenarios {
+  with_tool(() => {
+    write_file("b.chain", three_ids_chain)
+    write_file(
+      "up.steps",
+      "#Check, then write.\n \t#\nexpect adc setup on=0\t#off, 2#0#\nread adc usercode #\n",
+    )
+
+    expect run_command("b.chain run up.steps --dry-run") == CommandResult {
+      stdout: """
+        line 3: expect adc setup on=0
+        instruction frame, 7 bits: 0111100
+          offset  bits  register    value
+               0     4  cpu.idcode  0xe
+               4     3  adc.setup   0x1
+        data frame, 12 bits: 000000000000
+          offset  bits  register    value
+               0     8  cpu.idcode  0x00
+               8     4  adc.setup   0x0
+        dry run: nothing was sent, and the data frame would be followed by no update
+        line 4: read adc usercode
+        instruction frame, 7 bits: 0111110
+          offset  bits  register      value
+               0     4  cpu.idcode    0xe
+               4     3  adc.usercode  0x3
+        data frame, 13 bits: 0000000000000
+          offset  bits  register      value
+               0     8  cpu.idcode    0x00
+               8     5  adc.usercode  0x00
+        dry run: nothing was sent, and the data frame would be followed by no update
+
+        """,
+    }
+  })
+}
