@@ -38,7 +38,9 @@
     is sent twice.
 14. A run exits with 0 only if every step was done, and every expected value was there.
 15. A nudge is applied once, to the value that the same step captured.
-16. Every request and script that was accepted before there were nudges does just what it did.
+16. Every request and script that was accepted before there were nudges does just what it did,
+    except where a rule below says otherwise.
+17. No part of a word is ever dropped as a comment.
 
 ## Other rules
 - A name has only ASCII letters, digits, `_` and `-`, and can't start with `-`. Case matters.

@@ -102,7 +102,9 @@ as in a description. This is [examples/bring-up.steps](examples/bring-up.steps):
 
 ## Describing a chain
 List the devices in order, **starting with the one nearest TDO**, as in
-[examples/board.chain](examples/board.chain). Indentation is free, and `#` starts a comment.
+[examples/board.chain](examples/board.chain). Indentation is free. `#` starts a comment at the start
+of a line, or after a space or a tab. A line whose first `#` is anywhere else, as in `16#A5#`, is
+refused.
 
 | Line | Meaning |
 |-|-|

@@ -19,7 +19,9 @@ data Mistake { message: Text }
 pub fn parse(text: Str) -> Chain {
   var devices = List<Device>()
   for index, line in lines.of(text) {
-    add_line(edit devices, line.words().list()) catch mistake {
+    content =
+      lines.without_comment(line) else fail BadDescription.bad_line(index + 1, lines.joined_comment)
+    add_line(edit devices, content.words().list()) catch mistake {
       fail BadDescription.bad_line(index + 1, mistake.message)
     }
   }

@@ -30,7 +30,8 @@ test "accepts tabs, CR LF and a byte-order mark" {
 }
 
 test "refuses a file with no devices" {
-  expect complaint(each("", "# device a ir 2\n")) == "it describes no devices"
+  expect complaint(each("", "# device a ir 2\n", "\u{feff}# device a ir 2"))
+    == "it describes no devices"
 }
 
 test "refuses lines that are out of order" {
@@ -70,6 +71,7 @@ const bad_lines: List<(Text, Text)> = [
   ("field g 3:-1", "the bits of r are numbered from 0 to 7"),
   ("field g 3:", "the bits of r are numbered from 0 to 7"),
   ("field g 0:3", "the higher bit comes first, as in 3:0"),
+  ("field g 3\u{c}# a form feed", "a comment needs a space before its #"),
 ]
 
 test "says what's wrong with a line" {
@@ -157,7 +159,10 @@ test "however its lines end, every line is read and counted once" (drawn: List<D
       names.push("d{at}")
     }
 
-    if line.has_comment { text.add("# a comment") }
+    if line.has_comment {
+      text.add(if line.has_device { " # a comment" } else { "# a comment" })
+    }
+
     text.add(line.ending.text)
   }
 

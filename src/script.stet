@@ -50,7 +50,9 @@ pub fn parse(chain: Chain, text: Str) -> Script {
 
   var steps = List<Step>()
   for index, line in lines.of(text) {
-    words = line.words().list()
+    content =
+      lines.without_comment(line) else fail BadScript.bad_line(index + 1, lines.joined_comment)
+    words = content.words().list()
     if words.is_empty() { continue }
 
     task = parse_task(chain, words) catch mistake {

@@ -62,11 +62,12 @@ const bad_lines: List<(Text, Text)> = [
   ("wait 0x10", bad_wait),
   ("wait +1", bad_wait),
   ("wait 1.5", bad_wait),
+  ("wait 50#settle", "a comment needs a space before its #"),
 ]
 
 test "says what's wrong with the first bad line, whatever is wrong with a later one" {
   (line, message) = each(bad_lines)
-  expect complaint("wait 1\n\n{line}\n{each("wait 1", "jump", "read dsp idcode")}")
+  expect complaint("wait 1\n\n{line}\n{each("wait 1", "jump", "read dsp idcode", "wait 1#")}")
     == "line 3: {message}"
 }
 
@@ -85,7 +86,7 @@ test "however its lines end, every step is read once, in order, with its line's 
       expected.push(Step { line_number: at + 2, text: "wait {ms}", task: :wait(ms) })
     }
 
-    if line.has_comment { text.add("#wait 2") }
+    if line.has_comment { text.add(" #wait 2") }
     text.add(["\n", "\r\n", "\r"][line.ending])
   }
 
