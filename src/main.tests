@@ -44,7 +44,7 @@ test "a dry run prints every frame" with scenarios {
   })
 }
 
-test "a write's dry run starts with a read of the device's first id" with scenarios {
+test "a write's dry run starts with a read of each of the device's ids" with scenarios {
   with_tool(() => {
     write_file(
       "b.chain",
@@ -74,6 +74,16 @@ test "a write's dry run starts with a read of the device's first id" with scenar
                0     8  cpu.idcode      0x00
                8     1  flash.(bypass)  0x0
                9     4  adc.part        0x0
+        instruction frame, 10 bits: 0111111001
+          offset  bits  register        value
+               0     4  cpu.idcode      0xe
+               4     3  flash.(bypass)  0x7
+               7     3  adc.serial      0x4
+        data frame, 25 bits: 0000000000000000000000000
+          offset  bits  register        value
+               0     8  cpu.idcode      0x00
+               8     1  flash.(bypass)  0x0
+               9    16  adc.serial      0x0000
         the write goes on only if every id above matches
         instruction frame, 10 bits: 0111111100
           offset  bits  register        value
@@ -503,6 +513,51 @@ test "a comment starts a line, or follows a space or a tab, and may hold a #" wi
                0     8  cpu.idcode    0x00
                8     5  adc.usercode  0x00
         dry run: nothing was sent, and the data frame would be followed by no update
+
+        """,
+    }
+  })
+}
+
+test "a set reads its own device's ids in order, and only another's first" with scenarios {
+  with_tool(() => {
+    write_file("b.chain", three_ids_chain)
+    expect run_command("b.chain set adc setup on=1 --dry-run") == CommandResult {
+      stdout: """
+        instruction frame, 7 bits: 0111001
+          offset  bits  register    value
+               0     4  cpu.idcode  0xe
+               4     3  adc.serial  0x4
+        data frame, 14 bits: 00000000000000
+          offset  bits  register    value
+               0     8  cpu.idcode  0x00
+               8     6  adc.serial  0x00
+        instruction frame, 7 bits: 0111010
+          offset  bits  register    value
+               0     4  cpu.idcode  0xe
+               4     3  adc.part    0x2
+        data frame, 12 bits: 000000000000
+          offset  bits  register    value
+               0     8  cpu.idcode  0x00
+               8     4  adc.part    0x0
+        instruction frame, 7 bits: 0111110
+          offset  bits  register      value
+               0     4  cpu.idcode    0xe
+               4     3  adc.usercode  0x3
+        data frame, 13 bits: 0000000000000
+          offset  bits  register      value
+               0     8  cpu.idcode    0x00
+               8     5  adc.usercode  0x00
+        the write goes on only if every id above matches
+        instruction frame, 7 bits: 0111100
+          offset  bits  register    value
+               0     4  cpu.idcode  0xe
+               4     3  adc.setup   0x1
+        data frame, 12 bits: 000000001xxx
+          offset  bits  register    value
+               0     8  cpu.idcode  0x00
+               8     4  adc.setup   0bxxx1
+        dry run: nothing was sent, and the data frame would be followed by an update
 
         """,
     }

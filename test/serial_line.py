@@ -26,6 +26,8 @@ KEY = 0xFEDCBA98_76543210_0F1E2D3C_4B5A6978
 # How many lines a write of fpga.key sends. The last is its update, after its last shift.
 KEY_LINES = 32
 
+READ_PULSES = ["CAPTURE IR", "UPDATE IR", "CAPTURE DR"]
+
 BRING_UP = """\
 set fpga control enable=0
 set fpga control divider=0xa5 mode=1
@@ -92,6 +94,15 @@ class Bench:
     def run_script(self, text, answer=None):
         Path("up.steps").write_text(text)
         return self.run("run up.steps", answer)
+
+
+def with_usercode(held):
+    """A bench whose fpga has a second id, which is described as 0x1234."""
+    described = (EXAMPLES / "board.chain").read_text()
+    Path("user.chain").write_text(described + "register usercode length 16 opcode 0x08\nid 0x1234\n")
+    bench = Bench(chain="user.chain")
+    bench.chips[2].registers[0x08] = [16, held]
+    return bench
 
 
 def shifts_for(frame):
@@ -209,6 +220,32 @@ class SerialLine(unittest.TestCase):
         self.assertEqual(bench.pulses(), ["CAPTURE IR", "UPDATE IR", "CAPTURE DR"] * 2 + ["UPDATE DR"])
         self.assertIn("fpga.control was 0x125\n", output)
         self.assertNotIn("fpga.idcode", output)
+
+    def test_a_chip_whose_second_id_is_wrong_is_not_written(self):
+        read = with_usercode(0x9999).run("read fpga usercode")
+        self.assertTrue(read[1].endswith("fpga.usercode = 0x9999 (WRONG ID, expected 0x1234)\n"))
+        for request in ["write fpga control 0xa53", "set fpga control enable=0"]:
+            bench = with_usercode(0x9999)
+            self.assertEqual(bench.run(request), (1, *read[1:]))
+            self.assertEqual((bench.pulses(), bench.control()), (READ_PULSES * 2, 0x125))
+
+    def test_an_expect_does_not_read_a_second_id(self):
+        bench = with_usercode(0x9999)
+        self.assertEqual((bench.run("expect fpga control 0x125")[0], bench.pulses()), (0, READ_PULSES))
+
+    def test_a_write_stops_at_the_first_id_that_is_wrong(self):
+        bench = with_usercode(0x9999)
+        bench.chips[2].registers[0x09][1] = 0x13631093
+        result = bench.run("write fpga control 0xa53")
+        self.assertEqual((result[0], bench.pulses()), (1, READ_PULSES))
+        self.assertEqual(result, bench.run("read fpga idcode"))
+
+    def test_a_chip_is_written_after_both_of_its_ids_are_read(self):
+        bench = with_usercode(0x1234)
+        result = bench.run("write fpga control 0xa53")
+        self.assertEqual((result[0], bench.control()), (0, 0xA53))
+        self.assertEqual(bench.pulses(), READ_PULSES * 3 + ["UPDATE DR"])
+        self.assertEqual(result, Bench().run("write fpga control 0xa53"))
 
     def test_an_expect_sends_and_prints_what_a_read_does(self):
         reader = Bench()
