@@ -458,6 +458,44 @@ test "on any chain, nothing is written if any chip that shows its id is the wron
   expect Adapter.update(:data) never called
 }
 
+// What a drawn register of the addressed chip is.
+type Role = plain | right_id | wrong_id(IdBit)
+type Roles = List<Role> where it.size <= 6
+type Neighbors = List<DrawnChip> where it.size <= 2
+
+test "on any chain, a write reads its chip's ids in order, and stops at the first wrong one" (
+  ahead: Neighbors,
+  behind: Neighbors,
+  roles: Roles,
+) {
+  target = DrawnChip { marking: :unmarked, ir: 4, length: 3, held: [false; 128] }
+  drawn = ahead + [target] + behind
+  var lines = List.filled_by(drawn.size, at => drawn[at].lines("d{at}"))
+  Adapter.chips = drawn.map(each_chip => each_chip.chip())
+
+  // The opcodes fall, so that their order isn't the description's.
+  lines[ahead.size].add("field f 0\n")
+  for at, role in roles {
+    lines[ahead.size].add("register r{at} length 5 opcode {14 - at}\n")
+    if role is not :plain { lines[ahead.size].add("id {at}\n") }
+    held = if role is :wrong_id(position) { at ^ (1 << position) } else { at }
+    Adapter.chips[ahead.size].registers[(14 - at).to_radix(2, 4)] = held.to_radix(2, 5)
+  }
+
+  chain = description.parse(lines.join(""))
+  device = "d{ahead.size}"
+  request = Request { device, register: "setting", action: each(:write("1"), :set(["f=1"])) }
+  outcome = send(Job.new(chain, request))
+  if roles.find_where(role => role is :wrong_id(_)) is some(wrong) {
+    expect outcome.ending == :wrong_identity and Adapter.update(:data) never called
+    expect Adapter.capture.calls.size == 2 * roles[..wrong + 1].count(role => role is not :plain)
+    expect outcome == run(Job.new(chain, Request { device, register: "r{wrong}" }))
+  } else {
+    expect outcome.ending == :written and Adapter.update(:data).calls.size == 1
+    expect Adapter.capture.calls.size == 2 * roles.count(role => role is :right_id) + 2
+  }
+}
+
 test "on any chain, a register of another length than described stops the run" (
   ahead: List<DrawnChip>,
   target: DrawnChip,
