@@ -18,8 +18,8 @@
 5. Only the register that I asked to write or set is written. A read or an expect writes nothing,
    and a dry run sends nothing.
 6. Nothing is written when an identification value in the frame differs from my description, or
-   unless the addressed chip's first id, if it has one, matched in this run. In a script, it has to
-   match in that same step.
+   unless every id of the addressed chip matched in this run. In a script, they have to match in
+   that same step.
 7. I'm never told that a write happened, or that it didn't, unless that's so. Codes 1 and 3 mean
    that no step of the run wrote.
 8. The bits that are compared and decoded are the ones that the adapter returned in this run, in
@@ -39,7 +39,7 @@
 14. A run exits with 0 only if every step was done, and every expected value was there.
 15. A nudge is applied once, to the value that the same step captured.
 16. Every request and script that was accepted before there were nudges does just what it did,
-    except where a rule below says otherwise.
+    except as rules 6 and 17 require.
 17. No part of a word is ever dropped as a comment.
 
 ## Other rules

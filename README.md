@@ -126,9 +126,10 @@ least significant bit first.
 Here and below, a `set` counts as a write, and an `expect` as a read.
 
 The data frame is followed by an update only for a write, and only if every nudge fit and every
-identification value in it matched. The addressed device's own isn't in that frame, so if it has an
-identification register, a write begins by reading its first one, just as `read` would. If any id in
-that read is wrong, the run prints what the read would, and stops.
+identification value in it matched. The addressed device's own aren't in that frame, so a write
+begins by reading each of its identification registers, in the description's order and just as
+`read` would. At the first of those reads that has a wrong id, the run prints what the read would,
+and stops. A `read` or an `expect` checks only the ids in its own frame.
 
 A write isn't read back. "Wrote" means that the adapter confirmed the update, and not that a chip
 took the value.
@@ -204,8 +205,8 @@ The rules below are proved for every chain, with two limits:
   order. A field's value is its own bits of that.
 - An id matches exactly when it's as described in every bit of its mask. A write's update is sent
   only if every id in the data frame matched.
-- If the addressed device has an id, a write first reads its first one, and goes on only if every id
-  in that read matched.
+- A write first reads each of the addressed device's ids, in the description's order. It goes on
+  from each read only if every id in that read matched.
 - An expect whose ids match passes exactly when every typed value is in the bits that came back.
 - A request on the command line that's accepted is sent once, unless it's a dry run, or a failed
   adapter, a wrong path or a wrong id stops it first. Apart from a dry run, it exits with:

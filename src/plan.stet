@@ -186,33 +186,31 @@ pub fn Plan.data_for(self, held: Value) -> Frame {
   Frame.compose(values)
 }
 
-// All that a request sends. A write's own frames can't show the addressed chip's id, so a read of
-// that comes first, if the chip has one.
-pub type Job { pub readonly identity_read: Plan?, pub readonly plan: Plan }
-  claim if @identity_read is some(first) { not first.is_write and first.expected is none }
+// All that a request sends. A write's own frames can't show the addressed chip's ids, so a read of
+// each comes first.
+pub type Job { pub readonly identity_reads: List<Plan>, pub readonly plan: Plan }
+  claim every check in @identity_reads { not check.is_write and check.expected is none }
 
 pub fn Job.new(chain: Chain, request: Request) -> Job {
   claim succeeds == is_good_request(chain, request)
   claim before Plan.new(described, asked) { described == chain and asked == request }
   claim if succeeds { last Plan.new returned made and identical(made, result.plan) }
 
-  // Every write to a device that has an id starts by reading it, and nothing else does.
-  claim if succeeds {
-    has_identity =
-      chain[result.plan.target].registers.any(register => register.identity is not none)
-    (result.identity_read is not none) == (result.plan.is_write and has_identity)
-  }
-
-  claim if succeeds and result.identity_read is some(first) {
-    first.target == result.plan.target and reads_first_identities(first, chain)
+  // A write starts by reading each of its device's ids, in order, and nothing else reads any.
+  claim if succeeds and not result.plan.is_write { result.identity_reads.is_empty() }
+  claim if succeeds and result.plan.is_write {
+    identities =
+      chain[result.plan.target].registers.filter(register => register.identity is not none)
+    result.identity_reads.size == identities.size and every at, check in result.identity_reads {
+      is_read_of(check, chain, result.plan.target, identities[at])
+    }
   }
 
   plan = Plan.new(chain, request)
-  if plan.is_write and resting_register(chain[plan.target]) is some(register) {
-    return Job { identity_read: lay_out(chain, plan.target, register), plan }
-  }
+  if not plan.is_write { return Job { identity_reads: [], plan } }
 
-  Job { identity_read: none, plan }
+  identities = chain[plan.target].registers.filter(register => register.identity is not none)
+  Job { identity_reads: identities.map(register => lay_out(chain, plan.target, register)), plan }
 }
 
 fn lay_out(
@@ -289,15 +287,16 @@ spec fn is_first_identity(register: Register, device: Device) -> Bool {
   }
 }
 
-// Whether the plan shifts zeros through the first id of the addressed device, and of every other
-// that has one and isn't marked as bypassed.
-spec fn reads_first_identities(plan: Plan, chain: Chain) -> Bool {
+// Whether the plan shifts zeros through this register of the addressed device, and through the
+// first id of every other that has one and isn't marked as bypassed.
+spec fn is_read_of(plan: Plan, chain: Chain, target: Size, addressed: Register) -> Bool {
   plan.slots.size == chain.size
-    and plan.slots[plan.target].register is not none
+    and plan.target == target
+    and plan.slots[target].register == addressed
     and every at, device in chain { is_laid_out(plan, at, device) }
     and every placed in plan.data.values { placed.number.value() == 0 }
     and every at, slot in plan.slots {
-      if slot.register is some(register) {
+      if at != target and slot.register is some(register) {
         register.identity is not none and is_first_identity(register, chain[at])
       }
     }

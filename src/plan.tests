@@ -53,13 +53,13 @@ test "another device selects the first of its ids, and the addressed one whichev
 }
 
 test "only a write to a device that has an id starts with a read, and it's the typed read's" {
-  expect writing("fpga", "control", "1").identity_read == reading("fpga", "idcode").plan
-  expect writing("cpu", "debug", "1").identity_read == reading("cpu", "idcode").plan
-  expect reading("fpga", each("control", "idcode")).identity_read is none
+  expect writing("fpga", "control", "1").identity_reads == [reading("fpga", "idcode").plan]
+  expect writing("cpu", "debug", "1").identity_reads == [reading("cpu", "idcode").plan]
+  expect reading("fpga", each("control", "idcode")).identity_reads.is_empty()
 
   devices = description.parse("device plain ir 2\nregister setting length 8 opcode 1")
   request = Request { device: "plain", register: "setting", action: :write("1") }
-  expect Job.new(devices, request).identity_read is none
+  expect Job.new(devices, request).identity_reads.is_empty()
 }
 
 test "refuses a register that can't be reached or written" {

@@ -13,8 +13,9 @@ pub fn heading(step: Step) -> Text { "line {step.line_number}: {step.text}\n" }
 
 pub fn dry_run(job: Job) -> Text {
   var text = ""
-  if job.identity_read is some(first) {
-    text.add("{both_frames(first)}the write goes on only if every id above matches\n")
+  for check in job.identity_reads { text.add(both_frames(check)) }
+  if not job.identity_reads.is_empty() {
+    text.add("the write goes on only if every id above matches\n")
   }
 
   ending = if job.plan.is_write { "an update" } else { "no update" }

@@ -98,6 +98,11 @@ pub spec fn is_board_right() -> Bool {
     and every exchange(_) returned outcome { outcome.ending is :read | :written }
 }
 
+// Whether this read has been sent, and found every id in its frame as described.
+spec fn has_matched(check: Plan) -> Bool {
+  any exchange(plan) returned outcome { identical(plan, check) and outcome.ending is :read }
+}
+
 // Whether each id in the plan matches its device's part of these bits.
 spec fn shows_every_identity(plan: Plan, returned: [Bool]) -> Bool {
   returned.size == plan.data.bits.size and every at, slot in plan.slots {
@@ -141,27 +146,19 @@ pub fn run(job: Job) -> Outcome {
   // There's no way to the chips that goes around the claims of `exchange`.
   claim never uses Adapter except [exchange]
 
-  // The read of the id comes first. The request follows it once, and only if every id matched.
+  // The reads of the ids come first, in order, and then the request. Each is sent once, and only if
+  // every id so far has matched.
   claim before exchange(plan) {
-    if exchange never called {
-      identical(plan, job.identity_read else job.plan)
-    } else {
-      exchange.calls.size == 1
-        and job.identity_read is not none
-        and identical(plan, job.plan)
-        and last exchange returned first
-        and first.ending is :read
-    }
+    exchange.calls.size <= job.identity_reads.size
+      and identical(plan, job.identity_reads.get(exchange.calls.size) else job.plan)
+      and exchange never failed
+      and every exchange(_) returned earlier { earlier.ending is :read }
   }
 
-  // No data register is written unless the addressed chip's id, if it has one, matched in this
-  // call.
+  // No data register is written unless every id of the addressed chip matched in this call.
   claim before Adapter.update(kind) {
     kind is :instruction
-      or job.plan.is_write
-        and if job.identity_read is some(first) {
-          any exchange(plan) returned outcome { identical(plan, first) and outcome.ending is :read }
-        }
+      or job.plan.is_write and every check in job.identity_reads { has_matched(check) }
   }
 
   // What's reported is the last exchange. That's the request's, unless an id was wrong before it.
@@ -194,8 +191,8 @@ pub fn run(job: Job) -> Outcome {
   claim if fails Fault.not_written(_) | Fault.wrong_path(_) { Adapter.update(:data) never called }
   claim if fails Fault.unconfirmed(_) { not is_every_write_confirmed() }
 
-  if job.identity_read is some(first) {
-    outcome = exchange(first)
+  for check in job.identity_reads {
+    outcome = exchange(check)
     if outcome.ending is :wrong_identity { return outcome }
   }
 

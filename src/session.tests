@@ -51,13 +51,15 @@ test "a wrong id or path after a write names that write" {
     ("1".repeat(31), "the data path has 64 bits, but the description gives 65"),
   )
 
-  // It's the chip's second id, so only the step that reads it can find it wrong.
+  // It's the fpga's second id, which neither a write to the cpu nor a read of control checks.
   Adapter.chips[2].registers["001010"] = id
   chain = description.parse(samples.board_text() + "register user length 32 opcode 0xa\nid 0\n")
-  steps = "write fpga control 1\nread fpga control\nread fpga user\nwrite fpga control 2"
+  finder = each("read fpga user", "write fpga control 1")
+  steps = "write cpu debug 1\nread fpga control\n{finder}\nwrite cpu debug 2"
   expect send_script(script.parse(chain, steps), "tty", 115_200) == 5
   expect message() == "scanchain: line 3: {reason}; the last write was on line 1"
-  expect control() == 1.to_radix(2, 12)
+  expect Adapter.chips[0].registers["1010"] == 1.to_radix(2, 35)
+  expect control() == 0x125.to_radix(2, 12)
 }
 
 test "a nudge that doesn't fit stops the run, and the first such field is named" {
