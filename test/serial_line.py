@@ -66,9 +66,10 @@ class Bench:
     def answer(self, command):
         return self.adapter.answer(command) + "\r\n"
 
-    def start(self, arguments):
+    def start(self, arguments, output="out"):
+        """`output` is a path, or a file descriptor to hand over."""
         command = [os.environ["PROGRAM"], self.chain, *arguments.split(), "--port", self.path]
-        with open("out", "w") as out:
+        with open(output, "w") as out:
             # In a session of its own, the program could take the device for its terminal.
             return subprocess.Popen(
                 command, stdout=out, stderr=subprocess.PIPE, text=True, start_new_session=True
@@ -85,11 +86,14 @@ class Bench:
 
     def run(self, arguments, answer=None):
         """Serves one run to its end, and returns its exit code, output and errors."""
-        process = self.start(arguments)
+        code, errors = self.finish(self.start(arguments), answer)
+        return code, Path("out").read_text(), errors
+
+    def finish(self, process, answer=None):
+        """Serves a run that has started to its end, and returns its exit code and errors."""
         while process.poll() is None:
             self.serve(answer)
-        errors = process.communicate()[1].replace(self.path, "PORT")
-        return process.returncode, Path("out").read_text(), errors
+        return process.returncode, process.communicate()[1].replace(self.path, "PORT")
 
     def run_script(self, text, answer=None):
         Path("up.steps").write_text(text)
@@ -590,6 +594,41 @@ class Scripts(unittest.TestCase):
 
         self.assertEqual(bench.run_script("read cpu debug\nread fpga key", answer)[0], 0)
         self.assertEqual(seen, ["line 1: read cpu debug", "line 2: read fpga key"])
+
+
+class LostOutput(unittest.TestCase):
+    RESTART = "set fpga control enable=0\nwait 200\nset fpga control enable=1\n"
+    LOST = 7, "scanchain: everything was done, but the output was lost\n"
+    DIFFERS = 5, (
+        "scanchain: line 4: fpga.control is 0x125, expected 0x000; the last write was on line 3\n"
+    )
+
+    def check_scripts(self, start):
+        for last_line, result in [("", self.LOST), ("expect fpga control 0\n", self.DIFFERS)]:
+            bench = Bench()
+            Path("up.steps").write_text(self.RESTART + last_line)
+            self.assertEqual(bench.finish(start(bench)), result)
+            self.assertEqual((bench.commands.count("UPDATE DR"), bench.control()), (2, 0x125))
+
+    def test_a_script_goes_on_when_its_pipe_is_closed(self):
+        def start(bench):
+            reader, writer = os.pipe()
+            process = bench.start("run up.steps", writer)
+            while not select.select([reader], [], [], 0)[0]:
+                bench.serve()
+            with open(reader) as pipe:
+                self.assertEqual(pipe.readline(), "line 1: set fpga control enable=0\n")
+            return process
+
+        self.check_scripts(start)
+
+    def test_a_script_goes_on_when_its_disk_is_full(self):
+        self.check_scripts(lambda bench: bench.start("run up.steps", "/dev/full"))
+
+    def test_a_nudge_on_a_full_disk_says_that_it_was_done(self):
+        bench = Bench()
+        process = bench.start("set fpga control divider+=1", "/dev/full")
+        self.assertEqual((bench.finish(process), bench.control()), (self.LOST, 0x135))
 
 
 unittest.main()
