@@ -1,4 +1,5 @@
 // Uses the adapter from its greeting to the end of a run, and gives the run's exit code.
+import io
 import system { Stdout }
 import ./adapter { Adapter, Baud }
 import ./chain { Chain }
@@ -19,6 +20,9 @@ type Stop = wrong_board(reason: Text) | adapter_failed(reason: Text) | unconfirm
 
 pub fn send(planned: Job, device: Path, baud: Baud) -> u8 {
   claim before scan.run(sent) { scan.run never called and identical(sent, planned) }
+
+  // Any other way to print would end the run at a closed pipe, or take over its exit code.
+  claim never uses Stdout except [io.write_stdout]
 
   // The exit code tells the truth about a write.
   claim if result == 0 and planned.plan.is_write { Adapter.update(:data) returned :done }
@@ -46,6 +50,9 @@ pub fn send(planned: Job, device: Path, baud: Baud) -> u8 {
 }
 
 pub fn send_script(accepted: Script, device: Path, baud: Baud) -> u8 {
+  // Any other way to print would end the run at a closed pipe, or take over its exit code.
+  claim never uses Stdout except [io.write_stdout]
+
   // The steps are taken in order, once each, and none after one that failed.
   claim never uses scan.run except [take_step]
   claim before take_step(chain, step) {

@@ -138,6 +138,49 @@ test "any script does what a plain model does" (drawn: List<DrawnStep>) {
   expect Adapter.update(:data).calls.size == writes.size and Adapter.connect.calls.size == 1
 }
 
+// What becomes of one piece of output.
+type Fate = written | pipe_closed | disk_full
+
+// Runs a script on a board of its own, and returns its exit code and all that the adapter was told.
+fn run_afresh(text: Str) -> (u8, Text) {
+  with Adapter = fake_board.example() {
+    code = run(text)
+    captures = Adapter.capture.calls.map(call => call.args.kind)
+    shifts = Adapter.shift.calls.map(call => call.args.bits)
+    updates = Adapter.update.calls.map(call => call.args.kind)
+    (code, "{captures} {shifts} {updates}")
+  }
+}
+
+test "whichever of its output is lost, any script sends the same, and fails in the same way" (
+  drawn: List<DrawnStep>,
+  fates: List<Fate>,
+) {
+  text = (drawn + [:read]).map(step => step.line()).join("\n")
+  (usual_code, usual_commands) = run_afresh(text)
+  usual_message = message()
+
+  // Each step that's done prints its heading, and a request prints its results too.
+  pieces = headings().size + headings().count(heading => not heading.contains("wait"))
+  for fate in fates.first_items(pieces) {
+    Stdout.write_unbuffered.answer_next(match fate {
+      :written => :done
+      :pipe_closed => :failed(:closed)
+      :disk_full => :failed(:full)
+    })
+  }
+
+  (code, commands) = run_afresh(text)
+  expect commands == usual_commands
+  if usual_code != 0 {
+    expect code == usual_code and message() == "{usual_message}\n{usual_message}"
+  } else if fates.first_items(pieces).all(fate => fate is :written) {
+    expect code == 0 and message() == ""
+  } else {
+    expect code == 7 and message() == "scanchain: everything was done, but the output was lost"
+  }
+}
+
 // Passes each command on to the board, unless the simulation has it answer with an error.
 type FlakyAdapter {}
 
