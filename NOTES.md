@@ -36,11 +36,12 @@
     with no extra capture.
 13. No step is sent unless the whole script was accepted and every earlier step succeeded, and none
     is sent twice.
-14. A run exits with 0 only if every step was done, and every expected value was there.
+14. A run exits with 0 or 7 only if every step was done, and every expected value was there.
 15. A nudge is applied once, to the value that the same step captured.
 16. Every request and script that was accepted before there were nudges does just what it did,
-    except as rules 6 and 17 require.
+    except as rules 6, 17 and 18 require.
 17. No part of a word is ever dropped as a comment.
+18. What happens on the board never depends on whether my output can be written.
 
 ## Other rules
 - A name has only ASCII letters, digits, `_` and `-`, and can't start with `-`. Case matters.
@@ -61,7 +62,8 @@
 - A script opens the port and greets the adapter before its first step, even if that's a wait, and
   keeps the port until it ends. If that fails, no heading is printed and the message names no line.
 - A wait's MS has only digits. Like a length, it may start with 0, and is still decimal.
-- A script goes on if its output can't be saved, as on a full disk, but then doesn't exit with 0.
+- After output is lost, later output is still tried, so a disk that has room again gets a log with
+  a gap. A reader that keeps its pipe open, but stops reading, holds the run up until it reads again.
 - When an id is wrong, what came back is still printed. A bypass bit is printed, but isn't checked.
 - Replies have no checksum. A flipped bit in a returned value isn't noticed unless it's in an id.
 - A register with an `id` line is taken to be read-only, so a write to another device updates it

@@ -160,16 +160,21 @@ These checks have limits:
 | 4 | The adapter didn't confirm a write's update, so the register may or may not have been written |
 | 5 | As for 1, but an earlier step of the script has written |
 | 6 | As for 3, but an earlier step of the script has written |
+| 7 | Everything was done, but the output was lost |
 
-Any other code, as when the run is killed or its output is lost, doesn't say whether it wrote.
+Any other code, as when the run is killed, doesn't say whether it wrote.
+
+Output that can't be written, because its pipe is closed or its disk is full, makes no difference to
+what's sent. It turns code 0 into 7, and leaves any other code and its message as they are. A dry
+run and `--help` don't use code 7.
 
 ## What's proved, and what's tested
 The rules below are proved for every chain, with two limits:
 - They're about what the tool sends, and what it makes of any replies. What happens in the chips
   relies on an adapter that follows PROTOCOL.md. Replies have no checksum, so a value that's damaged
   on its way back is taken as true.
-- The exit codes are for a run that isn't killed and whose output isn't lost. Otherwise it may exit
-  with another code, even though it wrote.
+- The exit codes are for a run that isn't killed. One that is may exit with another code, even
+  though it wrote.
 
 **The frames**
 - A frame's length is the sum of the selected registers' lengths, with one bit for each bypassed
@@ -212,7 +217,8 @@ The rules below are proved for every chain, with two limits:
   adapter, a wrong path or a wrong id stops it first. Apart from a dry run, it exits with:
   - 4 if the adapter didn't confirm a write's update, and 3 if it failed in any other way
   - otherwise 1 if a path, an id or an expected value was wrong, or a nudge didn't fit
-  - otherwise 0, and for a write that means that the adapter confirmed the update
+  - otherwise 7 if any output couldn't be written, and 0 if it all was. For a write, both mean that
+    the adapter confirmed the update
 - A description, a request or a script that's refused exits with 2, and nothing is sent.
 
 **A script**
@@ -220,7 +226,8 @@ The rules below are proved for every chain, with two limits:
   request in it is one that would be accepted alone.
 - It connects once. Its steps are taken in order, none twice, and none after one that failed. Each
   request is planned and sent as it would be alone, and each wait sleeps for its time.
-- It exits with 0 exactly when every step was done, with every id and expected value there.
+- It exits with 0 or 7 exactly when every step was done, with every id and expected value there.
+  It's 7 exactly when some output couldn't be written, which never stops a step.
 - It exits with 4 exactly when a write's update wasn't confirmed. Any other failure of the adapter
   gives 3, and a wrong path, id or value gives 1, as does a nudge that doesn't fit. Those are 6 and
   5 exactly when a step has written.
@@ -248,6 +255,7 @@ protocol and at the values to print. So these are only tested:
   and that each of a script's lines becomes the step that it spells.
 - All that's printed, and that it appears as a run goes. That includes a dry run's frames, the value
   after `wrote`, each number's digits, and the field and the lines that a message names.
+- That a closed pipe or a full disk shows as output that couldn't be written, and kills no run.
 - Opening the named port, its speed and framing, and its lock against a second run.
 - Turning lines into bytes and back, the time limits, and that the HELLO token is new each time,
   which keeps an earlier run's replies from passing for this one's.

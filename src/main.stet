@@ -166,6 +166,7 @@ fn run_script(chain: Chain, file: Path, options: Options) -> u8 {
   }
 
   claim before Console.print(_) { script.parse returned _ }
+  claim before io.write_stdout(_) { script.parse returned _ }
   claim before send_script(sent, _, _) {
     not options.dry_run
       and send_script never called

@@ -3,7 +3,7 @@ import io
 import system { Stdout }
 import ./adapter { Adapter, Baud }
 import ./chain { Chain }
-import ./output { complain, print }
+import ./output { Printer, complain }
 import ./plan { Job }
 import ./report
 import ./scan { Fault, is_all_confirmed, is_board_right, is_every_write_confirmed }
@@ -14,9 +14,15 @@ const exit_adapter_failed: u8 = 3
 const exit_unconfirmed: u8 = 4
 const exit_wrong_board_after_write: u8 = 5
 const exit_adapter_failed_after_write: u8 = 6
+const exit_output_lost: u8 = 7
 
 // Why a run can't go on, in words for the user.
 type Stop = wrong_board(reason: Text) | adapter_failed(reason: Text) | unconfirmed(reason: Text)
+
+// The exit code of a run in which everything was done.
+spec fn code_when_done() -> Int {
+  if io.write_stdout failed _ { 7 } else { 0 }
+}
 
 pub fn send(planned: Job, device: Path, baud: Baud) -> u8 {
   claim before scan.run(sent) { scan.run never called and identical(sent, planned) }
@@ -25,15 +31,15 @@ pub fn send(planned: Job, device: Path, baud: Baud) -> u8 {
   claim never uses Stdout except [io.write_stdout]
 
   // The exit code tells the truth about a write.
-  claim if result == 0 and planned.plan.is_write { Adapter.update(:data) returned :done }
-  claim if result != 0 and result != 4 { Adapter.update(:data) never called }
+  claim if result is 0 | 7 and planned.plan.is_write { Adapter.update(:data) returned :done }
+  claim if result is not 0 | 4 | 7 { Adapter.update(:data) never called }
 
-  // It's 0 exactly when the adapter did its part and the board was right. These are README.md's
-  // numbers, so that a slip in a constant above would show.
+  // It's 0 or 7 exactly when the adapter did its part and the board was right. These are
+  // README.md's numbers, so that a slip in a constant above would show.
   claim if not is_all_confirmed() {
     result == if Adapter.update(:data) called { 4 } else { 3 }
   } else if is_board_right() {
-    result == 0
+    result == code_when_done()
   } else {
     result == 1
   }
@@ -42,11 +48,12 @@ pub fn send(planned: Job, device: Path, baud: Baud) -> u8 {
   claim scan.run called or scan.connect failed _
 
   // A run that's stopped by a wrong path, or by the adapter, prints no values.
-  claim before Console.print(_) { scan.run returned _ }
+  claim before io.write_stdout(_) { scan.run returned _ }
 
   scan.connect(device, baud) catch fault { return explain(stop_for(fault), device) }
-  carry_out(planned) catch stop { return explain(stop, device) }
-  0
+  var printer = Printer.new()
+  carry_out(planned, edit printer) catch stop { return explain(stop, device) }
+  finish(printer)
 }
 
 pub fn send_script(accepted: Script, device: Path, baud: Baud) -> u8 {
@@ -55,15 +62,16 @@ pub fn send_script(accepted: Script, device: Path, baud: Baud) -> u8 {
 
   // The steps are taken in order, once each, and none after one that failed.
   claim never uses scan.run except [take_step]
-  claim before take_step(chain, step) {
+  claim before take_step(chain, step, _) {
     take_step never failed
       and chain == accepted.chain
       and take_step.calls.size < accepted.steps.size
       and step == accepted.steps[take_step.calls.size]
   }
 
-  // It exits with 0 exactly when all of them were done.
-  claim (result == 0) == (take_step.calls.size == accepted.steps.size and take_step never failed)
+  // It exits with 0 or 7 exactly when all of them were done.
+  claim (result is 0 | 7)
+    == (take_step.calls.size == accepted.steps.size and take_step never failed)
 
   // Otherwise the code says what went wrong, and tells the truth about the whole run's writes.
   claim if not is_every_write_confirmed() {
@@ -73,29 +81,31 @@ pub fn send_script(accepted: Script, device: Path, baud: Baud) -> u8 {
   } else if not is_board_right() {
     result == if Adapter.update(:data) called { 5 } else { 1 }
   } else {
-    result == 0
+    result == code_when_done()
   }
 
   scan.connect(device, baud) catch fault { return explain(stop_for(fault), device) }
 
+  var printer = Printer.new()
   var last_write: Int? = none
   for at, step in accepted.steps {
     invariant take_step.calls.size == at and take_step never failed
     invariant is_all_confirmed() and is_board_right()
     invariant (last_write is not none) == (Adapter.update(:data) called)
+    invariant printer.has_lost_output == (io.write_stdout failed _)
 
-    has_written = take_step(accepted.chain, step) catch stop {
+    has_written = take_step(accepted.chain, step, edit printer) catch stop {
       return explain(stop, device, step.line_number, last_write)
     }
 
     if has_written { last_write = step.line_number }
   }
 
-  0
+  finish(printer)
 }
 
 // Returns whether the step wrote a data register.
-fn take_step(chain: Chain, step: Step) -> Bool {
+fn take_step(chain: Chain, step: Step, edit printer: Printer) -> Bool {
   proved require script.is_good_task(chain, step.task)
 
   // A request is planned as it would be alone, and sent once.
@@ -117,15 +127,13 @@ fn take_step(chain: Chain, step: Step) -> Bool {
   claim (fails Stop.wrong_board(_)) == (is_all_confirmed() and not is_board_right())
   claim if fails Stop.wrong_board(_) | Stop.adapter_failed(_) { Adapter.update(:data) never called }
 
-  print(report.heading(step))
+  claim printer.has_lost_output == (old printer.has_lost_output or io.write_stdout failed _)
 
-  // A run that's killed has to show how far it got. The runtime reports any output that's lost.
-  _ = Stdout.flush()
-
+  printer.print(report.heading(step))
   match step.task {
     :send(request) => {
       planned = script.job(chain, request)
-      carry_out(planned)
+      carry_out(planned, edit printer)
       planned.plan.is_write
     }
     :wait(ms) => {
@@ -136,18 +144,23 @@ fn take_step(chain: Chain, step: Step) -> Bool {
 }
 
 // Sends one request, and prints what came back.
-fn carry_out(planned: Job) {
+fn carry_out(planned: Job, edit printer: Printer) {
   // A step that's stopped by a wrong path, or by the adapter, prints no values either.
-  claim before Console.print(_) { scan.run returned _ }
+  claim before io.write_stdout(_) { scan.run returned _ }
 
   outcome = scan.run(planned) catch fault { fail stop_for(fault) }
-  print(report.results(outcome))
+  printer.print(report.results(outcome))
   match outcome.ending {
     :read | :written => {}
     :wrong_identity => fail Stop.wrong_board("the board doesn't match its description")
     :wrong_value(mismatch) => fail Stop.wrong_board(report.wrong_value(outcome.plan, mismatch))
     :out_of_range(refused) => fail Stop.wrong_board(report.out_of_range(outcome.plan, refused))
   }
+}
+
+fn finish(printer: Printer) -> u8 {
+  if not printer.has_lost_output { return 0 }
+  complain(exit_output_lost, "everything was done, but the output was lost")
 }
 
 fn stop_for(fault: Fault) -> Stop {

@@ -141,15 +141,13 @@ test "any script does what a plain model does" (drawn: List<DrawnStep>) {
 // What becomes of one piece of output.
 type Fate = written | pipe_closed | disk_full
 
-// Runs a script on a board of its own, and returns its exit code and all that the adapter was told.
-fn run_afresh(text: Str) -> (u8, Text) {
-  with Adapter = fake_board.example() {
-    code = run(text)
-    captures = Adapter.capture.calls.map(call => call.args.kind)
-    shifts = Adapter.shift.calls.map(call => call.args.bits)
-    updates = Adapter.update.calls.map(call => call.args.kind)
-    (code, "{captures} {shifts} {updates}")
-  }
+// The captures, the shifts and the updates that the adapter has been sent so far.
+fn commands() -> List<Text> {
+  [
+    Adapter.capture.calls.map(call => "{call.args.kind};").join(""),
+    Adapter.shift.calls.map(call => "{call.args.bits};").join(""),
+    Adapter.update.calls.map(call => "{call.args.kind};").join(""),
+  ]
 }
 
 test "whichever of its output is lost, any script sends the same, and fails in the same way" (
@@ -157,7 +155,8 @@ test "whichever of its output is lost, any script sends the same, and fails in t
   fates: List<Fate>,
 ) {
   text = (drawn + [:read]).map(step => step.line()).join("\n")
-  (usual_code, usual_commands) = run_afresh(text)
+  usual_code = run(text)
+  usual_commands = commands()
   usual_message = message()
 
   // Each step that's done prints its heading, and a request prints its results too.
@@ -170,8 +169,9 @@ test "whichever of its output is lost, any script sends the same, and fails in t
     })
   }
 
-  (code, commands) = run_afresh(text)
-  expect commands == usual_commands
+  Adapter.chips = fake_board.example().chips
+  code = run(text)
+  expect commands() == usual_commands.map(sent => sent.repeat(2))
   if usual_code != 0 {
     expect code == usual_code and message() == "{usual_message}\n{usual_message}"
   } else if fates.first_items(pieces).all(fate => fate is :written) {
@@ -200,6 +200,10 @@ FlakyAdapter is Adapter {
   }
 }
 
+fn is_output_lost() -> Bool {
+  Stdout.write_unbuffered.calls.any(call => call.result != :done)
+}
+
 test "whatever is refused, lost or late, the exit code and the message are true of the board" {
   var code: u8 = 0
   simulate(() => {
@@ -209,7 +213,8 @@ test "whatever is refused, lost or late, the exit code and the message are true 
   })
 
   possible: List<Int> = match code {
-    0 => [3]
+    0 if not is_output_lost() => [3]
+    7 if is_output_lost() => [3]
     3 => [0x125]
     4 => if message().contains("line 1: ") { [0x125, 1] } else { [1, 3] }
     6 => [1]
@@ -227,7 +232,8 @@ test "whatever is refused, lost or late, a nudge is applied at most once" {
   })
 
   possible: List<Int> = match code {
-    0 => [0x155]
+    0 if not is_output_lost() => [0x155]
+    7 if is_output_lost() => [0x155]
     3 => [0x125]
     4 => [0x125, 0x155]
     else => []

@@ -630,5 +630,21 @@ class LostOutput(unittest.TestCase):
         process = bench.start("set fpga control divider+=1", "/dev/full")
         self.assertEqual((bench.finish(process), bench.control()), (self.LOST, 0x135))
 
+    def test_the_exit_code_is_kept_when_its_message_is_lost_too(self):
+        bench = Bench()
+        Path("up.steps").write_text(self.RESTART)
+        reader, writer = os.pipe()
+        os.close(reader)
+        command = [os.environ["PROGRAM"], bench.chain, "run", "up.steps", "--port", bench.path]
+        process = subprocess.Popen(command, stdout=writer, stderr=writer)
+        while process.poll() is None:
+            bench.serve()
+        self.assertEqual((process.returncode, bench.commands.count("UPDATE DR")), (7, 2))
+
+    def test_a_dry_run_never_says_that_everything_was_done(self):
+        bench = Bench()
+        for arguments in ["write fpga key 1 --dry-run", "--help"]:
+            self.assertEqual(bench.finish(bench.start(arguments, "/dev/full"))[0], 101)
+
 
 unittest.main()
