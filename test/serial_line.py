@@ -647,4 +647,5 @@ class LostOutput(unittest.TestCase):
             self.assertEqual(bench.finish(bench.start(arguments, "/dev/full"))[0], 101)
 
 
-unittest.main()
+if __name__ == "__main__":
+    unittest.main()
