@@ -58,8 +58,13 @@ fn write_through(adapter: concurrent fn(net.ConnId)) -> scan.Ending {
 
 // Answers each command as PROTOCOL.md says, after `delay` of the number that it has answered. It
 // starts with some that an earlier run left.
-fn serve(line: net.ConnId, leftovers: [Text], delay: fn(Int) -> Duration) {
-  var lines = streams.LineReader.new(100), answered = 0, path = ""
+fn serve(
+  line: net.ConnId,
+  leftovers: [Text],
+  delay: fn(Int) -> Duration,
+  take lines: streams.LineReader = streams.LineReader.new(100),
+) {
+  var answered = 0, path = ""
   loop {
     command: Text = if leftovers.get(answered) is some(left) {
       left
@@ -76,7 +81,7 @@ fn serve(line: net.ConnId, leftovers: [Text], delay: fn(Int) -> Duration) {
 
 // `path` is what the one chip holds, starting with the bit that's next to come out.
 fn reply_to(command: Str, edit path: Text) -> Text {
-  if command == "!" { return "ERROR unknown command" }
+  if command == "!" or command.starts_with("LO ") { return "ERROR unknown command" }
   if command == "CAPTURE IR" { path = "10" }
   if command == "CAPTURE DR" { path = "0".repeat(128) }
 
@@ -94,6 +99,13 @@ const leftover_choices: List<List<Text>> = [[], ["SHIFT 1"], ["!", "HELLO 00"]]
 
 type DelayMs = Int where 0 <= it < 5000
 
+// The first word of each command that has been sent.
+fn sent_words() -> List<Text> {
+  Net.write.calls
+    .map(call => "{call.args.bytes.utf8_lossy().words().first() else ""}")
+    .filter(word => word is "!" | "HELLO" | "CAPTURE" | "SHIFT" | "UPDATE")
+}
+
 test "an adapter that answers each command within 5 seconds is never given up on" (
   drawn: [DelayMs; command_count + 2],
 ) {
@@ -101,6 +113,50 @@ test "an adapter that answers each command within 5 seconds is never given up on
   delays = each([4999; command_count + 2], drawn)
   expect write_through(line => serve(line, leftovers, at => Duration.from_ms(delays[at])))
     == :written
+  expect sent_words().size == command_count
+}
+
+type LostMs = Int where 1 <= it <= 3000
+
+// How an adapter comes back from a restart. It loses its input for a time, and then says nothing,
+// says one line, or keeps saying it until it's sent something. Or it starts in the middle of a
+// line.
+type Restart = quiet(LostMs) | with_banner(LostMs) | insistent(LostMs) | mid_line
+
+fn restart_and_serve(line: net.ConnId, restart: Restart, delay: fn(Int) -> Duration) {
+  lost_for = match restart {
+    :quiet(ms) | :with_banner(ms) | :insistent(ms) => Duration.from_ms(ms)
+    :mid_line => 1ms
+  }
+
+  var lines = streams.LineReader.new(100), pending = List<Text>()
+  tasks.limit_waits(lost_for, () => while line.next_line(edit lines) catch _ { false } {})
+  match restart {
+    :quiet(_) => {}
+    :with_banner(_) => line.add("ready\n") catch _ { return }
+    :insistent(_) => while pending.is_empty() {
+      line.add("ready\n") catch _ { return }
+      if tasks.limit_waits(300ms, () => line.next_line(edit lines) catch _ { false }) {
+        pending.push(lines.line().utf8_lossy())
+      }
+    }
+    :mid_line => pending.push("LO 9c41")
+  }
+
+  serve(line, pending, delay, lines)
+}
+
+test "an adapter that loses up to 3 seconds of input is reached, however slow it is then" (
+  drawn_restart: Restart,
+  drawn: [DelayMs; command_count + 1],
+) {
+  restart = each(drawn_restart, :quiet(3000), :with_banner(3000), :insistent(3000), :mid_line)
+  delays = each([4999; command_count + 1], drawn)
+  expect write_through(line => restart_and_serve(line, restart, at => Duration.from_ms(delays[at])))
+    == :written
+
+  // Only the greeting is sent again.
+  expect sent_words().count(word => word is not "!" | "HELLO") == command_count - 2
 }
 
 const too_late = "the adapter didn't answer in time"
