@@ -39,9 +39,11 @@
 14. A run exits with 0 or 7 only if every step was done, and every expected value was there.
 15. A nudge is applied once, to the value that the same step captured.
 16. Every request and script that was accepted before there were nudges does just what it did,
-    except as rules 6, 17 and 18 require.
+    except as rules 6 and 17 to 19 require.
 17. No part of a word is ever dropped as a comment.
 18. What happens on the board never depends on whether my output can be written.
+19. An adapter that loses its input for up to 3 seconds after the port is opened is reached. Only
+    the greeting is ever sent again, and never to an adapter that answers each line in time.
 
 ## Other rules
 - A name has only ASCII letters, digits, `_` and `-`, and can't start with `-`. Case matters.

@@ -20,10 +20,13 @@ the time that both lines take on the wire.
   frame. `UPDATE IR` is one damaged byte away from `UPDATE DR`, which would write a register.
 - `in` and `out` are the digits 0 and 1, in the order that they're shifted.
 - A reply repeats the command as the adapter received it. The tool stops at the first reply that
-  isn't the one above, and never sends a command again.
+  isn't the one above, and never sends a command again, apart from the greeting.
 - A run starts with the line `!`, which spoils any half of a line that an earlier run left, and
   then `HELLO` with a random token. The tool ignores whatever comes before the reply to that.
-  It waits 5 seconds for each of those lines, and 20 in all.
+  Those two lines are the greeting.
+- The adapter may lose its input for up to 3 seconds after the port is opened, as when it restarts.
+  If 5 seconds pass with no line, or 10 with none that starts with `OK` or `ERROR`, the tool sends
+  the greeting once more, with a new token. It gives up the second time, or after 20 seconds in all.
 - A script's steps all follow one `HELLO`. The line is idle during a `wait`, and after a read that
   leaves a data frame with no update.
 

@@ -15,7 +15,9 @@ that come back, and prints each device's bits with their fields decoded.
 With `--dry-run` it prints the frames and sends nothing, and needs no port. The speed is 115200 baud
 unless you give another. A value is written as `165`, `0xa5` or `0b1010_0101`. One such as `0010`,
 with a leading zero and no `0x` or `0b`, is refused, here and as an opcode, an id or a mask.
-[PROTOCOL.md](PROTOCOL.md) says what the adapter has to do.
+[PROTOCOL.md](PROTOCOL.md) says what the adapter has to do. One that restarts when its port is
+opened may lose its input for up to 3 seconds. It's greeted again, which delays the run by 5 to 10
+seconds.
 
 ## Try it
 `stet build` writes the program to tmp/main. This needs no hardware:
@@ -259,6 +261,8 @@ protocol and at the values to print. So these are only tested:
 - Opening the named port, its speed and framing, and its lock against a second run.
 - Turning lines into bytes and back, the time limits, and that the HELLO token is new each time,
   which keeps an earlier run's replies from passing for this one's.
+- That an adapter which restarts is reached, and that no other is greeted twice while it answers in
+  time.
 - That a command which is damaged on its way writes nothing. That relies on the adapter refusing
   what PROTOCOL.md tells it to.
 - That an adapter which follows PROTOCOL.md is always understood. That's proved only of reading a

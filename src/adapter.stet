@@ -19,7 +19,8 @@ pub const no_answer = "the adapter didn't answer in time"
 // reached the devices.
 pub port Adapter {
   // Opens the serial device that the other operations use. The greeting is two commands, and the
-  // adapter may first have to answer two more, from a run that was killed during its own.
+  // adapter may first have to answer two more, from a run that was killed during its own. An
+  // adapter that restarts has none of those, and the time goes to a second greeting.
   connect(device: Path, baud: Baud) reads device, writes device within 4 * reply_time
     -> done | failed(Text)
 

@@ -19,6 +19,8 @@ table register_name(kind: FrameKind) -> Str {
   :data        => "DR"
 }
 
+pub fn is_reply(line: Str) -> Bool { line.starts_with("OK ") or line.starts_with("ERROR ") }
+
 // A reply repeats its command, so one that was garbled on its way to the adapter isn't confirmed.
 pub fn confirms(reply: Str, command: Str) -> Bool { reply == "OK {command}" }
 

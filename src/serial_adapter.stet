@@ -128,15 +128,30 @@ fn raw_modes(found: exec.TerminalModes) -> exec.TerminalModes {
   modes
 }
 
-// Skips noise, and replies that an earlier run left unread, so that each reply from here on is to
-// this run's latest command.
+// An adapter that restarts when its port is opened loses the first greeting. The second is only
+// sent once a reply is overdue, so a slow adapter never has both to answer.
 fn Line.greet(edit self) {
+  @greet_once() catch Problem { reason: adapter.no_answer } { @greet_once() }
+}
+
+// Skips replies that an earlier run or greeting left unread, so that each reply from here on is to
+// this run's latest command.
+fn Line.greet_once(edit self) {
   hello = protocol.hello(codec.hex(Random.bytes(8)))
   @send(protocol.spoiler)
   @send(hello)
   loop {
+    // One reply may be garbled into noise, but endless noise mustn't put off the second greeting.
+    reply = tasks.limit_waits(2 * adapter.reply_time, () => @skip_to_reply())
+    if protocol.confirms(reply, hello) { return }
+  }
+}
+
+// Skips noise, such as what an adapter says as it starts.
+fn Line.skip_to_reply(edit self) -> Text {
+  loop {
     received = tasks.limit_waits(adapter.reply_time, () => @receive())
-    if received is some(reply) and protocol.confirms(reply, hello) { return }
+    if received is some(line) and protocol.is_reply(line) { return line }
   }
 }
 

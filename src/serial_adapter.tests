@@ -171,14 +171,31 @@ test "an adapter that falls silent at any command is given up on after 5 seconds
     expect write_through(line => serve(line, [], at => delays[at])) fails :not_written(too_late)
   }
 
-  expect 5s <= Clock.monotonic() - start < 5100ms
+  // The greeting is sent once more, and waited for again.
+  (wait, repeated) = if silent_at < 2 { (10s, 2) } else { (5s, 0) }
+  expect wait <= Clock.monotonic() - start < wait + 100ms
+  expect sent_words().size == max(silent_at + 1, 2) + repeated
+}
+
+test "a late reply to the first greeting isn't taken for the second's" {
+  expect write_through(line => serve(line, [], at => if at == 0 { 6s } else { 0s })) == :written
+}
+
+test "a slow adapter isn't greeted again because one reply was garbled" {
+  expect write_through(line => {
+    line.add("noise") catch _ { return }
+    serve(line, each(leftover_choices), _ => 4999ms)
+  }) == :written
+
+  expect sent_words().size == command_count
 }
 
 test "a device that keeps sending other lines is given up on" {
   start = Clock.monotonic()
+  babble = each("$GPGGA", "OK HELLO 00")
   expect write_through(line => {
     while tasks.sleep(1s) is :woke {
-      line.add("$GPGGA\n") catch _ { return }
+      line.add("{babble}\n") catch _ { return }
     }
   }) fails :not_written(too_late)
 
