@@ -97,10 +97,13 @@ as in a description. This is [examples/bring-up.steps](examples/bring-up.steps):
 - Before each step it prints a heading, such as `line 5: wait 200`. The step then sends and prints
   just what it would alone. Output appears as the run goes, so a killed run shows how far it got.
 - A dry run prints each heading and that step's dry run, and doesn't wait.
-- The first step that fails stops the run, and earlier writes stay. Its message names its line, and
-  the last line that wrote:
+- The first step that fails stops the run, and earlier writes stay. Its message names its line and,
+  unless the exit code is 4, the last line that wrote:
 
       scanchain: line 7: fpga.control is 0xa52, expected 0xa53; the last write was on line 6
+
+  With code 4 it says only that this step's register may or may not have been written, even if an
+  earlier step wrote.
 
 ## Describing a chain
 List the devices in order, **starting with the one nearest TDO**, as in
