@@ -1,12 +1,10 @@
 # Notes
 
 ## Open questions
-- What should a nudge do if its result is below 0, or too wide for its field? The ticket doesn't
-  say. By rule 4 it's refused, and neither wraps nor stops at the field's limit. None of that set's
-  fields is written. It exits with 1, or with 5 after a script's earlier write, and not with 2,
-  since frames have been sent.
-- How should `trim` be nudged down, if its register also has a field named `trim-`? Today it can't
-  be. `trim-=1` has always set `trim-` to 1, and by rule 16 it still does.
+- Should a run go on while its output's reader has stopped reading, as a pager does? The ticket
+  names only a closed pipe and a full disk. Today the run waits once the pipe is full, which delays
+  its next step but doesn't change what's sent. Going on would mean that a killed run no longer
+  shows how far it got.
 
 ## Rules that must always hold
 1. A frame is exactly as long as the selected registers together, with one bit for each bypassed
@@ -65,7 +63,7 @@
   keeps the port until it ends. If that fails, no heading is printed and the message names no line.
 - A wait's MS has only digits. Like a length, it may start with 0, and is still decimal.
 - After output is lost, later output is still tried, so a disk that has room again gets a log with
-  a gap. A reader that keeps its pipe open, but stops reading, holds the run up until it reads again.
+  a gap.
 - When an id is wrong, what came back is still printed. A bypass bit is printed, but isn't checked.
 - Replies have no checksum. A flipped bit in a returned value isn't noticed unless it's in an id.
 - A register with an `id` line is taken to be read-only, so a write to another device updates it

@@ -237,6 +237,11 @@ The rules below are proved for every chain, with two limits:
   gives 3, and a wrong path, id or value gives 1, as does a nudge that doesn't fit. Those are 6 and
   5 exactly when a step has written.
 
+**A comment**
+- Taking the comment off a line drops no part of a word. It starts at the line's first `#`, and only
+  if that starts the line or follows a space or a tab. That a file with any other first `#` is
+  refused is only tested.
+
 **The test bits,** if the chips act as one shift register and the adapter reports its bits correctly
 - A path that's shorter than its frame, or up to 128 bits longer, is found to have its own length,
   whatever it holds. A line that's stuck at 0 or 1 is found to have none.
@@ -254,8 +259,8 @@ No index, sum or `require` in this program's own code can fail. That leaves out 
 running out of memory. Three things are checked at run time, and would stop the run: that a port was
 given, that the adapter was connected before it's used, and that a wait wasn't cut short.
 
-The proofs start from the parsed command line, description and steps, and stop at whole lines of the
-protocol and at the values to print. So these are only tested:
+Comments aside, the proofs start from the parsed command line, description and steps, and stop at
+whole lines of the protocol and at the values to print. So these are only tested:
 - Reading the command line, the description and the script, including that a good one is accepted,
   and that each of a script's lines becomes the step that it spells.
 - All that's printed, and that it appears as a run goes. That includes a dry run's frames, the value
