@@ -12,6 +12,17 @@ done > long.chain
 grep -q '^data frame, 640,000 bits: 0*$' out
 grep -q '^  *639872  *128  d5000.idcode ' out
 
+# A write to a chip with far more ids than any has.
+{
+  echo "device d ir 16"
+  echo "register r length 128 opcode 0"
+  seq 5000 | sed 's/.*/register id& length 128 opcode &\nid &/'
+} > ids.chain
+
+"$PROGRAM" ids.chain write d r 1 --dry-run > out
+test "$(grep -c '^data frame' out)" = 5001
+test "$(grep -c '^the write goes on' out)" = 1
+
 # A script that's far longer than any bring-up, with the most fields that a set can name.
 {
   echo "device d ir 2"
