@@ -1,46 +1,35 @@
 # Notes
 
-## Open questions
-- Should a run go on while its output's reader has stopped reading, as a pager does? The ticket
-  names only a closed pipe and a full disk. Today the run waits once the pipe is full, which delays
-  its next step but doesn't change what's sent. Going on would mean that a killed run no longer
-  shows how far it got.
-
 ## Rules that must always hold
 1. A frame is exactly as long as the selected registers together, with one bit for each bypassed
    device.
-2. The bits that I extract for a device are exactly the bits that were placed for it.
+2. The bits that I extract for a device are exactly the bits that were placed for it. Those that are
+   compared and decoded are the ones that the adapter returned in this run, in order.
 3. Update is never pulsed until every bit of the frame has been shifted.
-4. A value that's wider than its register is refused, and is never truncated. So is a nudge's
+4. No frame is updated, and no read is reported, unless its path was found to be as long as the
+   frame. So at an update the chips hold exactly the frame, with no test bit left in them. README.md
+   gives the limits of what the test bits can find.
+5. A value that's wider than its register is refused, and is never truncated. So is a nudge's
    result that doesn't fit its field.
-5. Only the register that I asked to write or set is written. A read or an expect writes nothing,
+6. Only the register that I asked to write or set is written. A read or an expect writes nothing,
    and a dry run sends nothing.
-6. Nothing is written when an identification value in the frame differs from my description, or
+7. A set changes no bit outside the fields that it names. Each of those gets exactly my value, or my
+   nudge, applied once. Nudges and kept bits start from what the set's own data frame captured, with
+   no extra capture.
+8. Nothing is written when an identification value in the frame differs from my description, or
    unless every id of the addressed chip matched in this run. In a script, they have to match in
    that same step.
-7. I'm never told that a write happened, or that it didn't, unless that's so. Codes 1 and 3 mean
-   that no step of the run wrote.
-8. The bits that are compared and decoded are the ones that the adapter returned in this run, in
-   order. A read exits with 0 only if every identification value in the frame matched.
-9. A good request is carried out, unless the adapter fails, an identification value is wrong, a path
-   isn't as long as its frame, a nudge's result doesn't fit its field, or it's in a script that was
-   refused or has stopped.
-10. No frame is updated, and no read is reported, unless its path was found to be as long as the
-    frame.
-11. When update is pulsed, the chips hold exactly the frame, with no test bit left in them.
-    README.md gives the limits of what the test bits can find.
-12. A set changes no bit outside the fields that it names, and each of those fields gets exactly my
-    value, or my nudge's result. The other bits are written as its own data frame captured them,
-    with no extra capture.
-13. No step is sent unless the whole script was accepted and every earlier step succeeded, and none
+9. I'm never told that a write happened, or that it didn't, unless that's so. Codes 1 and 3 mean
+   that no step of the run wrote. Codes 0 and 7 mean that every step was done, every identification
+   value in its frames matched, and every expected value was there.
+10. A good request is carried out, unless the adapter fails, an identification value is wrong, a
+    path isn't as long as its frame, a nudge's result doesn't fit its field, or it's in a script
+    that was refused or has stopped.
+11. No step is sent unless the whole script was accepted and every earlier step succeeded, and none
     is sent twice.
-14. A run exits with 0 or 7 only if every step was done, and every expected value was there.
-15. A nudge is applied once, to the value that the same step captured.
-16. Every request and script that was accepted before there were nudges does just what it did,
-    except as rules 6 and 17 to 19 require.
-17. No part of a word is ever dropped as a comment.
-18. What happens on the board never depends on whether my output can be written.
-19. An adapter that loses its input for up to 3 seconds after the port is opened is reached. Only
+12. No part of a word is ever dropped as a comment.
+13. What happens on the board never depends on whether my output can be written.
+14. An adapter that loses its input for up to 3 seconds after the port is opened is reached. Only
     the greeting is ever sent again, and never to an adapter that answers each line in time.
 
 ## Other rules
@@ -48,12 +37,13 @@
 - A description is refused if it has no devices, or repeats a device's name, a register's name or
   opcode within a device, or a field's name within a register. Fields may overlap.
 - A description or a script is UTF-8, and its lines end with LF, CR LF or a lone CR. Each counts as
-  one line in messages. It's read whole, with no limit on its size.
+  one line in messages. The last line needs no ending, so a file that was cut short may still be
+  accepted. It's read whole, with no limit on its size.
 - A register can't have the all-ones opcode, or two `id` lines. An opcode, an id or a mask that's
   too wide is refused like any other value. A mask of 0 matches anything.
 - Zeros after 0x or 0b don't make a value too wide. A negative value is refused. Text that's no
   number at all, such as `00ff`, is refused as that, and not for its leading zero.
-- A write prints the register's old value and the new one. It doesn't read the new one back.
+- A write prints the register's old value and the new one.
 - A set writes even if its fields already hold those values. It takes no whole VALUE.
 - A set whose nudge doesn't fit still shifts a whole data frame, with the register's captured value
   in it, and sends no update. It prints what came back, as for a wrong id.
@@ -65,9 +55,8 @@
 - After output is lost, later output is still tried, so a disk that has room again gets a log with
   a gap.
 - When an id is wrong, what came back is still printed. A bypass bit is printed, but isn't checked.
-- Replies have no checksum. A flipped bit in a returned value isn't noticed unless it's in an id.
-- A register with an `id` line is taken to be read-only, so a write to another device updates it
-  with zeros.
+- A write's update reaches every device, so each other device's selected identification register is
+  updated with zeros.
 - Speeds below 600 baud aren't supported: a shift may outlast its 5 seconds, and exit with 3.
 - A wrong path's message always has the same form, with no commas in its numbers, and "1 bits".
 - Test bits that come back damaged count as not having come back.

@@ -173,6 +173,9 @@ Output that can't be written, because its pipe is closed or its disk is full, ma
 what's sent. It turns code 0 into 7, and leaves any other code and its message as they are. A dry
 run and `--help` don't use code 7.
 
+A run waits for a reader that has stopped reading, such as a pager, once the pipe between them is
+full. That delays its next step, but doesn't change what's sent.
+
 ## What's proved, and what's tested
 The rules below are proved for every chain, with two limits:
 - They're about what the tool sends, and what it makes of any replies. What happens in the chips
