@@ -563,3 +563,145 @@ test "a set reads its own device's ids in order, and only another's first" with 
     }
   })
 }
+
+const rom_chain = """
+  device rom ir 2 bypass
+    register idcode length 8 opcode 1
+      id 0x5a
+  device fpga ir 3
+    register key length 128 opcode 3
+  device dac ir 2
+    register level length 8 opcode 1
+  """
+
+test "a decimal value may fill 128 bits, and no more" with scenarios {
+  with_tool(() => {
+    write_file("b.chain", rom_chain)
+    expect run_command("b.chain write fpga key 170141183460469231731687303715884105733 --dry-run")
+      == CommandResult {
+        stdout: """
+          instruction frame, 7 bits: 1111011
+            offset  bits  register      value
+                 0     2  rom.(bypass)  0x3
+                 2     3  fpga.key      0x3
+                 5     2  dac.(bypass)  0x3
+          data frame, 130 bits: 0101{"0".repeat(124)}10
+            offset  bits  register      value
+                 0     1  rom.(bypass)  0x0
+                 1   128  fpga.key      0x80000000000000000000000000000005
+               129     1  dac.(bypass)  0x0
+          dry run: nothing was sent, and the data frame would be followed by an update
+
+          """,
+      }
+
+    too_wide = "340282366920938463463374607431768211456"
+    expect run_command("b.chain write fpga key {too_wide} --port no-such-port")
+      == refusal("{too_wide} doesn't fit in 128 bits")
+  })
+}
+
+test "a device that's marked as bypassed can't be read, even if it has registers" with scenarios {
+  with_tool(() => {
+    write_file("b.chain", rom_chain)
+    expect run_command("b.chain read rom idcode --dry-run")
+      == refusal("rom is marked as bypassed, so its registers can't be reached")
+  })
+}
+
+test "a script may expect an id's field, and nudge a field beside its dashed twin" with scenarios {
+  with_tool(() => {
+    write_file(
+      "b.chain",
+      "\u{feff}device\tdac ir 2\r\n\tregister part length 4 opcode 2\r\n\t\tid 0x9 mask 0x3\r\n"
+        + "\t\tfield rev 3:2\r\n\tregister level length 8 opcode 1\r\n\t\tfield trim 7:4\r\n"
+        + "\t\tfield trim- 1:0\r\n",
+    )
+    write_file(
+      "up.steps",
+      "\u{feff}expect dac part rev=2\nwait 010\nset\tdac level trim-=1 trim+=2\n",
+    )
+
+    expect run_command("b.chain run up.steps --dry-run") == CommandResult {
+      stdout: """
+        line 1: expect dac part rev=2
+        instruction frame, 2 bits: 01
+          offset  bits  register  value
+               0     2  dac.part  0x2
+        data frame, 4 bits: 0000
+          offset  bits  register  value
+               0     4  dac.part  0x0
+        dry run: nothing was sent, and the data frame would be followed by no update
+        line 2: wait 010
+        line 3: set dac level trim-=1 trim+=2
+        instruction frame, 2 bits: 01
+          offset  bits  register  value
+               0     2  dac.part  0x2
+        data frame, 4 bits: 0000
+          offset  bits  register  value
+               0     4  dac.part  0x0
+        the write goes on only if every id above matches
+        instruction frame, 2 bits: 10
+          offset  bits  register   value
+               0     2  dac.level  0x1
+        data frame, 8 bits: 10xx????
+          offset  bits  register   value
+               0     8  dac.level  0b????xx01
+        dry run: nothing was sent, and the data frame would be followed by an update
+
+        """,
+    }
+  })
+}
+
+test "a file's first bad line is named, even if a later one has a # in a word" with scenarios {
+  with_tool(() => {
+    write_file("b.chain", dac_chain)
+    write_file("up.steps", "read dac level\nwait 0\nwrite dac level 16#A5#\n")
+    expect run_command("b.chain run up.steps --dry-run")
+      == refusal("up.steps: line 2: a wait has to be from 1 to 60000 milliseconds, in decimal")
+
+    write_file(
+      "b.chain",
+      """
+        device dac ir 2
+          register level length 8 opcode 1
+          register gain length 4 opcode 3
+          register trim length 4 opcode 2#10#
+        """,
+    )
+    expect run_command("b.chain read dac level --dry-run")
+      == refusal("b.chain: line 3: opcode 3 is all ones, which selects bypass")
+  })
+}
+
+test "a script that has only comments has no steps" with scenarios {
+  with_tool(() => {
+    write_file("up.steps", "# To do.\n\n\t# wait 1\n")
+    expect run_command("board run up.steps --dry-run") == refusal("up.steps: it has no steps")
+  })
+}
+
+test "a script whose port is missing exits with 3, before its first step" with scenarios {
+  with_tool(() => {
+    write_file("b.chain", dac_chain)
+    write_file("up.steps", "wait 1\nwrite dac level 0x20\n")
+    expect run_command("b.chain run up.steps --port no-such-port") == CommandResult {
+      exit_code: 3,
+      stderr: "scanchain: no-such-port: no such file or folder; no data register was written\n",
+    }
+  })
+}
+
+test "an expect is only refused for a nudge if nothing else is wrong with it" with scenarios {
+  with_tool(() => {
+    (words, message) = each(
+      ("mode+=8", "mode+=8 doesn't fit in 3 bits"),
+      ("mode+=1 speed=1", "control has no field named speed"),
+      ("mode+=1 mode=1", "mode is named twice"),
+      ("mode+=1 enable-=1", "expected FIELD=VALUE, and not mode+=1"),
+    )
+
+    expect run_command("-n board expect fpga control {words}") == refusal(message)
+  })
+}
