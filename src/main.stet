@@ -150,13 +150,13 @@ fn run_request(chain: Chain, request: Request, options: Options) -> u8 {
   claim every send(_, _, _) returned code { result == code }
   claim Job.new returned _ or result == 2 and Job.new failed _
 
-  planned = Job.new(chain, request) catch e { return complain(exit_refused, "{e}") }
+  job = Job.new(chain, request) catch e { return complain(exit_refused, "{e}") }
   if options.dry_run {
-    print(report.dry_run(planned))
+    print(report.dry_run(job))
     return 0
   }
 
-  with Adapter = SerialAdapter.new() { send(planned, options.device(), options.baud) }
+  with Adapter = SerialAdapter.new() { send(job, options.device(), options.baud) }
 }
 
 fn run_script(chain: Chain, file: Path, options: Options) -> u8 {

@@ -11,6 +11,19 @@ pub data Request { device: Text, register: Text, action: Action = :read }
 // What to do with a register, with the words that were typed after its name.
 pub type Action = read | write(Text) | set(List<Text>) | expect(List<Text>)
 
+// An action whose words have been read, as values for one register.
+pub type Operation = read | write(Value) | set(List<FieldValue>) | expect(Expected)
+
+// Whether the operation can be done to a register of this length.
+spec fn Operation.suits(self, length: Int) -> Bool {
+  match self {
+    :read => true
+    :write(new_value) => new_value.width == length
+    :set(changes) => fields.are_apart(changes) and fields.fit_in(changes, length)
+    :expect(wanted) => wanted.fits_in(length)
+  }
+}
+
 pub type Refusal =
   | no_such_device(device: Text)
   | bypassed(device: Text)
@@ -45,25 +58,22 @@ fn Slot.length(self) -> Width { @register?.length else 1 }
 // The instruction frame makes each device select its slot's register, and the data frame then goes
 // through those registers. `target` is the position of the device that was asked for.
 //
-// A set is a write that has `changes`. Its value depends on what its data frame captures, so `data`
-// has zeros in its place, and `data_for` gives the frame to send.
+// `blank_data` is the data frame with zeros for every register, which gives each one its place.
+// What a set sends depends on what its data frame captures, so `data_for` gives the frame to send.
 pub type Plan {
   pub readonly slots: List<Slot>,
   pub readonly target: Size,
-  pub readonly is_write: Bool,
-  pub readonly changes: List<FieldValue>,
-  pub readonly expected: Expected?,
+  pub readonly operation: Operation,
   pub readonly instructions: Frame,
-  pub readonly data: Frame,
+  pub readonly blank_data: Frame,
 }
   claim @target < @slots.size
-  claim @instructions.values.size == @slots.size and @data.values.size == @slots.size
-  claim every at, slot in @slots { @data.values[at].width == (slot.register?.length else 1) }
-  claim @is_write or @changes.is_empty()
-  claim fields.are_apart(@changes) and fields.fit_in(@changes, @data.values[@target].width)
-  claim if @expected is some(wanted) {
-    not @is_write and wanted.fits_in(@data.values[@target].width)
+  claim @instructions.values.size == @slots.size and @blank_data.values.size == @slots.size
+  claim every at, slot in @slots {
+    @blank_data.values[at].width == (slot.register?.length else 1)
   }
+  claim every placed in @blank_data.values { placed.number.value() == 0 }
+  claim @operation.suits(@blank_data.values[@target].width)
 
 pub fn Plan.new(chain: Chain, request: Request) -> Plan {
   // A good request is always accepted, and no other is.
@@ -72,7 +82,7 @@ pub fn Plan.new(chain: Chain, request: Request) -> Plan {
   // The frames are as long as the selected registers, counting one bit for each bypassed device.
   claim if succeeds {
     result.instructions.bits.size == chain.sum(device => device.instruction_length)
-      and result.data.bits.size == result.slots.sum(slot => slot.register?.length else 1)
+      and result.blank_data.bits.size == result.slots.sum(slot => slot.register?.length else 1)
   }
 
   // Each device is told to select the register that the data frame has room for. One that's marked
@@ -103,85 +113,59 @@ pub fn Plan.new(chain: Chain, request: Request) -> Plan {
     }
   }
 
-  // A write carries the whole of the value that was given.
-  claim if succeeds { result.is_write == (request.action is :write(_) | :set(_)) }
-  claim if succeeds and request.action is :write(text) {
-    placed = result.data.values[result.target]
-    placed == Value.parse(text, placed.width)
-      and value.spelled_number(text) is some(number)
-      and placed.number.value() == number
-  }
-
-  // Apart from that value, the data frame is all zeros.
+  // It does what was asked, with the whole of each value that was typed.
   claim if succeeds {
-    every at, placed in result.data.values {
-      if at != result.target or request.action is not :write(_) { placed.number.value() == 0 }
-    }
-  }
-
-  // A set changes just the fields that were named, and nothing else changes any.
-  claim if succeeds { result.changes.is_empty() == (request.action is not :set(_)) }
-  claim if succeeds and request.action is :set(words) {
     result.slots[result.target].register is some(register)
-      and fields.are_as_typed(result.changes, register, words)
-  }
-
-  // An expect looks for just the values that were given, and nothing else looks for any.
-  claim if succeeds {
-    (result.expected is not none) == (request.action is :expect(_))
-  }
-
-  claim if succeeds and request.action is :expect(words) {
-    result.slots[result.target].register is some(register)
-      and result.expected is some(wanted)
-      and wanted.is_as_typed(register, words)
+      and is_as_typed(result.operation, request.action, register)
   }
 
   target = chain.find_where(device => device.name == request.device)
     else fail Refusal.no_such_device(request.device)
   register = find_register(chain[target], request.register)
-  match request.action {
-    :read => lay_out(chain, target, register)
-    :write(text) => lay_out(chain, target, register, new_value: value_to_write(register, text))
-    :set(words) => lay_out(
-      chain,
-      target,
-      register,
-      new_value: Value.zeros(register.length),
-      changes: fields_to_set(register, words),
-    )
-    :expect(words) => lay_out(chain, target, register, wanted: values_to_expect(register, words))
+  lay_out(chain, target, register, parse_action(register, request.action))
+}
+
+// Whether the data frame is meant to be followed by an update. A set counts as a write.
+pub fn Plan.is_write(self) -> Bool {
+  claim result == (@operation is :write(_) | :set(_))
+
+  match @operation {
+    :write(_) | :set(_) => true
+    :read | :expect(_) => false
   }
 }
 
 // What's shifted into the addressed register, once it has captured `held`. A set whose nudge
 // doesn't fit gets no update, and has no new value, so it shifts `held` back in.
 pub fn Plan.value_for(self, held: Value) -> Value {
-  proved require held.width == @data.values[@target].width
+  proved require held.width == @blank_data.values[@target].width
   claim @is_value_for(held, result)
 
-  if @changes.is_empty() { return @data.values[@target] }
-  if fields.first_out_of_range(@changes, held) is not none { return held }
-  fields.apply(@changes, held)
+  match @operation {
+    :read | :expect(_) => Value.zeros(held.width)
+    :write(new_value) => new_value
+    :set(changes) if fields.first_out_of_range(changes, held) is none => fields.apply(changes, held)
+    :set(_) => held
+  }
 }
 
 pub spec fn Plan.is_value_for(self, held: Value, sent: Value) -> Bool {
-  if @changes.is_empty() {
-    sent == @data.values[@target]
-  } else if fields.stay_in_range(@changes, held) {
-    fields.is_changed_by(@changes, held, sent)
-  } else {
-    sent == held
+  sent.width == held.width and match @operation {
+    :read | :expect(_) => sent.number.value() == 0
+    :write(new_value) => sent == new_value
+    :set(changes) if fields.stay_in_range(changes, held) =>
+      fields.is_changed_by(changes, held, sent)
+    :set(_) => sent == held
   }
 }
 
 // The data frame, with that value in the addressed register's place.
 pub fn Plan.data_for(self, held: Value) -> Frame {
-  proved require held.width == @data.values[@target].width
-  claim result.values == @data.values.with_item_at(@target, @value_for(held))
-  claim result.bits.size == @data.bits.size
+  proved require held.width == @blank_data.values[@target].width
+  claim result.values == @blank_data.values.with_item_at(@target, @value_for(held))
+  claim result.bits.size == @blank_data.bits.size
 
-  var values = @data.values
+  var values = @blank_data.values
   values[@target] = @value_for(held)
   Frame.compose(values)
 }
@@ -189,7 +173,7 @@ pub fn Plan.data_for(self, held: Value) -> Frame {
 // All that a request sends. A write's own frames can't show the addressed chip's ids, so a read of
 // each comes first.
 pub type Job { pub readonly identity_reads: List<Plan>, pub readonly plan: Plan }
-  claim every check in @identity_reads { not check.is_write and check.expected is none }
+  claim every identity_read in @identity_reads { identity_read.operation is :read }
 
 pub fn Job.new(chain: Chain, request: Request) -> Job {
   claim succeeds == is_good_request(chain, request)
@@ -197,53 +181,43 @@ pub fn Job.new(chain: Chain, request: Request) -> Job {
   claim if succeeds { last Plan.new returned made and identical(made, result.plan) }
 
   // A write starts by reading each of its device's ids, in order, and nothing else reads any.
-  claim if succeeds and not result.plan.is_write { result.identity_reads.is_empty() }
-  claim if succeeds and result.plan.is_write {
+  claim if succeeds and not result.is_write() { result.identity_reads.is_empty() }
+  claim if succeeds and result.is_write() {
     identities =
       chain[result.plan.target].registers.filter(register => register.identity is not none)
-    result.identity_reads.size == identities.size and every at, check in result.identity_reads {
-      is_read_of(check, chain, result.plan.target, identities[at])
-    }
+    result.identity_reads.size == identities.size
+      and every at, identity_read in result.identity_reads {
+        is_read_of(identity_read, chain, result.plan.target, identities[at])
+      }
   }
 
   plan = Plan.new(chain, request)
-  if not plan.is_write { return Job { identity_reads: [], plan } }
+  if not plan.is_write() { return Job { identity_reads: [], plan } }
 
   identities = chain[plan.target].registers.filter(register => register.identity is not none)
-  Job { identity_reads: identities.map(register => lay_out(chain, plan.target, register)), plan }
+  identity_reads = identities.map(register => lay_out(chain, plan.target, register, :read))
+  Job { identity_reads, plan }
 }
 
-fn lay_out(
-  chain: Chain,
-  target: Size,
-  register: Register,
-  new_value: Value? = none,
-  changes: List<FieldValue> = [],
-  wanted: Expected? = none,
-) -> Plan {
+pub fn Job.is_write(self) -> Bool { @plan.is_write() }
+
+fn lay_out(chain: Chain, target: Size, register: Register, take operation: Operation) -> Plan {
   proved require target < chain.size, register.opcode.width == chain[target].instruction_length
-  proved require if new_value is some(written) { written.width == register.length }
-  proved require new_value is not none or changes.is_empty()
-  proved require fields.are_apart(changes), fields.fit_in(changes, register.length)
-  proved require if wanted is some(values) { new_value is none and values.fits_in(register.length) }
+  proved require operation.suits(register.length)
   claim result.instructions.bits.size == chain.sum(device => device.instruction_length)
 
   var slots = chain.map(device => Slot { device: device.name, register: resting_register(device) })
   slots[target].register = register
 
-  var values = slots.map(slot => Value.zeros(slot.length()))
-  if new_value is some(written) { values[target] = written }
-
   opcodes =
     List.filled_by(chain.size, at => slots[at].register?.opcode else chain[at].bypass_opcode())
+  zeros = slots.map(slot => Value.zeros(slot.length()))
   Plan {
     slots,
     target,
-    is_write: new_value is not none,
-    changes,
-    expected: wanted,
+    operation,
     instructions: Frame.compose(opcodes),
-    data: Frame.compose(values),
+    blank_data: Frame.compose(zeros),
   }
 }
 
@@ -265,9 +239,20 @@ pub spec fn is_good_request(chain: Chain, request: Request) -> Bool {
   }
 }
 
+spec fn is_as_typed(operation: Operation, action: Action, register: Register) -> Bool {
+  match action {
+    :read => operation is :read
+    :write(text) => operation is :write(new_value)
+      and value.spelled_number(text) is some(number)
+      and new_value.number.value() == number
+    :set(words) => operation is :set(changes) and fields.are_as_typed(changes, register, words)
+    :expect(words) => operation is :expect(wanted) and wanted.is_as_typed(register, words)
+  }
+}
+
 spec fn is_laid_out(plan: Plan, at: Size, device: Device) -> Bool {
   opcode = plan.instructions.values[at]
-  width = plan.data.values[at].width
+  width = plan.blank_data.values[at].width
   plan.slots[at].device == device.name
     and if plan.slots[at].register is some(register) {
       not device.is_bypassed
@@ -287,14 +272,14 @@ spec fn is_first_identity(register: Register, device: Device) -> Bool {
   }
 }
 
-// Whether the plan shifts zeros through this register of the addressed device, and through the
-// first id of every other that has one and isn't marked as bypassed.
+// Whether the plan reads this register of the addressed device, and the first id of every other
+// that has one and isn't marked as bypassed.
 spec fn is_read_of(plan: Plan, chain: Chain, target: Size, addressed: Register) -> Bool {
   plan.slots.size == chain.size
     and plan.target == target
     and plan.slots[target].register == addressed
     and every at, device in chain { is_laid_out(plan, at, device) }
-    and every placed in plan.data.values { placed.number.value() == 0 }
+    and plan.operation is :read
     and every at, slot in plan.slots {
       if at != target and slot.register is some(register) {
         register.identity is not none and is_first_identity(register, chain[at])
@@ -313,6 +298,15 @@ fn find_register(device: Device, name: Str) -> Register {
 fn resting_register(device: Device) -> Register? {
   if device.is_bypassed { return none }
   device.registers.first_where(register => register.identity is not none)
+}
+
+fn parse_action(register: Register, action: Action) -> Operation {
+  match action {
+    :read => :read
+    :write(text) => :write(value_to_write(register, text))
+    :set(words) => :set(fields_to_set(register, words))
+    :expect(words) => :expect(values_to_expect(register, words))
+  }
 }
 
 fn value_to_write(register: Register, text: Str) -> Value {

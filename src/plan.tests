@@ -3,19 +3,24 @@ import ./samples { reading, writing }
 
 fn shown(values: [Value]) -> Text { values.map(placed => "{placed.width}:{placed}").join(" ") }
 
+// What's shifted if the addressed register captures all ones.
+fn sent_data(plan: Plan) -> Frame {
+  plan.data_for(Value.ones(plan.blank_data.values[plan.target].width))
+}
+
 test "a write selects its register, the other ids and bypass" {
   plan = writing("fpga", "control", "0xa53").plan
   expect plan.slots.map(slot => slot.name()) == ["cpu.idcode", "flash.(bypass)", "fpga.control"]
   expect shown(plan.instructions.values) == "4:0xe 3:0x7 6:0x02"
-  expect shown(plan.data.values) == "32:0x00000000 1:0x0 12:0xa53"
-  expect plan.data.bits.size == 45 and plan.is_write
+  expect shown(sent_data(plan).values) == "32:0x00000000 1:0x0 12:0xa53"
+  expect sent_data(plan).bits.size == 45 and plan.is_write()
 }
 
 test "a read shifts zeros" {
   plan = reading("cpu", "debug").plan
   expect shown(plan.instructions.values) == "4:0xa 3:0x7 6:0x09"
-  expect shown(plan.data.values) == "35:0x000000000 1:0x0 32:0x00000000"
-  expect not plan.is_write
+  expect shown(sent_data(plan).values) == "35:0x000000000 1:0x0 32:0x00000000"
+  expect not plan.is_write()
 }
 
 test "another device is bypassed if it's marked, or has no id" {
@@ -30,7 +35,7 @@ test "another device is bypassed if it's marked, or has no id" {
     """)
   plan = Plan.new(devices, Request { device: "target", register: "setting", action: :write("1") })
   expect shown(plan.instructions.values) == "2:0x3 2:0x3 2:0x1"
-  expect shown(plan.data.values) == "1:0x0 1:0x0 8:0x01"
+  expect shown(sent_data(plan).values) == "1:0x0 1:0x0 8:0x01"
 }
 
 test "another device selects the first of its ids, and the addressed one whichever is named" {
@@ -70,6 +75,6 @@ test "refuses a register that can't be reached or written" {
 }
 
 test "refuses a value that's one bit too wide" {
-  expect writing("fpga", "control", "0xfff").plan.data.values[2] == Value.ones(12)
+  expect sent_data(writing("fpga", "control", "0xfff").plan).values[2] == Value.ones(12)
   expect writing("fpga", "control", "0x1000") fails :bad_value("0x1000 doesn't fit in 12 bits")
 }

@@ -7,43 +7,58 @@ import ./frame { Frame }
 import ./plan { Job, Plan, Slot }
 import ./scan { Outcome, WrongPath }
 import ./script { Step }
-import ./value { Value }
+import ./value { Value, Width }
 
 pub fn heading(step: Step) -> Text { "line {step.line_number}: {step.text}\n" }
 
 pub fn dry_run(job: Job) -> Text {
   var text = ""
-  for check in job.identity_reads { text.add(both_frames(check)) }
+  for identity_read in job.identity_reads { text.add(both_frames(identity_read)) }
   if not job.identity_reads.is_empty() {
     text.add("the write goes on only if every id above matches\n")
   }
 
-  ending = if job.plan.is_write { "an update" } else { "no update" }
+  ending = if job.is_write() { "an update" } else { "no update" }
   text
     + both_frames(job.plan)
     + "dry run: nothing was sent, and the data frame would be followed by {ending}\n"
 }
 
-fn both_frames(plan: Plan) -> Text {
-  frame_layout("instruction", plan, plan.instructions, [])
-    + frame_layout("data", plan, plan.data, plan.changes)
+// How a dry run shows a device's part of a frame: as it's shifted, and as a value.
+data Preview { digits: Text, value: Text }
+
+fn Preview.of_value(placed: Value) -> Preview {
+  Preview { digits: frame.bits_text(placed.bits()), value: "{placed}" }
 }
 
-fn frame_layout(title: Str, plan: Plan, shown: Frame, changes: [FieldValue]) -> Text {
+fn Preview.of_changes(changes: [FieldValue], width: Width) -> Preview {
+  pattern = List.filled_by(width, position => set_digit(changes, position))
+  Preview { digits: pattern.join(""), value: "0b" + pattern.reversed().join("") }
+}
+
+fn both_frames(plan: Plan) -> Text {
+  opcode = Preview.of_value(plan.instructions.values[plan.target])
+  blank = plan.blank_data.values[plan.target]
+  sent = match plan.operation {
+    :read | :expect(_) => Preview.of_value(blank)
+    :write(new_value) => Preview.of_value(new_value)
+    :set(changes) => Preview.of_changes(changes, blank.width)
+  }
+
+  frame_layout("instruction", plan, plan.instructions, opcode)
+    + frame_layout("data", plan, plan.blank_data, sent)
+}
+
+// Shows `addressed` in the addressed device's place.
+fn frame_layout(title: Str, plan: Plan, shown: Frame, addressed: Preview) -> Text {
   require shown.values.size == plan.slots.size
 
   var rows: List<List<Text>> = [["  offset", "bits", "register", "value"]]
   var digits = ""
   for at, placed in shown.values {
-    (shifted, value) = if at == plan.target and not changes.is_empty() {
-      pattern = List.filled_by(placed.width, position => set_digit(changes, position))
-      (pattern.join(""), "0b" + pattern.reversed().join(""))
-    } else {
-      (frame.bits_text(placed.bits()), "{placed}")
-    }
-
-    digits.add(shifted)
-    rows.push(["{shown.offset(at)}", "{placed.width}", plan.slots[at].name(), value])
+    preview = if at == plan.target { addressed } else { Preview.of_value(placed) }
+    digits.add(preview.digits)
+    rows.push(["{shown.offset(at)}", "{placed.width}", plan.slots[at].name(), preview.value])
   }
 
   "{title} frame, {shown.bits.size.with_noun("bit", "bits")}: {digits}\n"
@@ -60,13 +75,15 @@ fn set_digit(changes: [FieldValue], position: Int) -> Text {
 // Lists what each device returned, and then what was written.
 pub fn results(outcome: Outcome) -> Text {
   require outcome.held.size == outcome.plan.slots.size
-  proved require every at, held in outcome.held { held.width == outcome.plan.data.values[at].width }
+  proved require every at, held in outcome.held {
+    held.width == outcome.plan.blank_data.values[at].width
+  }
 
   plan = outcome.plan
   var text = ""
   for at, slot in plan.slots {
     held = outcome.held[at]
-    was = if plan.is_write and at == plan.target { "was" } else { "=" }
+    was = if plan.is_write() and at == plan.target { "was" } else { "=" }
     text.add("{slot.name()} {was} {held}{identity_note(slot, held)}\n{field_table(slot, held)}")
   }
 

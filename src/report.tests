@@ -5,7 +5,7 @@ import ./samples { expecting, reading, writing }
 
 with Adapter = fake_board.example()
 
-fn printed(planned: Job) -> Text { results(scan.run(planned)) }
+fn printed(job: Job) -> Text { results(scan.run(job)) }
 
 test "a read shows every device, with its fields" {
   expect printed(reading("fpga", "control")) == """
@@ -62,8 +62,8 @@ test "a wrong id is shown beside the expected one, and nothing is said to be wri
     .starts_with("cpu.idcode = 0x00000000 (WRONG ID, expected 0x4ba00477 with mask 0x0fffffff)\n")
 }
 
-fn complaint(planned: Job) -> Text? {
-  outcome = scan.run(planned)
+fn complaint(job: Job) -> Text? {
+  outcome = scan.run(job)
   :wrong_value(mismatch) = outcome.ending else return none
   wrong_value(outcome.plan, mismatch)
 }

@@ -33,7 +33,7 @@ spec fn returned_bits() -> [Bool] {
 }
 
 spec fn length_of(plan: Plan, kind: FrameKind) -> Int {
-  if kind is :data { plan.data.bits.size } else { plan.instructions.bits.size }
+  if kind is :data { plan.blank_data.bits.size } else { plan.instructions.bits.size }
 }
 
 // What's shifted for a frame: its test bits, and then its own.
@@ -55,7 +55,7 @@ spec fn returned_for(plan: Plan, kind: FrameKind) -> [Bool] {
 // What the data registers captured, which is the first to come out.
 spec fn returned_data(plan: Plan) -> [Bool] {
   returned = returned_for(plan, :data)
-  returned[..min(plan.data.bits.size, returned.size)]
+  returned[..min(plan.blank_data.bits.size, returned.size)]
 }
 
 // Whether all that's been shifted ends with this frame. The data frame is the one for what the
@@ -63,10 +63,10 @@ spec fn returned_data(plan: Plan) -> [Bool] {
 spec fn has_shifted(plan: Plan, kind: FrameKind) -> Bool {
   if kind is :data {
     captured = returned_data(plan)
-    captured.size == plan.data.bits.size
+    captured.size == plan.blank_data.bits.size
       and sent_bits()
         == earlier_bits(plan, kind)
-          + with_test_bits(plan.data_for(plan.data.extract(captured, plan.target)).bits)
+          + with_test_bits(plan.data_for(plan.blank_data.extract(captured, plan.target)).bits)
   } else {
     sent_bits() == with_test_bits(plan.instructions.bits)
   }
@@ -99,32 +99,34 @@ pub spec fn is_board_right() -> Bool {
 }
 
 // Whether this read has been sent, and found every id in its frame as described.
-spec fn has_matched(check: Plan) -> Bool {
-  any exchange(plan) returned outcome { identical(plan, check) and outcome.ending is :read }
+spec fn has_matched(identity_read: Plan) -> Bool {
+  any exchange(plan) returned outcome { identical(plan, identity_read) and outcome.ending is :read }
 }
 
 // Whether each id in the plan matches its device's part of these bits.
 spec fn shows_every_identity(plan: Plan, returned: [Bool]) -> Bool {
-  returned.size == plan.data.bits.size and every at, slot in plan.slots {
+  returned.size == plan.blank_data.bits.size and every at, slot in plan.slots {
     if slot.register?.identity is some(identity) {
-      identity.is_shown_by(plan.data.extract(returned, at))
+      identity.is_shown_by(plan.blank_data.extract(returned, at))
     }
   }
 }
 
 // Whether the addressed device's part of these bits has each value that the plan expects.
 spec fn shows_every_value(plan: Plan, returned: [Bool]) -> Bool {
-  returned.size == plan.data.bits.size
-    and if plan.expected is some(wanted) {
-      wanted.is_met_by(plan.data.extract(returned, plan.target))
+  returned.size == plan.blank_data.bits.size
+    and if plan.operation is :expect(wanted) {
+      wanted.is_met_by(plan.blank_data.extract(returned, plan.target))
     }
 }
 
 // Whether each nudge's result fits its field, starting from the addressed device's part of these
 // bits.
 spec fn has_room_for_nudges(plan: Plan, returned: [Bool]) -> Bool {
-  returned.size == plan.data.bits.size
-    and fields.stay_in_range(plan.changes, plan.data.extract(returned, plan.target))
+  returned.size == plan.blank_data.bits.size
+    and if plan.operation is :set(changes) {
+      fields.stay_in_range(changes, plan.blank_data.extract(returned, plan.target))
+    }
 }
 
 // Opens the serial device, and greets the adapter.
@@ -158,7 +160,7 @@ pub fn run(job: Job) -> Outcome {
   // No data register is written unless every id of the addressed chip matched in this call.
   claim before Adapter.update(kind) {
     kind is :instruction
-      or job.plan.is_write and every check in job.identity_reads { has_matched(check) }
+      or job.is_write() and every identity_read in job.identity_reads { has_matched(identity_read) }
   }
 
   // What's reported is the last exchange. That's the request's, unless an id was wrong before it.
@@ -172,12 +174,12 @@ pub fn run(job: Job) -> Outcome {
 
   claim if succeeds { is_board_right() == (result.ending is :read | :written) }
   claim if succeeds and result.ending is :read | :written {
-    (result.ending is :written) == job.plan.is_write
+    (result.ending is :written) == job.is_write()
   }
 
   claim if succeeds {
     result.held.size == result.plan.slots.size
-      and every at, held in result.held { held.width == result.plan.data.values[at].width }
+      and every at, held in result.held { held.width == result.plan.blank_data.values[at].width }
   }
 
   // It only fails if the adapter does, or for the wrong path that an exchange found.
@@ -191,8 +193,8 @@ pub fn run(job: Job) -> Outcome {
   claim if fails Fault.not_written(_) | Fault.wrong_path(_) { Adapter.update(:data) never called }
   claim if fails Fault.unconfirmed(_) { not is_every_write_confirmed() }
 
-  for check in job.identity_reads {
-    outcome = exchange(check)
+  for identity_read in job.identity_reads {
+    outcome = exchange(identity_read)
     if outcome.ending is :wrong_identity { return outcome }
   }
 
@@ -227,7 +229,7 @@ fn exchange(plan: Plan) -> Outcome {
   claim never uses Adapter.connect
 
   // A read never updates a data register.
-  claim before Adapter.update(kind) { kind is :instruction or plan.is_write }
+  claim before Adapter.update(kind) { kind is :instruction or plan.is_write() }
 
   // Nothing is written unless every identification value in the data frame came back as described.
   claim before Adapter.update(kind) {
@@ -246,18 +248,18 @@ fn exchange(plan: Plan) -> Outcome {
   // Each device is reported to have held its own part of what the adapter returned.
   claim if succeeds {
     identical(result.plan, plan)
-      and returned_data(plan).size == plan.data.bits.size
+      and returned_data(plan).size == plan.blank_data.bits.size
       and result.held.size == plan.slots.size
-      and every at, held in result.held { held == plan.data.extract(returned_data(plan), at) }
+      and every at, held in result.held { held == plan.blank_data.extract(returned_data(plan), at) }
   }
 
   // A read or a write is called off exactly when an id is wrong, wherever it is in the chain.
   claim if succeeds {
     match result.ending {
       :read | :wrong_value(_) =>
-        not plan.is_write and shows_every_identity(plan, returned_data(plan))
+        not plan.is_write() and shows_every_identity(plan, returned_data(plan))
       :written | :out_of_range(_) =>
-        plan.is_write and shows_every_identity(plan, returned_data(plan))
+        plan.is_write() and shows_every_identity(plan, returned_data(plan))
       :wrong_identity => not shows_every_identity(plan, returned_data(plan))
     }
   }
@@ -310,13 +312,13 @@ fn exchange(plan: Plan) -> Outcome {
   // All that has gone either way so far belongs to the instruction frame.
   prove Adapter.update(:data) never called
   prove returned_bits().size == earlier_bits(plan, :data).size
-  returned = begin_frame(:data, plan.data.bits.size)
+  returned = begin_frame(:data, plan.blank_data.bits.size)
   prove returned == returned_data(plan)
-  held = List.filled_by(plan.slots.size, at => plan.data.extract(returned, at))
+  held = List.filled_by(plan.slots.size, at => plan.blank_data.extract(returned, at))
 
   // The frame's own bits don't change what came back for its test bits.
   spec measured = returned_for(plan, :data)
-  prove probe.shows_length(measured, plan.data.bits.size)
+  prove probe.shows_length(measured, plan.blank_data.bits.size)
   _ = shift_bits(plan.data_for(held[plan.target]).bits)
   prove returned_for(plan, :data) == measured
   prove returned == returned_data(plan)
@@ -326,13 +328,15 @@ fn exchange(plan: Plan) -> Outcome {
     if slot.is_wrong_identity(held[at]) { return Outcome { plan, held, ending: :wrong_identity } }
   }
 
-  if plan.expected is some(wanted) and wanted.first_mismatch(held[plan.target]) is some(mismatch) {
+  if plan.operation is :expect(wanted)
+      and wanted.first_mismatch(held[plan.target]) is some(mismatch) {
     return Outcome { plan, held, ending: :wrong_value(mismatch) }
   }
 
-  if not plan.is_write { return Outcome { plan, held, ending: :read } }
+  if not plan.is_write() { return Outcome { plan, held, ending: :read } }
 
-  if fields.first_out_of_range(plan.changes, held[plan.target]) is some(refused) {
+  if plan.operation is :set(changes)
+      and fields.first_out_of_range(changes, held[plan.target]) is some(refused) {
     return Outcome { plan, held, ending: :out_of_range(refused) }
   }
 

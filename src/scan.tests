@@ -6,13 +6,13 @@ import ./samples { expecting, reading, setting, writing }
 
 with Adapter = fake_board.example()
 
-fn send(planned: Job) -> Outcome {
+fn send(job: Job) -> Outcome {
   connect("/dev/ttyUSB0", 115_200)
-  run(planned)
+  run(job)
 }
 
-fn wrong_path_of(planned: Job) -> WrongPath? {
-  _ = send(planned) catch :wrong_path(path) { return path }
+fn wrong_path_of(job: Job) -> WrongPath? {
+  _ = send(job) catch :wrong_path(path) { return path }
   none
 }
 
@@ -150,13 +150,11 @@ SlowAdapter is Adapter {
 test "the adapter has 5 seconds for each command, and 20 for the greeting" {
   slow = each("connect", "capture", "shift", "update")
   limit = if slow == "connect" { 20s } else { 5s }
-  planned = writing("fpga", "key", "1")
-  with Adapter = SlowAdapter { slow, delay: limit - 100ms } {
-    expect send(planned).ending == :written
-  }
+  job = writing("fpga", "key", "1")
+  with Adapter = SlowAdapter { slow, delay: limit - 100ms } { expect send(job).ending == :written }
 
   with Adapter = SlowAdapter { slow, delay: limit + 100ms } {
-    expect send(planned) fails :not_written("the adapter didn't answer in time")
+    expect send(job) fails :not_written("the adapter didn't answer in time")
   }
 }
 
@@ -242,10 +240,10 @@ test "a path with no chips has no bits, and one that's out of reach isn't measur
 
 test "whatever is lost or late, the register is old or new, and the result is true" {
   old_key = key()
-  planned = writing("fpga", "key", "0b{new_key}")
+  job = writing("fpga", "key", "0b{new_key}")
   var possible: List<Text> = [new_key]
   simulate(() => {
-    _ = send(planned) catch fault {
+    _ = send(job) catch fault {
       possible = match fault {
         :not_written(_) => [old_key]
         :unconfirmed(_) => [old_key, new_key]
@@ -307,9 +305,9 @@ test "on any chain, a write changes its own register and no other" (
 }
 
 test "a set keeps what its own frame captured, and not what the register held before" {
-  planned = setting("fpga", "control", "mode=7 enable=0")
+  job = setting("fpga", "control", "mode=7 enable=0")
   Adapter.chips[2].registers["000010"] = 0xa51.to_radix(2, 12)
-  expect send(planned).ending == :written
+  expect send(job).ending == :written
   expect Adapter.chips[2].registers["000010"] == 0xa5e.to_radix(2, 12)
   expect Adapter.capture.calls.size == 4
 }
@@ -317,11 +315,11 @@ test "a set keeps what its own frame captured, and not what the register held be
 test "a nudge starts from its own capture, and nothing is written unless its result fits" {
   (was, amount) = (each(0..8), each(0..8))
   (sign, mode) = each(("+", was + amount), ("-", was - amount))
-  planned = setting("fpga", "control", "enable=0 mode{sign}={amount} divider+=1")
+  job = setting("fpga", "control", "enable=0 mode{sign}={amount} divider+=1")
   Adapter.chips[2].registers["000010"] = (0xa51 + 2 * was).to_radix(2, 12)
   at_first = registers()
 
-  ending = send(planned).ending
+  ending = send(job).ending
   expect Adapter.capture.calls.size == 4
   if 0 <= mode <= 7 {
     expect ending == :written
@@ -519,9 +517,9 @@ test "on any chain, a register of another length than described stops the run" (
   Adapter.chips[ahead.size].registers[2.to_radix(2, target.ir)] = digits(held[..real_length])
   at_first = registers()
 
-  planned = Job.new(chain, request)
-  described = planned.plan.data.bits.size
-  expect wrong_path_of(planned)
+  job = Job.new(chain, request)
+  described = job.plan.blank_data.bits.size
+  expect wrong_path_of(job)
     == WrongPath { kind: :data, found: described + real_length - target.length, described }
   expect Adapter.update(:data) never called
   expect registers() == at_first

@@ -44,12 +44,12 @@ fn write_through(adapter: concurrent fn(net.ConnId)) -> scan.Ending {
   Exec.open_stream.answer_next(:ok(near.into_owner()))
 
   chain = description.parse("device a ir 2\nregister r length 128 opcode 1")
-  planned = Job.new(chain, Request { device: "a", register: "r", action: :write("1") })
+  job = Job.new(chain, Request { device: "a", register: "r", action: :write("1") })
   with Adapter = SerialAdapter.new() {
     tasks.cancel_when(
       () => {
         scan.connect("tty", 115_200)
-        scan.run(planned).ending
+        scan.run(job).ending
       },
       () => adapter(far),
     )

@@ -24,14 +24,14 @@ spec fn code_when_done() -> Int {
   if io.write_stdout failed _ { 7 } else { 0 }
 }
 
-pub fn send(planned: Job, device: Path, baud: Baud) -> u8 {
-  claim before scan.run(sent) { scan.run never called and identical(sent, planned) }
+pub fn send(job: Job, device: Path, baud: Baud) -> u8 {
+  claim before scan.run(sent) { scan.run never called and identical(sent, job) }
 
   // Any other way to print would end the run at a closed pipe, or take over its exit code.
   claim never uses Stdout except [io.write_stdout]
 
   // The exit code tells the truth about a write.
-  claim if result is 0 | 7 and planned.plan.is_write { Adapter.update(:data) returned :done }
+  claim if result is 0 | 7 and job.is_write() { Adapter.update(:data) returned :done }
   claim if result is not 0 | 4 | 7 { Adapter.update(:data) never called }
 
   // It's 0 or 7 exactly when the adapter did its part and the board was right. These are
@@ -52,7 +52,7 @@ pub fn send(planned: Job, device: Path, baud: Baud) -> u8 {
 
   scan.connect(device, baud) catch fault { return explain(stop_for(fault), device) }
   var printer = Printer.new()
-  carry_out(planned, edit printer) catch stop { return explain(stop, device) }
+  carry_out(job, edit printer) catch stop { return explain(stop, device) }
   finish(printer)
 }
 
@@ -132,9 +132,9 @@ fn take_step(chain: Chain, step: Step, edit printer: Printer) -> Bool {
   printer.print(report.heading(step))
   match step.task {
     :send(request) => {
-      planned = script.job(chain, request)
-      carry_out(planned, edit printer)
-      planned.plan.is_write
+      job = script.job(chain, request)
+      carry_out(job, edit printer)
+      job.is_write()
     }
     :wait(ms) => {
       if Timer.sleep(Duration.from_ms(ms)) is not :woke { panic("nothing cancels a wait") }
@@ -144,11 +144,11 @@ fn take_step(chain: Chain, step: Step, edit printer: Printer) -> Bool {
 }
 
 // Sends one request, and prints what came back.
-fn carry_out(planned: Job, edit printer: Printer) {
+fn carry_out(job: Job, edit printer: Printer) {
   // A step that's stopped by a wrong path, or by the adapter, prints no values either.
   claim before io.write_stdout(_) { scan.run returned _ }
 
-  outcome = scan.run(planned) catch fault { fail stop_for(fault) }
+  outcome = scan.run(job) catch fault { fail stop_for(fault) }
   printer.print(report.results(outcome))
   match outcome.ending {
     :read | :written => {}
