@@ -54,6 +54,15 @@ pub fn Frame.extract(self, bits: [Bool], device: Size) -> Value {
   Value.from_bits(bits[start..start + @values[device].width])
 }
 
+// Picks out every device's value.
+pub fn Frame.extract_all(self, bits: [Bool]) -> List<Value> {
+  require bits.size == @bits.size
+  claim result.size == @values.size
+  claim every device, found in result { found == @extract(bits, device) }
+
+  List.filled_by(@values.size, device => @extract(bits, device))
+}
+
 // Extracting any device's bits gives exactly the value that was placed for it.
 pub proof fn extracts_what_was_placed(values: List<Value>, device: Size) {
   require device < values.size

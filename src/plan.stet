@@ -135,6 +135,12 @@ pub fn Plan.is_write(self) -> Bool {
   }
 }
 
+// Whether there's a value for each of the plan's registers, and it's as wide as that register.
+pub spec fn Plan.has_place_for(self, values: [Value]) -> Bool {
+  values.size == @slots.size
+    and every at, one in values { one.width == @blank_data.values[at].width }
+}
+
 // What's shifted into the addressed register, once it has captured `held`. A set whose nudge
 // doesn't fit gets no update, and has no new value, so it shifts `held` back in.
 pub fn Plan.value_for(self, held: Value) -> Value {

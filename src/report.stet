@@ -74,10 +74,7 @@ fn set_digit(changes: [FieldValue], position: Int) -> Text {
 
 // Lists what each device returned, and then what was written.
 pub fn results(outcome: Outcome) -> Text {
-  require outcome.held.size == outcome.plan.slots.size
-  proved require every at, held in outcome.held {
-    held.width == outcome.plan.blank_data.values[at].width
-  }
+  proved require outcome.plan.has_place_for(outcome.held)
 
   plan = outcome.plan
   var text = ""

@@ -64,7 +64,7 @@ test "a wrong id is shown beside the expected one, and nothing is said to be wri
 
 fn complaint(job: Job) -> Text? {
   outcome = scan.run(job)
-  :wrong_value(mismatch) = outcome.ending else return none
+  :stopped(:wrong_value(mismatch)) = outcome.ending else return none
   wrong_value(outcome.plan, mismatch)
 }
 

@@ -1,7 +1,6 @@
 // Sends a plan's frames through the adapter. This is the only code that pulses update.
 import ./adapter { Adapter, Baud, FrameKind, no_answer }
-import ./expected { Mismatch }
-import ./fields { OutOfRange }
+import ./checks { Finding }
 import ./plan { Job, Plan }
 import ./probe
 import ./value { Value }
@@ -10,7 +9,7 @@ import ./value { Value }
 // write.
 pub data Outcome { plan: Plan, held: List<Value>, ending: Ending }
 
-pub type Ending = read | written | wrong_identity | wrong_value(Mismatch) | out_of_range(OutOfRange)
+pub type Ending = read | written | stopped(Finding)
 
 pub type Fault =
   | not_written(reason: Text)
@@ -103,32 +102,6 @@ spec fn has_matched(identity_read: Plan) -> Bool {
   any exchange(plan) returned outcome { identical(plan, identity_read) and outcome.ending is :read }
 }
 
-// Whether each id in the plan matches its device's part of these bits.
-spec fn shows_every_identity(plan: Plan, returned: [Bool]) -> Bool {
-  returned.size == plan.blank_data.bits.size and every at, slot in plan.slots {
-    if slot.register?.identity is some(identity) {
-      identity.is_shown_by(plan.blank_data.extract(returned, at))
-    }
-  }
-}
-
-// Whether the addressed device's part of these bits has each value that the plan expects.
-spec fn shows_every_value(plan: Plan, returned: [Bool]) -> Bool {
-  returned.size == plan.blank_data.bits.size
-    and if plan.operation is :expect(wanted) {
-      wanted.is_met_by(plan.blank_data.extract(returned, plan.target))
-    }
-}
-
-// Whether each nudge's result fits its field, starting from the addressed device's part of these
-// bits.
-spec fn has_room_for_nudges(plan: Plan, returned: [Bool]) -> Bool {
-  returned.size == plan.blank_data.bits.size
-    and if plan.operation is :set(changes) {
-      fields.stay_in_range(changes, plan.blank_data.extract(returned, plan.target))
-    }
-}
-
 // Opens the serial device, and greets the adapter.
 pub fn connect(device: Path, baud: Baud) {
   claim never uses Adapter except [Adapter.connect]
@@ -169,7 +142,7 @@ pub fn run(job: Job) -> Outcome {
   }
 
   claim if succeeds {
-    result.ending is :wrong_identity or identical(result.plan, job.plan)
+    result.ending is :stopped(:wrong_identity) or identical(result.plan, job.plan)
   }
 
   claim if succeeds { is_board_right() == (result.ending is :read | :written) }
@@ -177,10 +150,7 @@ pub fn run(job: Job) -> Outcome {
     (result.ending is :written) == job.is_write()
   }
 
-  claim if succeeds {
-    result.held.size == result.plan.slots.size
-      and every at, held in result.held { held.width == result.plan.blank_data.values[at].width }
-  }
+  claim if succeeds { result.plan.has_place_for(result.held) }
 
   // It only fails if the adapter does, or for the wrong path that an exchange found.
   claim succeeds == (is_all_confirmed() and exchange never failed)
@@ -195,7 +165,7 @@ pub fn run(job: Job) -> Outcome {
 
   for identity_read in job.identity_reads {
     outcome = exchange(identity_read)
-    if outcome.ending is :wrong_identity { return outcome }
+    if outcome.ending is :stopped(_) { return outcome }
   }
 
   exchange(job.plan)
@@ -231,46 +201,26 @@ fn exchange(plan: Plan) -> Outcome {
   // A read never updates a data register.
   claim before Adapter.update(kind) { kind is :instruction or plan.is_write() }
 
-  // Nothing is written unless every identification value in the data frame came back as described.
+  // Nothing is written if anything is wrong with what the data frame captured.
   claim before Adapter.update(kind) {
-    kind is :instruction or shows_every_identity(plan, returned_data(plan))
-  }
-
-  // Nothing is written unless every nudge fits, and a nudge is only refused if one doesn't.
-  claim before Adapter.update(kind) {
-    kind is :instruction or has_room_for_nudges(plan, returned_data(plan))
-  }
-
-  claim if succeeds and result.ending is :out_of_range(_) {
-    not has_room_for_nudges(plan, returned_data(plan))
+    kind is :instruction
+      or returned_data(plan).size == plan.blank_data.bits.size
+        and checks.first_finding(plan, plan.blank_data.extract_all(returned_data(plan))) is none
   }
 
   // Each device is reported to have held its own part of what the adapter returned.
   claim if succeeds {
     identical(result.plan, plan)
       and returned_data(plan).size == plan.blank_data.bits.size
-      and result.held.size == plan.slots.size
-      and every at, held in result.held { held == plan.blank_data.extract(returned_data(plan), at) }
+      and result.held == plan.blank_data.extract_all(returned_data(plan))
   }
 
-  // A read or a write is called off exactly when an id is wrong, wherever it is in the chain.
+  // It's stopped exactly when something is wrong with those values.
   claim if succeeds {
-    match result.ending {
-      :read | :wrong_value(_) =>
-        not plan.is_write() and shows_every_identity(plan, returned_data(plan))
-      :written | :out_of_range(_) =>
-        plan.is_write() and shows_every_identity(plan, returned_data(plan))
-      :wrong_identity => not shows_every_identity(plan, returned_data(plan))
+    match checks.first_finding(plan, result.held) {
+      some(finding) => result.ending == :stopped(finding)
+      none => result.ending == if plan.is_write() { :written } else { :read }
     }
-  }
-
-  // An expect passes only if every value was there, and is said to differ only if one wasn't.
-  claim if succeeds and result.ending is :read | :written {
-    shows_every_value(plan, returned_data(plan))
-  }
-
-  claim if succeeds and result.ending is :wrong_value(_) {
-    not shows_every_value(plan, returned_data(plan))
   }
 
   // It only fails if the adapter does, or a path is wrong. Otherwise both frames have gone through,
@@ -314,7 +264,7 @@ fn exchange(plan: Plan) -> Outcome {
   prove returned_bits().size == earlier_bits(plan, :data).size
   returned = begin_frame(:data, plan.blank_data.bits.size)
   prove returned == returned_data(plan)
-  held = List.filled_by(plan.slots.size, at => plan.blank_data.extract(returned, at))
+  held = plan.blank_data.extract_all(returned)
 
   // The frame's own bits don't change what came back for its test bits.
   spec measured = returned_for(plan, :data)
@@ -324,21 +274,11 @@ fn exchange(plan: Plan) -> Outcome {
   prove returned == returned_data(plan)
   prove has_shifted(plan, :data)
 
-  for at, slot in plan.slots {
-    if slot.is_wrong_identity(held[at]) { return Outcome { plan, held, ending: :wrong_identity } }
-  }
-
-  if plan.operation is :expect(wanted)
-      and wanted.first_mismatch(held[plan.target]) is some(mismatch) {
-    return Outcome { plan, held, ending: :wrong_value(mismatch) }
+  if checks.first_finding(plan, held) is some(finding) {
+    return Outcome { plan, held, ending: :stopped(finding) }
   }
 
   if not plan.is_write() { return Outcome { plan, held, ending: :read } }
-
-  if plan.operation is :set(changes)
-      and fields.first_out_of_range(changes, held[plan.target]) is some(refused) {
-    return Outcome { plan, held, ending: :out_of_range(refused) }
-  }
 
   if update(:data) is some(reason) { fail Fault.unconfirmed(reason) }
   Outcome { plan, held, ending: :written }

@@ -164,7 +164,7 @@ test "one wrong bit of an id stops a write, unless it's outside the mask" {
   at_first = registers()
   ending = send(writing("fpga", "control", "0xa53")).ending
   if position < 28 {
-    expect ending == :wrong_identity and registers() == at_first
+    expect ending == :stopped(:wrong_identity) and registers() == at_first
   } else {
     expect ending == :written and Adapter.chips[2].registers["000010"] == "101001010011"
   }
@@ -172,13 +172,14 @@ test "one wrong bit of an id stops a write, unless it's outside the mask" {
 
 test "a read checks the ids of the addressed device and of the others" {
   Adapter.chips[2].registers["001001"] = each("0", "1").repeat(32)
-  expect send(each(reading("fpga", "idcode"), reading("cpu", "debug"))).ending == :wrong_identity
+  expect send(each(reading("fpga", "idcode"), reading("cpu", "debug"))).ending
+    == :stopped(:wrong_identity)
 }
 
 test "an expect notices one wrong bit of what it names, and no other" {
   position = each(0..12)
   Adapter.chips[2].registers["000010"] = (0x125 ^ (1 << position)).to_radix(2, 12)
-  expect send(expecting("fpga", "control", "0x125")).ending is :wrong_value(_)
+  expect send(expecting("fpga", "control", "0x125")).ending is :stopped(:wrong_value(_))
   expect (send(expecting("fpga", "control", "enable=1 divider=0x12")).ending is :read)
     == (1 <= position <= 3)
   expect Adapter.update(:data) never called
@@ -186,7 +187,8 @@ test "an expect notices one wrong bit of what it names, and no other" {
 
 test "a wrong id outranks a wrong value" {
   Adapter.chips[0].registers["1110"] = "0".repeat(32)
-  expect send(expecting("fpga", "control", each("mode=2", "mode=3"))).ending == :wrong_identity
+  expect send(expecting("fpga", "control", each("mode=2", "mode=3"))).ending
+    == :stopped(:wrong_identity)
 }
 
 test "a wrong id is noticed however far it is from the addressed device" {
@@ -199,7 +201,7 @@ test "a wrong id is noticed however far it is from the addressed device" {
   Adapter.chips[wrong].registers["01"] = "10111"
 
   // A read of another register doesn't have the addressed device's own id in its frame.
-  is_called_off = send(Job.new(chain, request)).ending is :wrong_identity
+  is_called_off = send(Job.new(chain, request)).ending is :stopped(:wrong_identity)
   expect is_called_off == (wrong != target or request.action is :write(_))
   if is_called_off { expect Adapter.update(:data) never called }
 }
@@ -325,7 +327,7 @@ test "a nudge starts from its own capture, and nothing is written unless its res
     expect ending == :written
     expect Adapter.chips[2].registers["000010"] == (0xa60 + 2 * mode).to_radix(2, 12)
   } else {
-    expect ending is :out_of_range(refused) and refused.nudge.field.name == "mode"
+    expect ending is :stopped(:out_of_range(refused)) and refused.nudge.field.name == "mode"
     expect Adapter.update(:data) never called and registers() == at_first
 
     // Even a stray update would change nothing.
@@ -338,7 +340,7 @@ test "a wrong id outranks a nudge that doesn't fit" {
   chain = description.parse(samples.board_text().replace("id 0x0362d093", ""))
   Adapter.chips[0].registers["1110"] = "0".repeat(32)
   request = Request { device: "fpga", register: "control", action: :set(["enable+=1"]) }
-  expect send(Job.new(chain, request)).ending == :wrong_identity
+  expect send(Job.new(chain, request)).ending == :stopped(:wrong_identity)
   expect Adapter.capture.calls.size == 2 and Adapter.update(:data) never called
 }
 
@@ -381,7 +383,7 @@ test "on any chain, a nudge of any field does the sum by hand, or writes nothing
     expected[ahead.size][2.to_radix(2, target.ir)] =
       digits(target.held[..above]) + total + digits(target.held[above + width..target.length])
   } else {
-    expect ending is :out_of_range(_) and Adapter.update(:data) never called
+    expect ending is :stopped(:out_of_range(_)) and Adapter.update(:data) never called
   }
 
   expect registers() == expected
@@ -452,7 +454,7 @@ test "on any chain, nothing is written if any chip that shows its id is the wron
   Adapter.chips[wrong].registers[1.to_radix(2, drawn[wrong].ir)] =
     (0b10110 ^ (1 << wrong_bit)).to_radix(2, 5)
 
-  expect send(Job.new(chain, request)).ending == :wrong_identity
+  expect send(Job.new(chain, request)).ending == :stopped(:wrong_identity)
   expect Adapter.update(:data) never called
 }
 
@@ -485,7 +487,7 @@ test "on any chain, a write reads its chip's ids in order, and stops at the firs
   request = Request { device, register: "setting", action: each(:write("1"), :set(["f=1"])) }
   outcome = send(Job.new(chain, request))
   if roles.find_where(role => role is :wrong_id(_)) is some(wrong) {
-    expect outcome.ending == :wrong_identity and Adapter.update(:data) never called
+    expect outcome.ending == :stopped(:wrong_identity) and Adapter.update(:data) never called
     expect Adapter.capture.calls.size == 2 * roles[..wrong + 1].count(role => role is not :plain)
     expect outcome == run(Job.new(chain, Request { device, register: "r{wrong}" }))
   } else {

@@ -152,9 +152,11 @@ fn carry_out(job: Job, edit printer: Printer) {
   printer.print(report.results(outcome))
   match outcome.ending {
     :read | :written => {}
-    :wrong_identity => fail Stop.wrong_board("the board doesn't match its description")
-    :wrong_value(mismatch) => fail Stop.wrong_board(report.wrong_value(outcome.plan, mismatch))
-    :out_of_range(refused) => fail Stop.wrong_board(report.out_of_range(outcome.plan, refused))
+    :stopped(:wrong_identity) => fail Stop.wrong_board("the board doesn't match its description")
+    :stopped(:wrong_value(mismatch)) =>
+      fail Stop.wrong_board(report.wrong_value(outcome.plan, mismatch))
+    :stopped(:out_of_range(refused)) =>
+      fail Stop.wrong_board(report.out_of_range(outcome.plan, refused))
   }
 }
 
