@@ -4,8 +4,8 @@ import ./chain { Field }
 import ./expected { Mismatch }
 import ./fields { FieldValue, OutOfRange }
 import ./frame { Frame }
+import ./outcome { Outcome, WrongPath }
 import ./plan { Job, Plan, Slot }
-import ./scan { Outcome, WrongPath }
 import ./script { Step }
 import ./value { Value, Width }
 

@@ -2,6 +2,7 @@ import ./adapter { Adapter }
 import ./description
 import ./fake_board
 import ./samples { expecting, reading, writing }
+import ./scan
 
 with Adapter = fake_board.example()
 

@@ -1,8 +1,11 @@
 import sim
+import ./adapter { FrameKind }
 import ./description
 import ./fake_board { Chip, FakeBoard }
+import ./outcome { WrongPath }
 import ./plan { Request }
 import ./samples { expecting, reading, setting, writing }
+import ./value
 
 with Adapter = fake_board.example()
 
@@ -302,7 +305,7 @@ test "on any chain, a write changes its own register and no other" (
   outcome = send(Job.new(chain, request))
   expect outcome.ending == :written
   expect outcome.held[ahead.size]
-    == Value.parse("0b" + digits(target.held[..target.length]), target.length)
+    == value.Value.parse("0b" + digits(target.held[..target.length]), target.length)
   expect registers() == expected
 }
 

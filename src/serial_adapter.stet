@@ -31,8 +31,8 @@ spec fn is_confirmed(command: Str) -> Bool {
     }
 }
 
-// These claims carry those of `scan.run` down to the lines of PROTOCOL.md. Each operation sends its
-// own command once and no other, and only succeeds if a reply after that confirms it.
+// These claims carry those of driver.stet down to the lines of PROTOCOL.md. Each operation sends
+// its own command once and no other, and only succeeds if a reply after that confirms it.
 pub SerialAdapter is Adapter {
   fn connect(edit self, device: Path, baud: Baud) -> Adapter.connect {
     claim before Line.send(_, sent) { sent == "!" or sent.starts_with("HELLO ") }

@@ -3,6 +3,7 @@ import fake_net { FakeNet, Network }
 import system { FakeDisk }
 import tasks
 import ./description
+import ./outcome { Ending }
 import ./plan { Job, Request }
 import ./scan
 
@@ -30,7 +31,7 @@ with Network = fake_net.new_fake_network(fake_net.no_faults), Net = FakeNet {}
 with Exec = FakeExec.new(), Fs, Disk, FileInfo, FileControl = FakeDisk.new()
 
 // Writes to the one register of a board, while `adapter` serves the far end of the line.
-fn write_through(adapter: concurrent fn(net.ConnId)) -> scan.Ending {
+fn write_through(adapter: concurrent fn(net.ConnId)) -> Ending {
   (near, far) = Network.open_pair()
   Fs.files["tty"] = []
   Exec.terminal = exec.TerminalModes {

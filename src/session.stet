@@ -3,10 +3,12 @@ import io
 import system { Stdout }
 import ./adapter { Adapter, Baud }
 import ./chain { Chain }
+import ./driver { is_all_confirmed, is_every_write_confirmed }
+import ./outcome { Fault }
 import ./output { Printer, complain }
 import ./plan { Job }
 import ./report
-import ./scan { Fault, is_all_confirmed, is_board_right, is_every_write_confirmed }
+import ./scan { is_board_right }
 import ./script { Script, Step }
 
 const exit_wrong_board: u8 = 1
