@@ -2,7 +2,7 @@
 import ./adapter { Adapter, FrameKind, no_answer }
 import ./checks
 import ./frame { Frame }
-import ./outcome { Fault, Outcome, WrongPath }
+import ./outcome { Failure, Outcome, WrongPath }
 import ./plan { Plan }
 import ./probe
 
@@ -27,13 +27,13 @@ pub fn send_instructions(frame: Frame) {
   }
 
   // It only fails if the adapter does, or the path is wrong.
-  claim (succeeds or fails Fault.wrong_path(_)) == is_all_confirmed()
-  claim if fails Fault.wrong_path(path) { has_stopped_at(path, :instruction, frame.bits.size) }
-  claim never fails Fault.unconfirmed(_)
+  claim (succeeds or fails Failure.wrong_path(_)) == is_all_confirmed()
+  claim if fails Failure.wrong_path(path) { has_stopped_at(path, :instruction, frame.bits.size) }
+  claim never fails Failure.unconfirmed(_)
 
   _ = begin_frame(:instruction, frame.bits.size)
   _ = shift_bits(frame.bits)
-  if update(:instruction) is some(reason) { fail Fault.not_written(reason) }
+  if update(:instruction) is some(reason) { fail Failure.adapter_failed(reason) }
 }
 
 // Reads the selected registers, and writes the addressed one if the plan says to.
@@ -47,29 +47,32 @@ pub fn send_data(plan: Plan) -> Outcome {
   // Only a write is updated, and only if nothing is wrong with what was captured. It isn't
   // repeated, since writing a register twice may do something twice.
   claim before Adapter.update(_) {
-    plan.is_write() and is_capture_right(plan) and Adapter.update never called
+    plan.is_write() and passes_every_check(plan) and Adapter.update never called
   }
 
   claim if succeeds { is_outcome_of(result, plan, captured_bits(plan)) }
 
   // It only fails if the adapter does, or the path is wrong.
-  claim (succeeds or fails Fault.wrong_path(_)) == is_all_confirmed()
-  claim if fails Fault.wrong_path(path) { has_stopped_at(path, :data, plan.blank_data.bits.size) }
+  claim (succeeds or fails Failure.wrong_path(_)) == is_all_confirmed()
+  claim if fails Failure.wrong_path(path) { has_stopped_at(path, :data, plan.blank_data.bits.size) }
 
   // The result tells the truth about a write.
   claim if succeeds and result.ending is :written { Adapter.update(:data) returned :done }
   claim if succeeds and result.ending is not :written { Adapter.update(:data) never called }
-  claim if fails Fault.not_written(_) | Fault.wrong_path(_) { Adapter.update(:data) never called }
-  claim if fails Fault.unconfirmed(_) { not is_every_write_confirmed() }
+  claim if fails Failure.adapter_failed(_) | Failure.wrong_path(_) {
+    Adapter.update(:data) never called
+  }
+
+  claim if fails Failure.unconfirmed(_) { not is_every_write_confirmed() }
 
   held = plan.blank_data.extract_all(begin_frame(:data, plan.blank_data.bits.size))
   _ = shift_bits(plan.data_for(held[plan.target]).bits)
   if checks.first_finding(plan, held) is some(finding) {
-    return Outcome { plan, held, ending: :stopped(finding) }
+    return Outcome { plan, held, ending: :failed_check(finding) }
   }
 
   if not plan.is_write() { return Outcome { plan, held, ending: :read } }
-  if update(:data) is some(reason) { fail Fault.unconfirmed(reason) }
+  if update(:data) is some(reason) { fail Failure.unconfirmed(reason) }
   Outcome { plan, held, ending: :written }
 }
 
@@ -85,21 +88,21 @@ fn begin_frame(kind: FrameKind, size: Size) -> List<Bool> {
 
   claim if succeeds { last Adapter.capture(kind) returned :done }
 
-  claim if fails Fault.wrong_path(path) { has_stopped_at(path, kind, size) }
+  claim if fails Failure.wrong_path(path) { has_stopped_at(path, kind, size) }
 
-  claim (succeeds or fails Fault.wrong_path(_)) == is_all_confirmed()
-  claim never fails Fault.unconfirmed(_)
+  claim (succeeds or fails Failure.wrong_path(_)) == is_all_confirmed()
+  claim never fails Failure.unconfirmed(_)
 
   match Adapter.capture(kind) {
     :done => {}
-    :failed(reason) => fail Fault.not_written(reason)
-    else => fail Fault.not_written(no_answer)
+    :failed(reason) => fail Failure.adapter_failed(reason)
+    else => fail Failure.adapter_failed(no_answer)
   }
 
   returned = shift_bits(probe.test_bits(size))
   found = probe.path_length(returned)
   if found != size {
-    fail Fault.wrong_path(WrongPath { kind, found, described: size })
+    fail Failure.wrong_path(WrongPath { kind, found, described: size })
   }
 
   returned[..size]
@@ -114,7 +117,7 @@ fn shift_bits(bits: [Bool]) -> List<Bool> {
   claim if succeeds { result == returned_bits() }
 
   claim succeeds == is_all_confirmed()
-  claim succeeds or fails Fault.not_written(_)
+  claim succeeds or fails Failure.adapter_failed(_)
 
   var returned = List<Bool>()
   while returned.size < bits.size {
@@ -126,8 +129,8 @@ fn shift_bits(bits: [Bool]) -> List<Bool> {
 
     match Adapter.shift(bits[returned.size..].first_items(adapter.max_shift)) {
       :shifted(piece) => returned.append(piece)
-      :failed(reason) => fail Fault.not_written(reason)
-      else => fail Fault.not_written(no_answer)
+      :failed(reason) => fail Failure.adapter_failed(reason)
+      else => fail Failure.adapter_failed(no_answer)
     }
   }
 
@@ -179,20 +182,20 @@ spec fn has_shifted_data(plan: Plan) -> Bool {
     and has_shifted_whole(:data, plan.data_for(plan.blank_data.extract(captured, plan.target)).bits)
 }
 
-spec fn is_capture_right(plan: Plan) -> Bool {
+spec fn passes_every_check(plan: Plan) -> Bool {
   captured = captured_bits(plan)
   captured.size == plan.blank_data.bits.size
     and checks.first_finding(plan, plan.blank_data.extract_all(captured)) is none
 }
 
-// Whether each device is said to have held its own part of these bits, and the request is stopped
+// Whether each device is said to have held its own part of these bits, and a check fails
 // exactly when something is wrong with those values.
 spec fn is_outcome_of(outcome: Outcome, plan: Plan, captured: [Bool]) -> Bool {
   identical(outcome.plan, plan)
     and captured.size == plan.blank_data.bits.size
     and outcome.held == plan.blank_data.extract_all(captured)
     and match checks.first_finding(plan, outcome.held) {
-      some(finding) => outcome.ending == :stopped(finding)
+      some(finding) => outcome.ending == :failed_check(finding)
       none => outcome.ending == if plan.is_write() { :written } else { :read }
     }
 }

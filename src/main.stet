@@ -14,6 +14,7 @@ import io
 import ./adapter { Adapter, Baud }
 import ./chain { Chain }
 import ./description
+import ./exit_code
 import ./output { complain, print }
 import ./plan { Job, Request }
 import ./report
@@ -66,8 +67,6 @@ Options is cli.Cli {
   chain as "CHAIN", command as "COMMAND", port as "-p --port PATH", dry_run as "-n --dry-run"
 }
 
-const exit_refused: u8 = 2
-
 // Whether the request is just what was typed. In particular, a read never carries a value.
 spec fn is_typed_request(request: Request, command: Command) -> Bool {
   match command {
@@ -110,11 +109,11 @@ fn main() -> u8 {
 
   options = cli.read<Options>("scanchain") catch e { return cli.report(e) }
   text = io.read_text(options.chain.path()) catch e {
-    return complain(exit_refused, "{e.unquoted()}")
+    return complain(exit_code.refused, "{e.unquoted()}")
   }
 
   chain = description.parse(text) catch e {
-    return complain(exit_refused, "{options.chain.text()}: {e}")
+    return complain(exit_code.refused, "{options.chain.text()}: {e}")
   }
 
   request = match options.command {
@@ -150,10 +149,10 @@ fn run_request(chain: Chain, request: Request, options: Options) -> u8 {
   claim every send(_, _, _) returned code { result == code }
   claim Job.new returned _ or result == 2 and Job.new failed _
 
-  job = Job.new(chain, request) catch e { return complain(exit_refused, "{e}") }
+  job = Job.new(chain, request) catch e { return complain(exit_code.refused, "{e}") }
   if options.dry_run {
     print(report.dry_run(job))
-    return 0
+    return exit_code.done
   }
 
   with Adapter = SerialAdapter.new() { send(job, options.device(), options.baud) }
@@ -179,15 +178,15 @@ fn run_script(chain: Chain, file: Path, options: Options) -> u8 {
   claim every send_script(_, _, _) returned code { result == code }
   claim script.parse returned _ or result == 2 and (io.read_text failed _ or script.parse failed _)
 
-  text = io.read_text(file) catch e { return complain(exit_refused, "{e.unquoted()}") }
-  accepted = script.parse(chain, text) catch e { return complain(exit_refused, "{file}: {e}") }
+  text = io.read_text(file) catch e { return complain(exit_code.refused, "{e.unquoted()}") }
+  accepted = script.parse(chain, text) catch e { return complain(exit_code.refused, "{file}: {e}") }
   if options.dry_run {
     for step in accepted.steps {
       print(report.heading(step))
       if step.task is :send(request) { print(report.dry_run(script.job(accepted.chain, request))) }
     }
 
-    return 0
+    return exit_code.done
   }
 
   with Adapter = SerialAdapter.new() { send_script(accepted, options.device(), options.baud) }

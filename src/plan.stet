@@ -125,6 +125,9 @@ pub fn Plan.new(chain: Chain, request: Request) -> Plan {
   lay_out(chain, target, register, parse_action(register, request.action))
 }
 
+// The addressed register, as in fpga.control.
+pub fn Plan.target_name(self) -> Text { @slots[@target].name() }
+
 // Whether the data frame is meant to be followed by an update. A set counts as a write.
 pub fn Plan.is_write(self) -> Bool {
   claim result == (@operation is :write(_) | :set(_))

@@ -4,7 +4,7 @@ import ./chain { Field }
 import ./expected { Mismatch }
 import ./fields { FieldValue, OutOfRange }
 import ./frame { Frame }
-import ./outcome { Outcome, WrongPath }
+import ./outcome { Failure, Outcome, WrongPath }
 import ./plan { Job, Plan, Slot }
 import ./script { Step }
 import ./value { Value, Width }
@@ -93,18 +93,43 @@ pub fn results(outcome: Outcome) -> Text {
   text
 }
 
-pub fn wrong_path(path: WrongPath) -> Text {
+pub const output_lost = "everything was done, but the output was lost"
+
+// Says why the run stopped, and what it had written. In a script, `line` is the step that stopped,
+// and `last_write` is the last before it that wrote.
+pub fn failure_message(failure: Failure, device: Path, line: Int?, last_write: Int?) -> Text {
+  place = if line is some(number) { "line {number}: " } else { "" }
+  "{place}{cause(failure, device)}; {what_was_written(failure, last_write)}"
+}
+
+fn cause(failure: Failure, device: Path) -> Text {
+  match failure {
+    :adapter_failed(reason) | :unconfirmed(reason) => "{device}: {reason}"
+    :wrong_path(path) => wrong_path(path)
+    :failed_check(_, :wrong_identity) => "the board doesn't match its description"
+    :failed_check(register, :wrong_value(mismatch)) => wrong_value(register, mismatch)
+    :failed_check(register, :out_of_range(refused)) => out_of_range(register, refused)
+  }
+}
+
+fn what_was_written(failure: Failure, last_write: Int?) -> Text {
+  if failure is :unconfirmed(_) { return "the register may or may not have been written" }
+
+  line = last_write else return "no data register was written"
+  "the last write was on line {line}"
+}
+
+fn wrong_path(path: WrongPath) -> Text {
   found = path.found else return "no test bits came back through the {path.kind.name} path"
   "the {path.kind.name} path has {found} bits, but the description gives {path.described}"
 }
 
-pub fn wrong_value(plan: Plan, mismatch: Mismatch) -> Text {
-  register = plan.slots[plan.target].name()
+fn wrong_value(register: Str, mismatch: Mismatch) -> Text {
   name = if mismatch.field is some(field) { "{register}.{field}" } else { register }
   "{name} is {mismatch.found}, expected {mismatch.expected}"
 }
 
-pub fn out_of_range(plan: Plan, refused: OutOfRange) -> Text {
+fn out_of_range(register: Str, refused: OutOfRange) -> Text {
   nudge = refused.nudge
   effect = if nudge.operator is :add {
     "adding {nudge.value} would take it above {Value.ones(nudge.value.width)}"
@@ -112,7 +137,7 @@ pub fn out_of_range(plan: Plan, refused: OutOfRange) -> Text {
     "subtracting {nudge.value} would take it below 0"
   }
 
-  "{plan.slots[plan.target].name()}.{nudge.field.name} is {refused.found}, so {effect}"
+  "{register}.{nudge.field.name} is {refused.found}, so {effect}"
 }
 
 fn identity_note(slot: Slot, held: Value) -> Text {

@@ -65,8 +65,8 @@ test "a wrong id is shown beside the expected one, and nothing is said to be wri
 
 fn complaint(job: Job) -> Text? {
   outcome = scan.run(job)
-  :stopped(:wrong_value(mismatch)) = outcome.ending else return none
-  wrong_value(outcome.plan, mismatch)
+  :failed_check(:wrong_value(mismatch)) = outcome.ending else return none
+  wrong_value(outcome.plan.target_name(), mismatch)
 }
 
 test "an expect names the first value that differs, in the order given" {

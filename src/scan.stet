@@ -1,7 +1,7 @@
 // Sends a request's frames in their order: the reads of its chip's ids, and then its own.
 import ./adapter { Adapter, Baud, no_answer }
 import ./driver { is_all_confirmed, is_every_write_confirmed, send_data, send_instructions }
-import ./outcome { Fault, Outcome }
+import ./outcome { Failure, Outcome }
 import ./plan { Job, Plan }
 
 // Opens the serial device, and greets the adapter.
@@ -9,12 +9,12 @@ pub fn connect(device: Path, baud: Baud) {
   claim never uses Adapter except [Adapter.connect]
   claim Adapter.connect.calls.size == 1
   claim succeeds == is_all_confirmed()
-  claim succeeds or fails Fault.not_written(_)
+  claim succeeds or fails Failure.adapter_failed(_)
 
   match Adapter.connect(device, baud) {
     :done => {}
-    :failed(reason) => fail Fault.not_written(reason)
-    else => fail Fault.not_written(no_answer)
+    :failed(reason) => fail Failure.adapter_failed(reason)
+    else => fail Failure.adapter_failed(no_answer)
   }
 }
 
@@ -44,10 +44,13 @@ pub fn run(job: Job) -> Outcome {
   }
 
   claim if succeeds {
-    result.ending is :stopped(:wrong_identity) or identical(result.plan, job.plan)
+    result.ending is :failed_check(:wrong_identity) or identical(result.plan, job.plan)
   }
 
-  claim if succeeds { is_board_right() == (result.ending is :read | :written) }
+  claim if succeeds {
+    has_passed_every_check() == (result.ending is :read | :written)
+  }
+
   claim if succeeds and result.ending is :read | :written {
     (result.ending is :written) == job.is_write()
   }
@@ -56,18 +59,21 @@ pub fn run(job: Job) -> Outcome {
 
   // It only fails if the adapter does, or for the wrong path that an exchange found.
   claim succeeds == (is_all_confirmed() and exchange never failed)
-  claim (fails Fault.wrong_path(_)) == (is_all_confirmed() and exchange failed _)
-  claim if fails Fault.wrong_path(path) { exchange failed Fault.wrong_path(path) }
+  claim (fails Failure.wrong_path(_)) == (is_all_confirmed() and exchange failed _)
+  claim if fails Failure.wrong_path(path) { exchange failed Failure.wrong_path(path) }
 
   // The result tells the truth about a write.
   claim if succeeds and result.ending is :written { Adapter.update(:data) returned :done }
   claim if succeeds and result.ending is not :written { Adapter.update(:data) never called }
-  claim if fails Fault.not_written(_) | Fault.wrong_path(_) { Adapter.update(:data) never called }
-  claim if fails Fault.unconfirmed(_) { not is_every_write_confirmed() }
+  claim if fails Failure.adapter_failed(_) | Failure.wrong_path(_) {
+    Adapter.update(:data) never called
+  }
+
+  claim if fails Failure.unconfirmed(_) { not is_every_write_confirmed() }
 
   for identity_read in job.identity_reads {
     outcome = exchange(identity_read)
-    if outcome.ending is :stopped(_) { return outcome }
+    if outcome.ending is :failed_check(_) { return outcome }
   }
 
   exchange(job.plan)
@@ -94,18 +100,18 @@ fn exchange(plan: Plan) -> Outcome {
     last send_data returned outcome and identical(outcome, result)
   }
 
-  claim if fails Fault.wrong_path(path) {
-    send_instructions failed Fault.wrong_path(path) or send_data failed Fault.wrong_path(path)
+  claim if fails Failure.wrong_path(path) {
+    send_instructions failed Failure.wrong_path(path) or send_data failed Failure.wrong_path(path)
   }
 
-  claim (succeeds or fails Fault.wrong_path(_)) == is_all_confirmed()
+  claim (succeeds or fails Failure.wrong_path(_)) == is_all_confirmed()
 
   send_instructions(plan.instructions)
   send_data(plan)
 }
 
 // Whether every path was right, every id and expected value matched, and every nudge fit.
-pub spec fn is_board_right() -> Bool {
+pub spec fn has_passed_every_check() -> Bool {
   exchange never failed
     and every exchange(_) returned outcome { outcome.ending is :read | :written }
 }

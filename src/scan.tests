@@ -83,7 +83,7 @@ JammingAdapter is Adapter {
 test "a frame that stops partway is never updated" {
   jam = Jam.at_shift(each(1..=23), each(:failed("jammed"), :timed_out, :malformed, :canceled))
   with Adapter = JammingAdapter { jam } {
-    expect send(writing("fpga", "key", "1")) fails :not_written(_)
+    expect send(writing("fpga", "key", "1")) fails :adapter_failed(_)
   }
 
   expect Adapter.update(:data) never called
@@ -99,19 +99,19 @@ test "nothing is shifted after a failure to connect or to capture" {
     Adapter.capture.answer_next(:failed("jammed"))
   }
 
-  expect send(writing("fpga", "key", "1")) fails :not_written("jammed")
+  expect send(writing("fpga", "key", "1")) fails :adapter_failed("jammed")
   expect Adapter.shift never called and Adapter.update never called
 }
 
 test "nothing is sent after a shift that fails" {
   Adapter.shift.answer_next(:failed("jammed"))
-  expect send(writing("fpga", "key", "1")) fails :not_written("jammed")
+  expect send(writing("fpga", "key", "1")) fails :adapter_failed("jammed")
   expect Adapter.shift.calls.size == 1 and Adapter.update never called
 }
 
 test "no data is shifted if the instructions may not have taken effect" {
   Adapter.update.answer_next(:failed("jammed"))
-  expect send(writing("fpga", "key", "1")) fails :not_written("jammed")
+  expect send(writing("fpga", "key", "1")) fails :adapter_failed("jammed")
   expect Adapter.capture(:data) never called
 }
 
@@ -157,7 +157,7 @@ test "the adapter has 5 seconds for each command, and 20 for the greeting" {
   with Adapter = SlowAdapter { slow, delay: limit - 100ms } { expect send(job).ending == :written }
 
   with Adapter = SlowAdapter { slow, delay: limit + 100ms } {
-    expect send(job) fails :not_written("the adapter didn't answer in time")
+    expect send(job) fails :adapter_failed("the adapter didn't answer in time")
   }
 }
 
@@ -167,7 +167,7 @@ test "one wrong bit of an id stops a write, unless it's outside the mask" {
   at_first = registers()
   ending = send(writing("fpga", "control", "0xa53")).ending
   if position < 28 {
-    expect ending == :stopped(:wrong_identity) and registers() == at_first
+    expect ending == :failed_check(:wrong_identity) and registers() == at_first
   } else {
     expect ending == :written and Adapter.chips[2].registers["000010"] == "101001010011"
   }
@@ -176,13 +176,13 @@ test "one wrong bit of an id stops a write, unless it's outside the mask" {
 test "a read checks the ids of the addressed device and of the others" {
   Adapter.chips[2].registers["001001"] = each("0", "1").repeat(32)
   expect send(each(reading("fpga", "idcode"), reading("cpu", "debug"))).ending
-    == :stopped(:wrong_identity)
+    == :failed_check(:wrong_identity)
 }
 
 test "an expect notices one wrong bit of what it names, and no other" {
   position = each(0..12)
   Adapter.chips[2].registers["000010"] = (0x125 ^ (1 << position)).to_radix(2, 12)
-  expect send(expecting("fpga", "control", "0x125")).ending is :stopped(:wrong_value(_))
+  expect send(expecting("fpga", "control", "0x125")).ending is :failed_check(:wrong_value(_))
   expect (send(expecting("fpga", "control", "enable=1 divider=0x12")).ending is :read)
     == (1 <= position <= 3)
   expect Adapter.update(:data) never called
@@ -191,7 +191,7 @@ test "an expect notices one wrong bit of what it names, and no other" {
 test "a wrong id outranks a wrong value" {
   Adapter.chips[0].registers["1110"] = "0".repeat(32)
   expect send(expecting("fpga", "control", each("mode=2", "mode=3"))).ending
-    == :stopped(:wrong_identity)
+    == :failed_check(:wrong_identity)
 }
 
 test "a wrong id is noticed however far it is from the addressed device" {
@@ -204,7 +204,7 @@ test "a wrong id is noticed however far it is from the addressed device" {
   Adapter.chips[wrong].registers["01"] = "10111"
 
   // A read of another register doesn't have the addressed device's own id in its frame.
-  is_called_off = send(Job.new(chain, request)).ending is :stopped(:wrong_identity)
+  is_called_off = send(Job.new(chain, request)).ending is :failed_check(:wrong_identity)
   expect is_called_off == (wrong != target or request.action is :write(_))
   if is_called_off { expect Adapter.update(:data) never called }
 }
@@ -248,11 +248,11 @@ test "whatever is lost or late, the register is old or new, and the result is tr
   job = writing("fpga", "key", "0b{new_key}")
   var possible: List<Text> = [new_key]
   simulate(() => {
-    _ = send(job) catch fault {
-      possible = match fault {
-        :not_written(_) => [old_key]
+    _ = send(job) catch failure {
+      possible = match failure {
+        :adapter_failed(_) => [old_key]
         :unconfirmed(_) => [old_key, new_key]
-        :wrong_path(_) => []  // This board is as described.
+        :wrong_path(_) | :failed_check(_, _) => []  // This board is as described.
       }
     }
   })
@@ -330,7 +330,7 @@ test "a nudge starts from its own capture, and nothing is written unless its res
     expect ending == :written
     expect Adapter.chips[2].registers["000010"] == (0xa60 + 2 * mode).to_radix(2, 12)
   } else {
-    expect ending is :stopped(:out_of_range(refused)) and refused.nudge.field.name == "mode"
+    expect ending is :failed_check(:out_of_range(refused)) and refused.nudge.field.name == "mode"
     expect Adapter.update(:data) never called and registers() == at_first
 
     // Even a stray update would change nothing.
@@ -343,7 +343,7 @@ test "a wrong id outranks a nudge that doesn't fit" {
   chain = description.parse(samples.board_text().replace("id 0x0362d093", ""))
   Adapter.chips[0].registers["1110"] = "0".repeat(32)
   request = Request { device: "fpga", register: "control", action: :set(["enable+=1"]) }
-  expect send(Job.new(chain, request)).ending == :stopped(:wrong_identity)
+  expect send(Job.new(chain, request)).ending == :failed_check(:wrong_identity)
   expect Adapter.capture.calls.size == 2 and Adapter.update(:data) never called
 }
 
@@ -386,7 +386,7 @@ test "on any chain, a nudge of any field does the sum by hand, or writes nothing
     expected[ahead.size][2.to_radix(2, target.ir)] =
       digits(target.held[..above]) + total + digits(target.held[above + width..target.length])
   } else {
-    expect ending is :stopped(:out_of_range(_)) and Adapter.update(:data) never called
+    expect ending is :failed_check(:out_of_range(_)) and Adapter.update(:data) never called
   }
 
   expect registers() == expected
@@ -457,7 +457,7 @@ test "on any chain, nothing is written if any chip that shows its id is the wron
   Adapter.chips[wrong].registers[1.to_radix(2, drawn[wrong].ir)] =
     (0b10110 ^ (1 << wrong_bit)).to_radix(2, 5)
 
-  expect send(Job.new(chain, request)).ending == :stopped(:wrong_identity)
+  expect send(Job.new(chain, request)).ending == :failed_check(:wrong_identity)
   expect Adapter.update(:data) never called
 }
 
@@ -490,7 +490,7 @@ test "on any chain, a write reads its chip's ids in order, and stops at the firs
   request = Request { device, register: "setting", action: each(:write("1"), :set(["f=1"])) }
   outcome = send(Job.new(chain, request))
   if roles.find_where(role => role is :wrong_id(_)) is some(wrong) {
-    expect outcome.ending == :stopped(:wrong_identity) and Adapter.update(:data) never called
+    expect outcome.ending == :failed_check(:wrong_identity) and Adapter.update(:data) never called
     expect Adapter.capture.calls.size == 2 * roles[..wrong + 1].count(role => role is not :plain)
     expect outcome == run(Job.new(chain, Request { device, register: "r{wrong}" }))
   } else {

@@ -169,7 +169,7 @@ test "an adapter that falls silent at any command is given up on after 5 seconds
   if silent_at == command_count - 1 {  // The data frame's update
     expect write_through(line => serve(line, [], at => delays[at])) fails :unconfirmed(too_late)
   } else {
-    expect write_through(line => serve(line, [], at => delays[at])) fails :not_written(too_late)
+    expect write_through(line => serve(line, [], at => delays[at])) fails :adapter_failed(too_late)
   }
 
   // The greeting is sent once more, and waited for again.
@@ -198,7 +198,7 @@ test "a device that keeps sending other lines is given up on" {
     while tasks.sleep(1s) is :woke {
       line.add("{babble}\n") catch _ { return }
     }
-  }) fails :not_written(too_late)
+  }) fails :adapter_failed(too_late)
 
   expect Clock.monotonic() - start < 21s
 }

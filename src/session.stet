@@ -4,22 +4,13 @@ import system { Stdout }
 import ./adapter { Adapter, Baud }
 import ./chain { Chain }
 import ./driver { is_all_confirmed, is_every_write_confirmed }
-import ./outcome { Fault }
+import ./exit_code
+import ./outcome { Failure }
 import ./output { Printer, complain }
 import ./plan { Job }
 import ./report
-import ./scan { is_board_right }
+import ./scan { has_passed_every_check }
 import ./script { Script, Step }
-
-const exit_wrong_board: u8 = 1
-const exit_adapter_failed: u8 = 3
-const exit_unconfirmed: u8 = 4
-const exit_wrong_board_after_write: u8 = 5
-const exit_adapter_failed_after_write: u8 = 6
-const exit_output_lost: u8 = 7
-
-// Why a run can't go on, in words for the user.
-type Stop = wrong_board(reason: Text) | adapter_failed(reason: Text) | unconfirmed(reason: Text)
 
 // The exit code of a run in which everything was done.
 spec fn code_when_done() -> Int {
@@ -36,11 +27,11 @@ pub fn send(job: Job, device: Path, baud: Baud) -> u8 {
   claim if result is 0 | 7 and job.is_write() { Adapter.update(:data) returned :done }
   claim if result is not 0 | 4 | 7 { Adapter.update(:data) never called }
 
-  // It's 0 or 7 exactly when the adapter did its part and the board was right. These are
-  // README.md's numbers, so that a slip in a constant above would show.
+  // It's 0 or 7 exactly when the adapter did its part and every check passed. These are
+  // README.md's numbers, so that a slip in exit_code.stet would show.
   claim if not is_all_confirmed() {
     result == if Adapter.update(:data) called { 4 } else { 3 }
-  } else if is_board_right() {
+  } else if has_passed_every_check() {
     result == code_when_done()
   } else {
     result == 1
@@ -52,9 +43,9 @@ pub fn send(job: Job, device: Path, baud: Baud) -> u8 {
   // A run that's stopped by a wrong path, or by the adapter, prints no values.
   claim before io.write_stdout(_) { scan.run returned _ }
 
-  scan.connect(device, baud) catch fault { return explain(stop_for(fault), device) }
+  scan.connect(device, baud) catch failure { return give_up(failure, device) }
   var printer = Printer.new()
-  carry_out(job, edit printer) catch stop { return explain(stop, device) }
+  carry_out(job, edit printer) catch failure { return give_up(failure, device) }
   finish(printer)
 }
 
@@ -80,24 +71,24 @@ pub fn send_script(accepted: Script, device: Path, baud: Baud) -> u8 {
     result == 4
   } else if not is_all_confirmed() {
     result == if Adapter.update(:data) called { 6 } else { 3 }
-  } else if not is_board_right() {
+  } else if not has_passed_every_check() {
     result == if Adapter.update(:data) called { 5 } else { 1 }
   } else {
     result == code_when_done()
   }
 
-  scan.connect(device, baud) catch fault { return explain(stop_for(fault), device) }
+  scan.connect(device, baud) catch failure { return give_up(failure, device) }
 
   var printer = Printer.new()
   var last_write: Int? = none
   for at, step in accepted.steps {
     invariant take_step.calls.size == at and take_step never failed
-    invariant is_all_confirmed() and is_board_right()
+    invariant is_all_confirmed() and has_passed_every_check()
     invariant (last_write is not none) == (Adapter.update(:data) called)
     invariant printer.has_lost_output == (io.write_stdout failed _)
 
-    has_written = take_step(accepted.chain, step, edit printer) catch stop {
-      return explain(stop, device, step.line_number, last_write)
+    has_written = take_step(accepted.chain, step, edit printer) catch failure {
+      return give_up(failure, device, step.line_number, last_write)
     }
 
     if has_written { last_write = step.line_number }
@@ -123,11 +114,12 @@ fn take_step(chain: Chain, step: Step, edit printer: Printer) -> Bool {
     }
   }
 
-  claim succeeds == (is_all_confirmed() and is_board_right())
+  claim succeeds == (is_all_confirmed() and has_passed_every_check())
   claim if succeeds { result == (Adapter.update(:data) called) }
-  claim (fails Stop.unconfirmed(_)) == not is_every_write_confirmed()
-  claim (fails Stop.wrong_board(_)) == (is_all_confirmed() and not is_board_right())
-  claim if fails Stop.wrong_board(_) | Stop.adapter_failed(_) { Adapter.update(:data) never called }
+  claim (fails Failure.unconfirmed(_)) == not is_every_write_confirmed()
+  claim (fails Failure.wrong_path(_) | Failure.failed_check(_, _))
+    == (is_all_confirmed() and not has_passed_every_check())
+  claim succeeds or fails Failure.unconfirmed(_) or Adapter.update(:data) never called
 
   claim printer.has_lost_output == (old printer.has_lost_output or io.write_stdout failed _)
 
@@ -150,50 +142,20 @@ fn carry_out(job: Job, edit printer: Printer) {
   // A step that's stopped by a wrong path, or by the adapter, prints no values either.
   claim before io.write_stdout(_) { scan.run returned _ }
 
-  outcome = scan.run(job) catch fault { fail stop_for(fault) }
+  outcome = scan.run(job)
   printer.print(report.results(outcome))
-  match outcome.ending {
-    :read | :written => {}
-    :stopped(:wrong_identity) => fail Stop.wrong_board("the board doesn't match its description")
-    :stopped(:wrong_value(mismatch)) =>
-      fail Stop.wrong_board(report.wrong_value(outcome.plan, mismatch))
-    :stopped(:out_of_range(refused)) =>
-      fail Stop.wrong_board(report.out_of_range(outcome.plan, refused))
+  if outcome.ending is :failed_check(finding) {
+    fail Failure.failed_check(outcome.plan.target_name(), finding)
   }
 }
 
 fn finish(printer: Printer) -> u8 {
-  if not printer.has_lost_output { return 0 }
-  complain(exit_output_lost, "everything was done, but the output was lost")
-}
-
-fn stop_for(fault: Fault) -> Stop {
-  match fault {
-    :not_written(reason) => :adapter_failed(reason)
-    :unconfirmed(reason) => :unconfirmed(reason)
-    :wrong_path(path) => :wrong_board(report.wrong_path(path))
-  }
+  if not printer.has_lost_output { return exit_code.done }
+  complain(exit_code.output_lost, report.output_lost)
 }
 
 // In a script, `line` is the step that stopped, and `last_write` is the last before it that wrote.
-fn explain(stop: Stop, device: Path, line: Int? = none, last_write: Int? = none) -> u8 {
-  (wrong_board, adapter_failed, written) = if last_write is some(number) {
-    (
-      exit_wrong_board_after_write,
-      exit_adapter_failed_after_write,
-      "the last write was on line {number}",
-    )
-  } else {
-    (exit_wrong_board, exit_adapter_failed, "no data register was written")
-  }
-
-  place = if line is some(number) { "line {number}: " } else { "" }
-  match stop {
-    :wrong_board(reason) => complain(wrong_board, "{place}{reason}; {written}")
-    :adapter_failed(reason) => complain(adapter_failed, "{place}{device}: {reason}; {written}")
-    :unconfirmed(reason) => complain(
-      exit_unconfirmed,
-      "{place}{device}: {reason}; the register may or may not have been written",
-    )
-  }
+fn give_up(failure: Failure, device: Path, line: Int? = none, last_write: Int? = none) -> u8 {
+  code = exit_code.for_failure(failure, has_written: last_write is not none)
+  complain(code, report.failure_message(failure, device, line, last_write))
 }
