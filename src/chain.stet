@@ -48,4 +48,13 @@ pub fn Field.extract(self, whole: Value) -> Value {
   Value.from_bits(whole.bits()[@low..@high + 1])
 }
 
+// Whether the field's bits of `whole` are those of `part`.
+pub spec fn Field.holds(self, part: Value, whole: Value) -> Bool {
+  every position in 0..part.width { whole.bit(@low + position) == part.bit(position) }
+}
+
+pub spec fn Field.is_apart_from(self, other: Field) -> Bool {
+  @high < other.low or other.high < @low
+}
+
 pub fn Device.bypass_opcode(self) -> Value { Value.ones(@instruction_length) }

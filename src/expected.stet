@@ -1,60 +1,20 @@
 // What an `expect` asks a register to hold.
-import u128
-import ./chain { Register }
-import ./fields { BadField, FieldValue }
+import ./chain { Field }
 import ./value { Value }
 
 pub type Expected = whole(Value) | fields(List<FieldValue>)
 
+pub data FieldValue { field: Field, value: Value } where value.width == field.high - field.low + 1
+
+spec fn FieldValue.is_held_by(self, whole: Value) -> Bool { @field.holds(@value, whole) }
+
 // A value that isn't as expected. It has no field if it's the whole register's.
 pub data Mismatch { field: Text?, found: Value, expected: Value }
-
-// Reads one VALUE, or words that are each FIELD=VALUE.
-pub fn Expected.parse(register: Register, words: [Text]) -> Expected {
-  claim succeeds == are_good(register, words)
-  claim if succeeds {
-    result.is_as_typed(register, words) and result.fits_in(register.length)
-  }
-
-  if words is [text] and not text.has('=') {
-    whole = Value.parse(text, register.length) catch reason {
-      fail BadField { message: reason.explain(text, register.length) }
-    }
-
-    return :whole(whole)
-  }
-
-  given = fields.parse(register, words)
-  if given.find_where(one => one.operator is not :assign) is some(at) {
-    fail BadField { message: "expected FIELD=VALUE, and not {words[at]}" }
-  }
-
-  :fields(given)
-}
-
-spec fn is_whole(words: [Text]) -> Bool { words.size == 1 and not words[0].has('=') }
-
-pub spec fn are_good(register: Register, words: [Text]) -> Bool {
-  if not is_whole(words) {
-    return fields.are_good(register, words) and fields.have_no_nudge(register, words)
-  }
-
-  value.spelled_number(words[0]) is some(number) and number < u128.pow2(register.length)
-}
-
-pub spec fn Expected.is_as_typed(self, register: Register, words: [Text]) -> Bool {
-  match self {
-    :whole(whole) => is_whole(words)
-      and value.spelled_number(words[0]) is some(number)
-      and whole.number.value() == number
-    :fields(given) => fields.are_as_typed(given, register, words)
-  }
-}
 
 pub spec fn Expected.fits_in(self, length: Int) -> Bool {
   match self {
     :whole(whole) => whole.width == length
-    :fields(given) => fields.fit_in(given, length)
+    :fields(given) => every one in given { one.field.high < length }
   }
 }
 

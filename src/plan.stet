@@ -1,9 +1,9 @@
 // Turns a request into the frames that carry it out, or refuses it. Nothing here sends anything.
-import u128
 import ./chain { Chain, Device, Register }
 import ./expected { Expected }
-import ./fields { FieldValue }
+import ./fields { Change }
 import ./frame { Frame }
+import ./operands
 import ./value { Value, Width }
 
 pub data Request { device: Text, register: Text, action: Action = :read }
@@ -12,7 +12,7 @@ pub data Request { device: Text, register: Text, action: Action = :read }
 pub type Action = read | write(Text) | set(List<Text>) | expect(List<Text>)
 
 // An action whose words have been read, as values for one register.
-pub type Operation = read | write(Value) | set(List<FieldValue>) | expect(Expected)
+pub type Operation = read | write(Value) | set(List<Change>) | expect(Expected)
 
 // Whether the operation can be done to a register of this length.
 spec fn Operation.suits(self, length: Int) -> Bool {
@@ -240,22 +240,20 @@ pub spec fn is_good_request(chain: Chain, request: Request) -> Bool {
 
   match request.action {
     :read => true
-    :write(text) => register.identity is none
-      and value.spelled_number(text) is some(number)
-      and number < u128.pow2(register.length)
-    :set(words) => register.identity is none and fields.are_good(register, words)
-    :expect(words) => expected.are_good(register, words)
+    :write(text) => register.identity is none and operands.is_good_value(register, text)
+    :set(words) => register.identity is none and operands.are_good_changes(register, words)
+    :expect(words) => operands.is_good_expected(register, words)
   }
 }
 
 spec fn is_as_typed(operation: Operation, action: Action, register: Register) -> Bool {
   match action {
     :read => operation is :read
-    :write(text) => operation is :write(new_value)
-      and value.spelled_number(text) is some(number)
-      and new_value.number.value() == number
-    :set(words) => operation is :set(changes) and fields.are_as_typed(changes, register, words)
-    :expect(words) => operation is :expect(wanted) and wanted.is_as_typed(register, words)
+    :write(text) => operation is :write(new_value) and operands.is_value_as_typed(new_value, text)
+    :set(words) =>
+      operation is :set(changes) and operands.are_changes_as_typed(changes, register, words)
+    :expect(words) =>
+      operation is :expect(wanted) and operands.is_expected_as_typed(wanted, register, words)
   }
 }
 
@@ -310,26 +308,18 @@ fn resting_register(device: Device) -> Register? {
 }
 
 fn parse_action(register: Register, action: Action) -> Operation {
-  match action {
-    :read => :read
-    :write(text) => :write(value_to_write(register, text))
-    :set(words) => :set(fields_to_set(register, words))
-    :expect(words) => :expect(values_to_expect(register, words))
+  if action is :write(_) | :set(_) and register.identity is not none {
+    fail Refusal.read_only(register.name)
   }
-}
 
-fn value_to_write(register: Register, text: Str) -> Value {
-  if register.identity is not none { fail Refusal.read_only(register.name) }
-  Value.parse(text, register.length) catch reason {
-    fail Refusal.bad_value(reason.explain(text, register.length))
+  {
+    match action {
+      :read => :read
+      :write(text) => :write(operands.parse_value(register, text))
+      :set(words) => :set(operands.parse_changes(register, words))
+      :expect(words) => :expect(operands.parse_expected(register, words))
+    }
+  } catch bad {
+    fail Refusal.bad_value(bad.message)
   }
-}
-
-fn fields_to_set(register: Register, words: [Text]) -> List<FieldValue> {
-  if register.identity is not none { fail Refusal.read_only(register.name) }
-  fields.parse(register, words) catch bad { fail Refusal.bad_value(bad.message) }
-}
-
-fn values_to_expect(register: Register, words: [Text]) -> Expected {
-  Expected.parse(register, words) catch bad { fail Refusal.bad_value(bad.message) }
 }

@@ -2,7 +2,7 @@
 import unicode
 import ./chain { Field }
 import ./expected { Mismatch }
-import ./fields { FieldValue, OutOfRange }
+import ./fields { Change, OutOfRange }
 import ./frame { Frame }
 import ./outcome { Failure, Outcome, WrongPath }
 import ./plan { Job, Plan, Slot }
@@ -31,7 +31,7 @@ fn Preview.of_value(placed: Value) -> Preview {
   Preview { digits: frame.bits_text(placed.bits()), value: "{placed}" }
 }
 
-fn Preview.of_changes(changes: [FieldValue], width: Width) -> Preview {
+fn Preview.of_changes(changes: [Change], width: Width) -> Preview {
   pattern = List.filled_by(width, position => set_digit(changes, position))
   Preview { digits: pattern.join(""), value: "0b" + pattern.reversed().join("") }
 }
@@ -66,7 +66,7 @@ fn frame_layout(title: Str, plan: Plan, shown: Frame, addressed: Preview) -> Tex
 }
 
 // What a set does to this bit of its register. It's x if the bit is kept, and ? if it's nudged.
-fn set_digit(changes: [FieldValue], position: Int) -> Text {
+fn set_digit(changes: [Change], position: Int) -> Text {
   change = changes.first_where(one => one.field.low <= position <= one.field.high) else return "x"
   if change.operator is not :assign { return "?" }
   if change.value.bits()[position - change.field.low] { "1" } else { "0" }

@@ -13,16 +13,14 @@ fn setup() -> Register {
     """)[0].registers[0]
 }
 
-fn parsed(line: Str) -> List<FieldValue> { parse(setup(), samples.words(line)) }
+fn parsed(line: Str) -> List<Change> { parse_changes(setup(), samples.words(line)) }
 
 test "reads fields in the order given, with values that are spelled as for a write" {
   expect parsed("rate=0b1_10 gain=15 on=0x0").map(given => "{given.field.name} {given.value}")
     == ["rate 0x6", "gain 0xf", "on 0x0"]
 }
 
-fn spelled_out(given: FieldValue) -> Text {
-  "{given.field.name} {given.operator.name} {given.value}"
-}
+fn spelled_out(given: Change) -> Text { "{given.field.name} {given.operator.name} {given.value}" }
 
 test "reads nudges among plain values" {
   expect parsed("rate-=0b1_10 on=1 gain+=0").map(spelled_out)
@@ -43,10 +41,12 @@ test "a field whose name ends with a dash still takes a plain value" {
     ("trim-+=1", "trim- add 0x1"),
   )
 
-  expect parse(register, [word]).map(spelled_out) == [meaning]
+  expect parse_changes(register, [word]).map(spelled_out) == [meaning]
 
   // It doesn't become a nudge just because its value only fits the other field.
-  expect parse(register, ["trim-=4"]) fails BadField { message: "trim-=4 doesn't fit in 2 bits" }
+  expect parse_changes(register, ["trim-=4"]) fails BadOperand {
+    message: "trim-=4 doesn't fit in 2 bits",
+  }
 }
 
 const bad_fields: List<(Text, Text)> = [
@@ -86,5 +86,5 @@ const bad_fields: List<(Text, Text)> = [
 
 test "says what's wrong with the fields" {
   (line, message) = each(bad_fields)
-  expect parsed(line) fails BadField { message }
+  expect parsed(line) fails BadOperand { message }
 }
