@@ -1,38 +1,25 @@
 // Reads the file that describes a chain. README.md gives its format.
 import ./chain { Chain, Device, Field, Identity, Register }
-import ./lines
+import ./lines { Mistake }
 import ./value { Value, Width }
 
-pub type BadDescription = no_devices | bad_line(line_number: Int, message: Text)
+pub data NoDevices {}
 
-pub BadDescription is Shown {
-  fn text(self) -> Text {
-    match self {
-      :no_devices => "it describes no devices"
-      :bad_line(line_number, message) => "line {line_number}: {message}"
-    }
-  }
+pub NoDevices is Shown {
+  fn text(self) -> Text { "it describes no devices" }
 }
-
-data Mistake { message: Text }
 
 pub fn parse(text: Str) -> Chain {
   var devices = List<Device>()
-  for index, line in lines.of(text) {
-    content =
-      lines.without_comment(line) else fail BadDescription.bad_line(index + 1, lines.joined_comment)
-    add_line(edit devices, content.words().list()) catch mistake {
-      fail BadDescription.bad_line(index + 1, mistake.message)
-    }
-  }
-
-  if devices.is_empty() { fail BadDescription.no_devices }
+  lines.for_each(text, (_, words) => add_line(edit devices, words))
+  if devices.is_empty() { fail NoDevices {} }
   devices
 }
 
 fn add_line(edit devices: Chain, words: [Str]) {
+  proved require words.size > 0
+
   match words {
-    [] => {}
     ["device", name, "ir", length] => add_device(edit devices, name, length, is_bypassed: false)
     ["device", name, "ir", length, "bypass"] =>
       add_device(edit devices, name, length, is_bypassed: true)
@@ -48,7 +35,7 @@ fn add_line(edit devices: Chain, words: [Str]) {
     )
     ["field", name, bits] =>
       edit_last_register(edit devices, (edit register) => add_field(edit register, name, bits))
-    [keyword, ..] => fail Mistake { message: "expected {usage(keyword)}" }
+    else => fail Mistake { message: "expected {usage(words[0])}" }
   }
 }
 

@@ -1,15 +1,35 @@
-// What a description and a script have in common: their line endings and their comments.
+// Reads a description or a script a line at a time. They share their line endings and comments.
 
-pub const joined_comment = "a comment needs a space before its #"
+// What's wrong with a line, as its reader words it.
+pub data Mistake { message: Text }
+
+pub data BadLine { number: Int, message: Text }
+
+pub BadLine is Shown {
+  fn text(self) -> Text { "line {@number}: {@message}" }
+}
+
+// Gives `read_line` the number and the words of each line that has any, until one has a mistake.
+pub fn for_each(text: Str, read_line: fn(Int, [Str]) fails Mistake) {
+  for index, line in split(text) {
+    number = index + 1
+    content = without_comment(line)
+      else fail BadLine { number, message: "a comment needs a space before its #" }
+    words = content.words().list()
+    if words.is_empty() { continue }
+
+    read_line(number, words) catch mistake { fail BadLine { number, message: mistake.message } }
+  }
+}
 
 // Returns every line, even a blank one.
-pub fn of(text: Str) -> List<Text> {
+fn split(text: Str) -> List<Text> {
   with_lf_endings = text.replace("\r\n", "\n").replace("\r", "\n")
   with_lf_endings.trim_prefix("\u{feff}").lines().map(line => "{line}")
 }
 
 // Returns none if the line's first # is joined to what's before it, as in VHDL's 16#A5#.
-pub fn without_comment(line: Str) -> Str? {
+fn without_comment(line: Str) -> Str? {
   // No part of a word is dropped.
   claim if result is some(kept) {
     line.starts_with(kept)

@@ -1,6 +1,6 @@
 // Reads a file of steps, and checks all of them. README.md gives its format.
 import ./chain { Chain }
-import ./lines
+import ./lines { Mistake }
 import ./plan { Action, Job, Request }
 
 const max_wait_ms = 60_000
@@ -29,18 +29,11 @@ pub fn job(chain: Chain, request: Request) -> Job {
   Job.new(chain, request) catch _ { never }
 }
 
-pub type BadScript = no_steps | bad_line(line_number: Int, message: Text)
+pub data NoSteps {}
 
-pub BadScript is Shown {
-  fn text(self) -> Text {
-    match self {
-      :no_steps => "it has no steps"
-      :bad_line(line_number, message) => "line {line_number}: {message}"
-    }
-  }
+pub NoSteps is Shown {
+  fn text(self) -> Text { "it has no steps" }
 }
-
-data Mistake { message: Text }
 
 pub fn parse(chain: Chain, text: Str) -> Script {
   claim if succeeds { result.chain == chain }
@@ -49,20 +42,11 @@ pub fn parse(chain: Chain, text: Str) -> Script {
   claim if succeeds { parse_task never failed }
 
   var steps = List<Step>()
-  for index, line in lines.of(text) {
-    content =
-      lines.without_comment(line) else fail BadScript.bad_line(index + 1, lines.joined_comment)
-    words = content.words().list()
-    if words.is_empty() { continue }
+  lines.for_each(text, (line_number, words) => {
+    steps.push(Step { line_number, text: words.join(" "), task: parse_task(chain, words) })
+  })
 
-    task = parse_task(chain, words) catch mistake {
-      fail BadScript.bad_line(index + 1, mistake.message)
-    }
-
-    steps.push(Step { line_number: index + 1, text: words.join(" "), task })
-  }
-
-  if steps.is_empty() { fail BadScript.no_steps }
+  if steps.is_empty() { fail NoSteps {} }
   Script { chain, steps }
 }
 
