@@ -61,6 +61,7 @@ pub fn run(job: Job) -> Outcome {
   claim succeeds == (is_all_confirmed() and exchange never failed)
   claim (fails Failure.wrong_path(_)) == (is_all_confirmed() and exchange failed _)
   claim if fails Failure.wrong_path(path) { exchange failed Failure.wrong_path(path) }
+  claim never fails Failure.failed_check(_, _)
 
   // The result tells the truth about a write.
   claim if succeeds and result.ending is :written { Adapter.update(:data) returned :done }
@@ -105,6 +106,11 @@ fn exchange(plan: Plan) -> Outcome {
   }
 
   claim (succeeds or fails Failure.wrong_path(_)) == is_all_confirmed()
+
+  // Only a wrong id can fail a plain read's checks.
+  claim if succeeds and plan.operation is :read {
+    result.ending is :read | :failed_check(:wrong_identity)
+  }
 
   send_instructions(plan.instructions)
   send_data(plan)
