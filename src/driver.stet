@@ -88,7 +88,9 @@ fn begin_frame(kind: FrameKind, size: Size) -> List<Bool> {
 
   claim if succeeds { last Adapter.capture(kind) returned :done }
 
-  claim if fails Failure.wrong_path(path) { has_stopped_at(path, kind, size) }
+  claim if fails Failure.wrong_path(path) {
+    has_stopped_at(path, kind, size) and returned_bits().size == sent_bits().size
+  }
 
   claim (succeeds or fails Failure.wrong_path(_)) == is_all_confirmed()
   claim never fails Failure.unconfirmed(_)
@@ -188,8 +190,8 @@ spec fn passes_every_check(plan: Plan) -> Bool {
     and checks.first_finding(plan, plan.blank_data.extract_all(captured)) is none
 }
 
-// Whether each device is said to have held its own part of these bits, and a check fails
-// exactly when something is wrong with those values.
+// Whether each device is said to have held its own part of these bits, and the ending is the
+// one that those values call for.
 spec fn is_outcome_of(outcome: Outcome, plan: Plan, captured: [Bool]) -> Bool {
   identical(outcome.plan, plan)
     and captured.size == plan.blank_data.bits.size
