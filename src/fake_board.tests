@@ -65,6 +65,25 @@ pub FakeBoard is Adapter {
   }
 }
 
+// Where the example board's registers are. Only some tests give the fpga a usercode.
+pub table ExampleRegister | chip: Int | opcode: Str {
+  cpu_idcode              | 0         | "1110"
+  cpu_debug               | 0         | "1010"
+  fpga_idcode             | 2         | "001001"
+  fpga_usercode           | 2         | "001010"
+  fpga_control            | 2         | "000010"
+  fpga_key                | 2         | "000011"
+}
+
+pub fn FakeBoard.held(self, register: ExampleRegister) -> Text {
+  @chips[register.chip].registers[register.opcode]
+}
+
+// The register becomes as long as the digits.
+pub fn FakeBoard.load(edit self, register: ExampleRegister, digits: Str) {
+  @chips[register.chip].registers[register.opcode] = digits
+}
+
 // The board that examples/board.chain describes. Its cpu is a later version than the file's.
 pub fn example() -> FakeBoard {
   cpu: Map<Text, Text> =

@@ -38,7 +38,7 @@ test "a write shows the old value and the new one" {
 }
 
 test "a wrong id is shown beside the expected one, and nothing is said to be written" {
-  Adapter.chips[2].registers["001001"] = "1".repeat(32)
+  Adapter.load(:fpga_idcode, "1".repeat(32))
   expect printed(writing("cpu", "debug", "1")) == printed(reading("cpu", "idcode"))
 
   // A device with no id of its own has no read first, so the write's frame finds the wrong one.
@@ -58,7 +58,7 @@ test "a wrong id is shown beside the expected one, and nothing is said to be wri
 
     """
 
-  Adapter.chips[0].registers["1110"] = "0".repeat(32)
+  Adapter.load(:cpu_idcode, "0".repeat(32))
   expect printed(reading("cpu", "idcode"))
     .starts_with("cpu.idcode = 0x00000000 (WRONG ID, expected 0x4ba00477 with mask 0x0fffffff)\n")
 }

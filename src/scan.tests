@@ -1,7 +1,7 @@
 import sim
 import ./adapter { FrameKind }
 import ./description
-import ./fake_board { Chip, FakeBoard }
+import ./fake_board { Chip, ExampleRegister }
 import ./outcome { WrongPath }
 import ./plan { Request }
 import ./samples { expecting, reading, setting, writing }
@@ -24,8 +24,6 @@ fn shifted_count() -> Int {
 }
 
 fn registers() -> List<Map<Text, Text>> { Adapter.chips.map(chip => chip.registers) }
-
-fn key() -> Text { Adapter.chips[2].registers["000011"] }
 
 const new_key = "1101".repeat(32)
 
@@ -56,7 +54,7 @@ test "every bit is shifted before the adapter is told to update" {
     shifted_count() == shifted_at_updates[Adapter.update.calls.size]
   }
 
-  expect key() == new_key
+  expect Adapter.held(:fpga_key) == new_key
 }
 
 // Passes each command on to the board, except for the shift or the update that it jams at.
@@ -163,25 +161,25 @@ test "the adapter has 5 seconds for each command, and 20 for the greeting" {
 
 test "one wrong bit of an id stops a write, unless it's outside the mask" {
   position = each(0..32)
-  Adapter.chips[0].registers["1110"] = (0x4ba00477 ^ (1 << position)).to_radix(2, 32)
+  Adapter.load(:cpu_idcode, (0x4ba00477 ^ (1 << position)).to_radix(2, 32))
   at_first = registers()
   ending = send(writing("fpga", "control", "0xa53")).ending
   if position < 28 {
     expect ending == :failed_check(:wrong_identity) and registers() == at_first
   } else {
-    expect ending == :written and Adapter.chips[2].registers["000010"] == "101001010011"
+    expect ending == :written and Adapter.held(:fpga_control) == "101001010011"
   }
 }
 
 test "a read checks the ids of the addressed device and of the others" {
-  Adapter.chips[2].registers["001001"] = each("0", "1").repeat(32)
+  Adapter.load(:fpga_idcode, each("0", "1").repeat(32))
   expect send(each(reading("fpga", "idcode"), reading("cpu", "debug"))).ending
     == :failed_check(:wrong_identity)
 }
 
 test "an expect notices one wrong bit of what it names, and no other" {
   position = each(0..12)
-  Adapter.chips[2].registers["000010"] = (0x125 ^ (1 << position)).to_radix(2, 12)
+  Adapter.load(:fpga_control, (0x125 ^ (1 << position)).to_radix(2, 12))
   expect send(expecting("fpga", "control", "0x125")).ending is :failed_check(:wrong_value(_))
   expect (send(expecting("fpga", "control", "enable=1 divider=0x12")).ending is :read)
     == (1 <= position <= 3)
@@ -189,7 +187,7 @@ test "an expect notices one wrong bit of what it names, and no other" {
 }
 
 test "a wrong id outranks a wrong value" {
-  Adapter.chips[0].registers["1110"] = "0".repeat(32)
+  Adapter.load(:cpu_idcode, "0".repeat(32))
   expect send(expecting("fpga", "control", each("mode=2", "mode=3"))).ending
     == :failed_check(:wrong_identity)
 }
@@ -221,14 +219,14 @@ test "a chip that's missing from the board stops a write" {
 }
 
 test "a wrong path outranks a wrong id in its frame" {
-  Adapter.chips[2].registers["001001"] = "1".repeat(31)
+  Adapter.load(:fpga_idcode, "1".repeat(31))
   expect send(each(reading("fpga", "idcode"), writing("fpga", "control", "1"))) fails :wrong_path(
     WrongPath { kind: :data, found: some(64), described: 65 }
   )
 }
 
 test "a path with no chips has no bits, and one that's out of reach isn't measured" {
-  Adapter.chips[2].registers["000010"] = each("0", "1").repeat(12 + 129)
+  Adapter.load(:fpga_control, each("0", "1").repeat(12 + 129))
   expect send(writing("fpga", "control", "1")) fails :wrong_path(WrongPath {
     kind: :data,
     found: none,
@@ -244,7 +242,7 @@ test "a path with no chips has no bits, and one that's out of reach isn't measur
 }
 
 test "whatever is lost or late, the register is old or new, and the result is true" {
-  old_key = key()
+  old_key = Adapter.held(:fpga_key)
   job = writing("fpga", "key", "0b{new_key}")
   var possible: List<Text> = [new_key]
   simulate(() => {
@@ -257,7 +255,7 @@ test "whatever is lost or late, the register is old or new, and the result is tr
     }
   })
 
-  expect possible.has(key())
+  expect possible.has(Adapter.held(:fpga_key))
 }
 
 type Marking = bypassed | identified | unmarked
@@ -311,9 +309,9 @@ test "on any chain, a write changes its own register and no other" (
 
 test "a set keeps what its own frame captured, and not what the register held before" {
   job = setting("fpga", "control", "mode=7 enable=0")
-  Adapter.chips[2].registers["000010"] = 0xa51.to_radix(2, 12)
+  Adapter.load(:fpga_control, 0xa51.to_radix(2, 12))
   expect send(job).ending == :written
-  expect Adapter.chips[2].registers["000010"] == 0xa5e.to_radix(2, 12)
+  expect Adapter.held(:fpga_control) == 0xa5e.to_radix(2, 12)
   expect Adapter.capture.calls.size == 4
 }
 
@@ -321,27 +319,27 @@ test "a nudge starts from its own capture, and nothing is written unless its res
   (was, amount) = (each(0..8), each(0..8))
   (sign, mode) = each(("+", was + amount), ("-", was - amount))
   job = setting("fpga", "control", "enable=0 mode{sign}={amount} divider+=1")
-  Adapter.chips[2].registers["000010"] = (0xa51 + 2 * was).to_radix(2, 12)
+  Adapter.load(:fpga_control, (0xa51 + 2 * was).to_radix(2, 12))
   at_first = registers()
 
   ending = send(job).ending
   expect Adapter.capture.calls.size == 4
   if 0 <= mode <= 7 {
     expect ending == :written
-    expect Adapter.chips[2].registers["000010"] == (0xa60 + 2 * mode).to_radix(2, 12)
+    expect Adapter.held(:fpga_control) == (0xa60 + 2 * mode).to_radix(2, 12)
   } else {
     expect ending is :failed_check(:out_of_range(refused)) and refused.nudge.field.name == "mode"
     expect Adapter.update(:data) never called and registers() == at_first
 
     // Even a stray update would change nothing.
-    expect Adapter.chips[2].shifter == at_first[2]["000010"]
+    expect Adapter.chips[ExampleRegister.fpga_control.chip].shifter == Adapter.held(:fpga_control)
   }
 }
 
 test "a wrong id outranks a nudge that doesn't fit" {
   // With no id of its own, the fpga has no read first, so the set's own frame finds both.
   chain = description.parse(samples.board_text().replace("id 0x0362d093", ""))
-  Adapter.chips[0].registers["1110"] = "0".repeat(32)
+  Adapter.load(:cpu_idcode, "0".repeat(32))
   request = Request { device: "fpga", register: "control", action: :set(["enable+=1"]) }
   expect send(Job.new(chain, request)).ending == :failed_check(:wrong_identity)
   expect Adapter.capture.calls.size == 2 and Adapter.update(:data) never called

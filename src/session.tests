@@ -11,7 +11,7 @@ fn run(text: Str) -> u8 {
   send_script(script.parse(samples.board(), text), "tty", 115_200)
 }
 
-fn control() -> Text { Adapter.chips[2].registers["000010"] }
+fn control() -> Text { Adapter.held(:fpga_control) }
 
 fn message() -> Text { Log.line.calls.map(call => "{call.args.s}").join("\n") }
 
@@ -52,13 +52,13 @@ test "a wrong id or path after a write names that write" {
   )
 
   // It's the fpga's second id, which neither a write to the cpu nor a read of control checks.
-  Adapter.chips[2].registers["001010"] = id
+  Adapter.load(:fpga_usercode, id)
   chain = description.parse(samples.board_text() + "register user length 32 opcode 0xa\nid 0\n")
   finder = each("read fpga user", "write fpga control 1")
   steps = "write cpu debug 1\nread fpga control\n{finder}\nwrite cpu debug 2"
   expect send_script(script.parse(chain, steps), "tty", 115_200) == 5
   expect message() == "scanchain: line 3: {reason}; the last write was on line 1"
-  expect Adapter.chips[0].registers["1010"] == 1.to_radix(2, 35)
+  expect Adapter.held(:cpu_debug) == 1.to_radix(2, 35)
   expect control() == 0x125.to_radix(2, 12)
 }
 
