@@ -1,11 +1,11 @@
 import sim
-import ./adapter { FrameKind }
 import ./description
 import ./fake_board { Chip, ExampleRegister }
 import ./outcome { WrongPath }
 import ./plan { Request }
 import ./samples { expecting, reading, setting, writing }
 import ./value
+import ./troubled_adapter { Command, Trouble, TroubledAdapter }
 
 with Adapter = fake_board.example()
 
@@ -57,30 +57,10 @@ test "every bit is shifted before the adapter is told to update" {
   expect Adapter.held(:fpga_key) == new_key
 }
 
-// Passes each command on to the board, except for the shift or the update that it jams at.
-type JammingAdapter { jam: Jam, shifts: Int = 0 }
-type Jam = at_shift(number: Int, answer: Adapter.shift) | at_data_update(answer: Adapter.update)
-
-JammingAdapter is Adapter {
-  fn connect(self, device: Path, baud: Baud) -> Adapter.connect { Adapter.connect(device, baud) }
-
-  fn capture(self, kind: FrameKind) -> Adapter.capture { Adapter.capture(kind) }
-
-  fn shift(edit self, bits: [Bool]) -> Adapter.shift {
-    @shifts += 1
-    if @jam is :at_shift(number, answer) and number == @shifts { return answer }
-    Adapter.shift(bits)
-  }
-
-  fn update(self, kind: FrameKind) -> Adapter.update {
-    if @jam is :at_data_update(answer) and kind is :data { return answer }
-    Adapter.update(kind)
-  }
-}
-
 test "a frame that stops partway is never updated" {
-  jam = Jam.at_shift(each(1..=23), each(:failed("jammed"), :timed_out, :malformed, :canceled))
-  with Adapter = JammingAdapter { jam } {
+  trouble =
+    Trouble.jam_at_shift(each(1..=23), each(:failed("jammed"), :timed_out, :malformed, :canceled))
+  with Adapter = TroubledAdapter { trouble } {
     expect send(writing("fpga", "key", "1")) fails :adapter_failed(_)
   }
 
@@ -114,47 +94,21 @@ test "no data is shifted if the instructions may not have taken effect" {
 }
 
 test "a write whose update isn't confirmed is reported as such" {
-  with Adapter = JammingAdapter { jam: :at_data_update(each(:failed("jammed"), :timed_out)) } {
+  trouble = Trouble.jam_at_data_update(each(:failed("jammed"), :timed_out))
+  with Adapter = TroubledAdapter { trouble } {
     expect send(writing("fpga", "key", "1")) fails :unconfirmed(_)
   }
 }
 
-// Passes each command on to the board, but takes `delay` over each operation that `slow` names.
-type SlowAdapter { slow: Text, delay: Duration }
-
-fn SlowAdapter.work_on(self, operation: Str) {
-  if operation == @slow { Sim.delay(@delay.ms()) }
-}
-
-SlowAdapter is Adapter {
-  fn connect(self, device: Path, baud: Baud) -> Adapter.connect {
-    @work_on("connect")
-    Adapter.connect(device, baud)
-  }
-
-  fn capture(self, kind: FrameKind) -> Adapter.capture {
-    @work_on("capture")
-    Adapter.capture(kind)
-  }
-
-  fn shift(self, bits: [Bool]) -> Adapter.shift {
-    @work_on("shift")
-    Adapter.shift(bits)
-  }
-
-  fn update(self, kind: FrameKind) -> Adapter.update {
-    @work_on("update")
-    Adapter.update(kind)
-  }
-}
-
 test "the adapter has 5 seconds for each command, and 20 for the greeting" {
-  slow = each("connect", "capture", "shift", "update")
-  limit = if slow == "connect" { 20s } else { 5s }
+  command = each(Command.all)
+  limit = if command is :connect { 20s } else { 5s }
   job = writing("fpga", "key", "1")
-  with Adapter = SlowAdapter { slow, delay: limit - 100ms } { expect send(job).ending == :written }
+  with Adapter = TroubledAdapter { trouble: :slow(command, limit - 100ms) } {
+    expect send(job).ending == :written
+  }
 
-  with Adapter = SlowAdapter { slow, delay: limit + 100ms } {
+  with Adapter = TroubledAdapter { trouble: :slow(command, limit + 100ms) } {
     expect send(job) fails :adapter_failed("the adapter didn't answer in time")
   }
 }

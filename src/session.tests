@@ -1,9 +1,9 @@
 import sim
 import system { FakeStdout }
-import ./adapter { FrameKind }
 import ./description
 import ./fake_board
 import ./samples
+import ./troubled_adapter { TroubledAdapter }
 
 with Adapter = fake_board.example(), Stdout, Console = FakeStdout.new()
 
@@ -181,25 +181,6 @@ test "whichever of its output is lost, any script sends the same, and fails in t
   }
 }
 
-// Passes each command on to the board, unless the simulation has it answer with an error.
-type FlakyAdapter {}
-
-FlakyAdapter is Adapter {
-  fn connect(self, device: Path, baud: Baud) -> Adapter.connect { Adapter.connect(device, baud) }
-
-  fn capture(self, kind: FrameKind) -> Adapter.capture {
-    if sim.should_fail("capture") { :failed("jammed") } else { Adapter.capture(kind) }
-  }
-
-  fn shift(self, bits: [Bool]) -> Adapter.shift {
-    if sim.should_fail("shift") { :failed("jammed") } else { Adapter.shift(bits) }
-  }
-
-  fn update(self, kind: FrameKind) -> Adapter.update {
-    if sim.should_fail("update") { :failed("jammed") } else { Adapter.update(kind) }
-  }
-}
-
 fn is_output_lost() -> Bool {
   Stdout.write_unbuffered.calls.any(call => call.result != :done)
 }
@@ -207,7 +188,7 @@ fn is_output_lost() -> Bool {
 test "whatever is refused, lost or late, the exit code and the message are true of the board" {
   var code: u8 = 0
   simulate(() => {
-    with Adapter = FlakyAdapter {} {
+    with Adapter = TroubledAdapter { trouble: :flaky } {
       code = run("write fpga control 1\nexpect fpga control 1\nset fpga control mode=1")
     }
   })
@@ -228,7 +209,7 @@ test "whatever is refused, lost or late, the exit code and the message are true 
 test "whatever is refused, lost or late, a nudge is applied at most once" {
   var code: u8 = 0
   simulate(() => {
-    with Adapter = FlakyAdapter {} { code = run("set fpga control divider+=3") }
+    with Adapter = TroubledAdapter { trouble: :flaky } { code = run("set fpga control divider+=3") }
   })
 
   possible: List<Int> = match code {
