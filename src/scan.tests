@@ -1,11 +1,12 @@
 import sim
 import ./description
-import ./fake_board { Chip, ExampleRegister }
+import ./drawn_board { DrawnBoard, DrawnChip, Marking, digits, drawn_id }
+import ./fake_board { ExampleRegister }
 import ./outcome { WrongPath }
-import ./plan { Request }
+import ./plan { Action, Request }
 import ./samples { expecting, reading, setting, writing }
-import ./value
 import ./troubled_adapter { Command, Trouble, TroubledAdapter }
+import ./value { Value, Width }
 
 with Adapter = fake_board.example()
 
@@ -24,6 +25,20 @@ fn shifted_count() -> Int {
 }
 
 fn registers() -> List<Map<Text, Text>> { Adapter.chips.map(chip => chip.registers) }
+
+// Puts the drawn chips behind the adapter, with this marking for the addressed one.
+fn plug_in(drawn: DrawnBoard, marking: Marking) -> DrawnBoard {
+  board = drawn.with_target(marking)
+  Adapter.chips = board.chips()
+  board
+}
+
+// What the chips hold now, but with these digits in the addressed register.
+fn registers_with(board: DrawnBoard, new_digits: Str) -> List<Map<Text, Text>> {
+  var changed = registers()
+  changed[board.target_at()][board.target.setting_opcode()] = new_digits
+  changed
+}
 
 const new_key = "1101".repeat(32)
 
@@ -149,15 +164,20 @@ test "a wrong id outranks a wrong value" {
 test "a wrong id is noticed however far it is from the addressed device" {
   target = each(0..6)
   wrong = each(0..6)
-  request = Request { device: "d{target}", register: "setting", action: each(:read, :write("1")) }
-  drawn = DrawnChip { marking: :identified, ir: 2, length: 3, held: [false; 128] }
-  chain = description.parse(List.filled_by(6, at => drawn.lines("d{at}")).join(""))
-  Adapter.chips = List.filled(6, drawn.chip())
-  Adapter.chips[wrong].registers["01"] = "10111"
+  action: Action = each(:read, :write("1"))
+  chip = DrawnChip { marking: :identified, ir: 2, length: 3, held: [false; 128] }
+  drawn = DrawnBoard {
+    ahead: List.filled(target, chip),
+    target: chip,
+    behind: List.filled(5 - target, chip),
+  }
+
+  board = plug_in(drawn, :identified)
+  Adapter.chips[wrong].registers[chip.id_opcode()] = (drawn_id ^ 1).to_radix(2, 5)
 
   // A read of another register doesn't have the addressed device's own id in its frame.
-  is_called_off = send(Job.new(chain, request)).ending is :failed_check(:wrong_identity)
-  expect is_called_off == (wrong != target or request.action is :write(_))
+  is_called_off = send(board.job(action)).ending is :failed_check(:wrong_identity)
+  expect is_called_off == (wrong != target or action is :write(_))
   if is_called_off { expect Adapter.update(:data) never called }
 }
 
@@ -212,52 +232,19 @@ test "whatever is lost or late, the register is old or new, and the result is tr
   expect possible.has(Adapter.held(:fpga_key))
 }
 
-type Marking = bypassed | identified | unmarked
-data DrawnChip { marking: Marking, ir: OpcodeWidth, length: value.Width, held: [Bool; 128] }
-type OpcodeWidth = Int where 2 <= it <= 70
-
-fn digits(bits: [Bool]) -> Text {
-  bits.map(bit => if bit { "1" } else { "0" }).join("")
-}
-
-fn DrawnChip.chip(self) -> Chip {
-  id_opcode = 1.to_radix(2, @ir)
-  Chip {
-    registers: Map.of_pairs([(id_opcode, "10110"), (2.to_radix(2, @ir), digits(@held[..@length]))]),
-    fixed: [id_opcode],
-    instruction: 2.to_radix(2, @ir),
-  }
-}
-
-fn DrawnChip.lines(self, name: Str) -> Text {
-  device = "device {name} ir {@ir} {if @marking is :bypassed { "bypass" } else { "" }}\n"
-  identity = if @marking is :unmarked { "" } else { "register id length 5 opcode 1\nid 0b10110\n" }
-  device + "register setting length {@length} opcode 2\n" + identity
-}
-
 test "on any chain, a write changes its own register and no other" (
-  ahead: List<DrawnChip>,
-  target: DrawnChip,
-  behind: List<DrawnChip>,
+  drawn: DrawnBoard,
   written: [Bool; 128],
 ) {
-  drawn = ahead + [DrawnChip { ..target, marking: :identified }] + behind
-  chain = description.parse(List.filled_by(drawn.size, at => drawn[at].lines("d{at}")).join(""))
+  board = plug_in(drawn, :identified)
+  target = board.target
   new_digits = digits(written[..target.length])
-  request = Request {
-    device: "d{ahead.size}",
-    register: "setting",
-    action: :write("0b{new_digits}"),
-  }
+  expected = registers_with(board, new_digits)
 
-  Adapter.chips = drawn.map(each_chip => each_chip.chip())
-  var expected = registers()
-  expected[ahead.size][2.to_radix(2, target.ir)] = new_digits
-
-  outcome = send(Job.new(chain, request))
+  outcome = send(board.job(:write("0b{new_digits}")))
   expect outcome.ending == :written
-  expect outcome.held[ahead.size]
-    == value.Value.parse("0b" + digits(target.held[..target.length]), target.length)
+  expect outcome.held[board.target_at()]
+    == Value.parse("0b" + digits(target.held[..target.length]), target.length)
   expect registers() == expected
 }
 
@@ -313,30 +300,30 @@ fn by_hand(was: [Bool], amount: [Bool], sign: Int) -> Text? {
 }
 
 test "on any chain, a nudge of any field does the sum by hand, or writes nothing" (
-  ahead: List<DrawnChip>,
-  target: DrawnChip,
-  behind: List<DrawnChip>,
+  drawn: DrawnBoard,
   margins: (u8, u8),
   amount: [Bool; 128],
 ) {
+  board = plug_in(drawn, :unmarked)
+  target = board.target
   above = Int(margins.0) % target.length
   low = Int(margins.1) % (target.length - above)
   width = target.length - above - low
-  drawn = ahead + [DrawnChip { ..target, marking: :unmarked }] + behind
-  var lines = List.filled_by(drawn.size, at => drawn[at].lines("d{at}"))
-  lines[ahead.size].add("field f {low + width - 1}:{low}\n")
-
   (operator, sign) = each(("+=", 1), ("-=", -1))
   word = "f{operator}0b{digits(amount[..width])}"
-  request = Request { device: "d{ahead.size}", register: "setting", action: :set([word]) }
-  Adapter.chips = drawn.map(each_chip => each_chip.chip())
-  var expected = registers()
+  total = by_hand(target.held[above..above + width], amount[..width], sign)
+  expected = if total is some(sum) {
+    registers_with(
+      board,
+      digits(target.held[..above]) + sum + digits(target.held[above + width..target.length]),
+    )
+  } else {
+    registers()
+  }
 
-  ending = send(Job.new(description.parse(lines.join("")), request)).ending
-  if by_hand(target.held[above..above + width], amount[..width], sign) is some(total) {
+  ending = send(board.job(:set([word]), "field f {low + width - 1}:{low}\n")).ending
+  if total is not none {
     expect ending == :written
-    expected[ahead.size][2.to_radix(2, target.ir)] =
-      digits(target.held[..above]) + total + digits(target.held[above + width..target.length])
   } else {
     expect ending is :failed_check(:out_of_range(_)) and Adapter.update(:data) never called
   }
@@ -348,11 +335,12 @@ test "on any chain, a nudge of any field does the sum by hand, or writes nothing
 type BitUse = kept | starts_field(Bool) | extends_field(Bool)
 
 test "on any chain, a set changes the bits of its fields and no others" (
-  ahead: List<DrawnChip>,
-  target: DrawnChip,
-  behind: List<DrawnChip>,
+  drawn: DrawnBoard,
   bit_uses: [BitUse; 128],
 ) {
+  board = plug_in(drawn, :unmarked)
+  target = board.target
+
   // Each named field has its lowest position, and its digits.
   var named = List<(Int, Text)>(), new_digits = ""
   for position, bit_use in bit_uses[..target.length] {
@@ -372,44 +360,31 @@ test "on any chain, a set changes the bits of its fields and no others" (
 
   if named.is_empty() { return }
 
-  drawn = ahead + [DrawnChip { ..target, marking: :unmarked }] + behind
-  var lines = List.filled_by(drawn.size, at => drawn[at].lines("d{at}"))
-  for (low, text) in named {
-    lines[ahead.size].add("field f{low} {low + text.size - 1}:{low}\n")
-  }
-
+  lines = named.map(((low, text)) => "field f{low} {low + text.size - 1}:{low}\n").join("")
   words = each(named, named.reversed()).map(((low, text)) => "f{low}=0b{text}")
-  request = Request { device: "d{ahead.size}", register: "setting", action: :set(words) }
-  Adapter.chips = drawn.map(each_chip => each_chip.chip())
-  var expected = registers()
-  expected[ahead.size][2.to_radix(2, target.ir)] = new_digits
+  expected = registers_with(board, new_digits)
 
-  expect send(Job.new(description.parse(lines.join("")), request)).ending == :written
+  expect send(board.job(:set(words), lines)).ending == :written
   expect registers() == expected
 }
 
 type IdBit = Int where 0 <= it < 5
 
 test "on any chain, nothing is written if any chip that shows its id is the wrong one" (
-  ahead: List<DrawnChip>,
-  target: DrawnChip,
-  behind: List<DrawnChip>,
+  drawn: DrawnBoard,
   choice: u8,
   wrong_bit: IdBit,
 ) {
-  drawn = ahead + [DrawnChip { ..target, marking: each(:identified, :unmarked) }] + behind
-  chain = description.parse(List.filled_by(drawn.size, at => drawn[at].lines("d{at}")).join(""))
-  request = Request { device: "d{ahead.size}", register: "setting", action: :write("1") }
-
-  identified = List.filled_by(drawn.size, at => at).filter(at => drawn[at].marking is :identified)
+  board = plug_in(drawn, each(:identified, :unmarked))
+  chips = board.all()
+  identified = List.filled_by(chips.size, at => at).filter(at => chips[at].marking is :identified)
   if identified.is_empty() { return }
 
   wrong = identified[Int(choice) % identified.size]
-  Adapter.chips = drawn.map(each_chip => each_chip.chip())
-  Adapter.chips[wrong].registers[1.to_radix(2, drawn[wrong].ir)] =
-    (0b10110 ^ (1 << wrong_bit)).to_radix(2, 5)
+  Adapter.chips[wrong].registers[chips[wrong].id_opcode()] =
+    (drawn_id ^ (1 << wrong_bit)).to_radix(2, 5)
 
-  expect send(Job.new(chain, request)).ending == :failed_check(:wrong_identity)
+  expect send(board.job(:write("1"))).ending == :failed_check(:wrong_identity)
   expect Adapter.update(:data) never called
 }
 
@@ -424,27 +399,22 @@ test "on any chain, a write reads its chip's ids in order, and stops at the firs
   roles: Roles,
 ) {
   target = DrawnChip { marking: :unmarked, ir: 4, length: 3, held: [false; 128] }
-  drawn = ahead + [target] + behind
-  var lines = List.filled_by(drawn.size, at => drawn[at].lines("d{at}"))
-  Adapter.chips = drawn.map(each_chip => each_chip.chip())
+  board = plug_in(DrawnBoard { ahead, target, behind }, :unmarked)
 
   // The opcodes fall, so that their order isn't the description's.
-  lines[ahead.size].add("field f 0\n")
+  var lines = "field f 0\n"
   for at, role in roles {
-    lines[ahead.size].add("register r{at} length 5 opcode {14 - at}\n")
-    if role is not :plain { lines[ahead.size].add("id {at}\n") }
+    lines.add("register r{at} length 5 opcode {14 - at}\n")
+    if role is not :plain { lines.add("id {at}\n") }
     held = if role is :wrong_id(position) { at ^ (1 << position) } else { at }
-    Adapter.chips[ahead.size].registers[(14 - at).to_radix(2, 4)] = held.to_radix(2, 5)
+    Adapter.chips[board.target_at()].registers[(14 - at).to_radix(2, 4)] = held.to_radix(2, 5)
   }
 
-  chain = description.parse(lines.join(""))
-  device = "d{ahead.size}"
-  request = Request { device, register: "setting", action: each(:write("1"), :set(["f=1"])) }
-  outcome = send(Job.new(chain, request))
+  outcome = send(board.job(each(:write("1"), :set(["f=1"])), lines))
   if roles.find_where(role => role is :wrong_id(_)) is some(wrong) {
     expect outcome.ending == :failed_check(:wrong_identity) and Adapter.update(:data) never called
     expect Adapter.capture.calls.size == 2 * roles[..wrong + 1].count(role => role is not :plain)
-    expect outcome == run(Job.new(chain, Request { device, register: "r{wrong}" }))
+    expect outcome == run(board.job(:read, lines, register: "r{wrong}"))
   } else {
     expect outcome.ending == :written and Adapter.update(:data).calls.size == 1
     expect Adapter.capture.calls.size == 2 * roles.count(role => role is :right_id) + 2
@@ -452,29 +422,21 @@ test "on any chain, a write reads its chip's ids in order, and stops at the firs
 }
 
 test "on any chain, a register of another length than described stops the run" (
-  ahead: List<DrawnChip>,
-  target: DrawnChip,
-  behind: List<DrawnChip>,
-  other_length: value.Width,
+  drawn: DrawnBoard,
+  other_length: Width,
   held: [Bool; 256],
 ) {
-  drawn = ahead + [DrawnChip { ..target, marking: each(:identified, :unmarked) }] + behind
-  chain = description.parse(List.filled_by(drawn.size, at => drawn[at].lines("d{at}")).join(""))
-  request = Request {
-    device: "d{ahead.size}",
-    register: "setting",
-    action: each(:read, :write("1")),
-  }
+  board = plug_in(drawn, each(:identified, :unmarked))
+  target = board.target
+  job = board.job(each(:read, :write("1")))
 
   // It's shorter than described, or up to 128 bits longer.
   real_length = each(other_length, target.length + other_length)
   if real_length == target.length { return }
 
-  Adapter.chips = drawn.map(each_chip => each_chip.chip())
-  Adapter.chips[ahead.size].registers[2.to_radix(2, target.ir)] = digits(held[..real_length])
+  Adapter.chips[board.target_at()].registers[target.setting_opcode()] = digits(held[..real_length])
   at_first = registers()
 
-  job = Job.new(chain, request)
   described = job.plan.blank_data.bits.size
   expect wrong_path_of(job)
     == WrongPath { kind: :data, found: described + real_length - target.length, described }
@@ -483,29 +445,22 @@ test "on any chain, a register of another length than described stops the run" (
 }
 
 test "on any chain, an instruction register of another length than described gets no update" (
-  ahead: List<DrawnChip>,
-  target: DrawnChip,
-  behind: List<DrawnChip>,
+  drawn: DrawnBoard,
   choice: u8,
-  other_length: value.Width,
+  other_length: Width,
 ) {
-  drawn = ahead + [DrawnChip { ..target, marking: each(:identified, :unmarked) }] + behind
-  chain = description.parse(List.filled_by(drawn.size, at => drawn[at].lines("d{at}")).join(""))
-  request = Request {
-    device: "d{ahead.size}",
-    register: "setting",
-    action: each(:read, :write("1")),
-  }
+  board = plug_in(drawn, each(:identified, :unmarked))
+  chips = board.all()
+  job = board.job(each(:read, :write("1")))
 
-  wrong = Int(choice) % drawn.size
-  real_length = each(other_length, drawn[wrong].ir + other_length)
-  if real_length == drawn[wrong].ir { return }
+  wrong = Int(choice) % chips.size
+  real_length = each(other_length, chips[wrong].ir + other_length)
+  if real_length == chips[wrong].ir { return }
 
-  Adapter.chips = drawn.map(each_chip => each_chip.chip())
   Adapter.chips[wrong].instruction = "1".repeat(real_length)
 
-  described = drawn.sum(each_chip => each_chip.ir)
-  expect wrong_path_of(Job.new(chain, request))
-    == WrongPath { kind: :instruction, found: described + real_length - drawn[wrong].ir, described }
+  described = chips.sum(chip => chip.ir)
+  expect wrong_path_of(job)
+    == WrongPath { kind: :instruction, found: described + real_length - chips[wrong].ir, described }
   expect Adapter.update never called
 }
