@@ -8,7 +8,7 @@ import unittest
 from pathlib import Path
 
 sys.dont_write_bytecode = True
-from serial_line import READ_PULSES, Bench
+from bench import READ_PULSES, Bench
 
 NUDGE = "set fpga control divider+=1"
 

@@ -1,7 +1,8 @@
 #!/bin/sh
-# Tries the built program's dry run, on a chain that's far longer than any board's.
+# Tries the built program's dry run on very large chains and scripts, and then its help.
 set -e
 
+# A chain that's far longer than any board's.
 for n in $(seq 5000); do
   echo "device d$n ir 128"
   echo "register idcode length 128 opcode 1"
@@ -34,6 +35,7 @@ yes "set d r $(seq -s ' ' -f 'f%g=1' 0 127)" | head -n 2000 > long.steps
 "$PROGRAM" fields.chain run long.steps --dry-run > out
 test "$(grep -c '^data frame, 128 bits: 1*$' out)" = 2000
 
+# The same script, with a nudge for each field.
 sed 's/=/-=/g' long.steps > nudges.steps
 "$PROGRAM" fields.chain run nudges.steps --dry-run > out
 test "$(grep -c '^data frame, 128 bits: ?*$' out)" = 2000

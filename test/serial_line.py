@@ -1,11 +1,9 @@
 #!/usr/bin/env python3
 """Runs the built program against the simulated adapter, over a real pseudo-terminal."""
 import copy
-import fcntl
 import os
 import re
 import select
-import struct
 import subprocess
 import sys
 import termios
@@ -15,18 +13,11 @@ import tty
 import unittest
 from pathlib import Path
 
-EXAMPLES = Path(__file__).resolve().parent.parent / "examples"
 sys.dont_write_bytecode = True
-sys.path.insert(0, str(EXAMPLES))
-import simulator
-
-TCGETS2 = 0x802C542A
-KEY = 0xFEDCBA98_76543210_0F1E2D3C_4B5A6978
+from bench import EXAMPLES, KEY, READ_PULSES, Bench, simulator
 
 # How many lines a write of fpga.key sends. The last is its update, after its last shift.
 KEY_LINES = 32
-
-READ_PULSES = ["CAPTURE IR", "UPDATE IR", "CAPTURE DR"]
 
 BRING_UP = """\
 set fpga control enable=0
@@ -36,68 +27,6 @@ wait 200
 expect fpga control divider=0xa5 enable=1
 write fpga key 1
 """
-
-
-class Bench:
-    """An adapter and its board. The line starts in a terminal's usual modes, with echo on."""
-
-    def __init__(self, chips=None, chain=EXAMPLES / "board.chain"):
-        self.adapter_end, self.device = os.openpty()
-        self.path = os.ttyname(self.device)
-        self.chips = chips or simulator.example_board()
-        self.adapter = simulator.Adapter(self.chips)
-        self.chain = chain
-        self.unread = b""
-        self.commands = []
-
-    def key(self):
-        return self.chips[2].registers[0x03][1]
-
-    def control(self):
-        return self.chips[2].registers[0x02][1]
-
-    def pulses(self):
-        return [line for line in self.commands if line.startswith(("CAPTURE", "UPDATE"))]
-
-    def baud(self):
-        # The speed is set as a number and not as a constant, so only termios2 shows it.
-        return struct.unpack("40xI", fcntl.ioctl(self.device, TCGETS2, bytes(44)))[0]
-
-    def answer(self, command):
-        return self.adapter.answer(command) + "\r\n"
-
-    def start(self, arguments, output="out"):
-        """`output` is a path, or a file descriptor to hand over."""
-        command = [os.environ["PROGRAM"], self.chain, *arguments.split(), "--port", self.path]
-        with open(output, "w") as out:
-            # In a session of its own, the program could take the device for its terminal.
-            return subprocess.Popen(
-                command, stdout=out, stderr=subprocess.PIPE, text=True, start_new_session=True
-            )
-
-    def serve(self, answer=None):
-        """Answers the commands that have arrived."""
-        if select.select([self.adapter_end], [], [], 0.001)[0]:
-            self.unread += os.read(self.adapter_end, 4096)
-        *lines, self.unread = self.unread.split(b"\n")
-        for line in lines:
-            self.commands.append(line.decode())
-            os.write(self.adapter_end, (answer or self.answer)(line.decode()).encode("latin-1"))
-
-    def run(self, arguments, answer=None):
-        """Serves one run to its end, and returns its exit code, output and errors."""
-        code, errors = self.finish(self.start(arguments), answer)
-        return code, Path("out").read_text(), errors
-
-    def finish(self, process, answer=None):
-        """Serves a run that has started to its end, and returns its exit code and errors."""
-        while process.poll() is None:
-            self.serve(answer)
-        return process.returncode, process.communicate()[1].replace(self.path, "PORT")
-
-    def run_script(self, text, answer=None):
-        Path("up.steps").write_text(text)
-        return self.run("run up.steps", answer)
 
 
 def with_usercode(held):
@@ -210,7 +139,7 @@ class SerialLine(unittest.TestCase):
         bench.chips[2].registers[0x09][1] = 0x13631093
         result = bench.run("write fpga control 0xa53")
         self.assertEqual((result[0], bench.control()), (1, 0x125))
-        self.assertEqual(bench.pulses(), ["CAPTURE IR", "UPDATE IR", "CAPTURE DR"])
+        self.assertEqual(bench.pulses(), READ_PULSES)
         self.assertEqual(result, bench.run("read fpga idcode"))
         self.assertEqual(
             result[1].splitlines()[-1], "fpga.idcode = 0x13631093 (WRONG ID, expected 0x0362d093)"
@@ -221,7 +150,7 @@ class SerialLine(unittest.TestCase):
         bench = Bench()
         code, output, _ = bench.run("write fpga control 0xa53")
         self.assertEqual((code, bench.control()), (0, 0xA53))
-        self.assertEqual(bench.pulses(), ["CAPTURE IR", "UPDATE IR", "CAPTURE DR"] * 2 + ["UPDATE DR"])
+        self.assertEqual(bench.pulses(), READ_PULSES * 2 + ["UPDATE DR"])
         self.assertIn("fpga.control was 0x125\n", output)
         self.assertNotIn("fpga.idcode", output)
 
@@ -266,8 +195,7 @@ class SerialLine(unittest.TestCase):
         self.assertEqual((result[0], bench.control()), (0, 0x12E))
         self.assertEqual(result, writer.run("write fpga control 0x12e"))
         self.assertEqual(bench.commands[2:], writer.commands[2:])
-        both_frames = ["CAPTURE IR", "UPDATE IR", "CAPTURE DR"]
-        self.assertEqual(bench.pulses(), both_frames * 2 + ["UPDATE DR"])
+        self.assertEqual(bench.pulses(), READ_PULSES * 2 + ["UPDATE DR"])
 
         output = bench.run("read fpga control")[1]
         self.assertEqual(bench.run("expect fpga control divider=18 mode=7"), (0, output, ""))
@@ -281,7 +209,7 @@ class SerialLine(unittest.TestCase):
         self.assertEqual((result[0], bench.control()), (0, 0x153))
         self.assertEqual(result, writer.run("write fpga control 0x153"))
         self.assertEqual(bench.commands[2:], writer.commands[2:])
-        self.assertEqual(bench.pulses(), ["CAPTURE IR", "UPDATE IR", "CAPTURE DR"] * 2 + ["UPDATE DR"])
+        self.assertEqual(bench.pulses(), READ_PULSES * 2 + ["UPDATE DR"])
 
     def test_a_nudge_that_does_not_fit_writes_nothing(self):
         bench = Bench()
