@@ -16,6 +16,15 @@ KEY = 0xFEDCBA98_76543210_0F1E2D3C_4B5A6978
 
 READ_PULSES = ["CAPTURE IR", "UPDATE IR", "CAPTURE DR"]
 
+# The chip and the opcode of the example board's registers. Only some tests add the usercode.
+REGISTERS = {
+    "cpu.idcode": (0, 0xE),
+    "fpga.idcode": (2, 0x09),
+    "fpga.usercode": (2, 0x08),
+    "fpga.control": (2, 0x02),
+    "fpga.key": (2, 0x03),
+}
+
 
 class Bench:
     """An adapter and its board. The line starts in a terminal's usual modes, with echo on."""
@@ -29,11 +38,25 @@ class Bench:
         self.unread = b""
         self.commands = []
 
+    def held(self, register):
+        chip, opcode = REGISTERS[register]
+        return self.chips[chip].registers[opcode][1]
+
+    def load(self, register, value, length=None):
+        """The register keeps its length, unless another is given."""
+        chip, opcode = REGISTERS[register]
+        registers = self.chips[chip].registers
+        registers[opcode] = [length or registers[opcode][0], value]
+
+    def select(self, register):
+        chip, opcode = REGISTERS[register]
+        self.chips[chip].instruction = opcode
+
     def key(self):
-        return self.chips[2].registers[0x03][1]
+        return self.held("fpga.key")
 
     def control(self):
-        return self.chips[2].registers[0x02][1]
+        return self.held("fpga.control")
 
     def pulses(self):
         return [line for line in self.commands if line.startswith(("CAPTURE", "UPDATE"))]

@@ -138,8 +138,8 @@ class DamagedLines(unittest.TestCase):
                 for arrived in mistakable_for(sent):
                     with self.subTest(request=request, position=position, arrived=arrived):
                         # A register is selected that a stray update would overwrite.
-                        bench.chips[2].instruction = 0x02
-                        bench.chips[2].registers[0x02][1] = 0xA53
+                        bench.select("fpga.control")
+                        bench.load("fpga.control", 0xA53)
                         bench.commands = []
                         at_first = copy.deepcopy([chip.registers for chip in bench.chips])
                         is_damaged = lambda: len(bench.commands) == position
@@ -208,7 +208,7 @@ class OtherRuns(unittest.TestCase):
 
         # The same write goes to a board with a wrong id, and all of those replies are still unread.
         bench.chips[:] = simulator.example_board()
-        bench.chips[0].registers[0xE][1] ^= 2
+        bench.load("cpu.idcode", bench.held("cpu.idcode") ^ 2)
         os.write(bench.adapter_end, "".join(replies).encode())
         self.assertEqual((bench.run(f"write fpga key {KEY}")[0], bench.key()), (1, 0))
 

@@ -14,7 +14,7 @@ def with_usercode(held):
     described = (EXAMPLES / "board.chain").read_text()
     Path("user.chain").write_text(described + "register usercode length 16 opcode 0x08\nid 0x1234\n")
     bench = Bench(chain="user.chain")
-    bench.chips[2].registers[0x08] = [16, held]
+    bench.load("fpga.usercode", held, length=16)
     return bench
 
 
@@ -62,7 +62,7 @@ class Registers(unittest.TestCase):
 class Ids(unittest.TestCase):
     def test_a_wrong_id_exits_with_1(self):
         bench = Bench()
-        bench.chips[0].registers[0xE][1] ^= 2
+        bench.load("cpu.idcode", bench.held("cpu.idcode") ^ 2)
         code, output, errors = bench.run("write fpga key 1")
         self.assertEqual((code, bench.key()), (1, 0))
         self.assertIn("WRONG ID", output)
@@ -70,7 +70,7 @@ class Ids(unittest.TestCase):
 
     def test_the_wrong_chip_is_not_written(self):
         bench = Bench()
-        bench.chips[2].registers[0x09][1] = 0x13631093
+        bench.load("fpga.idcode", 0x13631093)
         result = bench.run("write fpga control 0xa53")
         self.assertEqual((result[0], bench.control()), (1, 0x125))
         self.assertEqual(bench.pulses(), READ_PULSES)
@@ -82,7 +82,7 @@ class Ids(unittest.TestCase):
 
     def test_the_wrong_chip_is_not_set(self):
         bench = Bench()
-        bench.chips[2].registers[0x09][1] = 0x13631093
+        bench.load("fpga.idcode", 0x13631093)
         self.assertEqual(bench.run("set fpga control mode=7 enable=0")[0], 1)
         self.assertEqual((bench.control(), bench.pulses()[-1]), (0x125, "CAPTURE DR"))
 
@@ -108,7 +108,7 @@ class Ids(unittest.TestCase):
 
     def test_a_write_stops_at_the_first_id_that_is_wrong(self):
         bench = with_usercode(0x9999)
-        bench.chips[2].registers[0x09][1] = 0x13631093
+        bench.load("fpga.idcode", 0x13631093)
         result = bench.run("write fpga control 0xa53")
         self.assertEqual((result[0], bench.pulses()), (1, READ_PULSES))
         self.assertEqual(result, bench.run("read fpga idcode"))
@@ -172,7 +172,7 @@ class Paths(unittest.TestCase):
         ]:
             for request in ["write fpga control 0xa53", "read fpga control"]:
                 bench = Bench()
-                bench.chips[2].registers[0x02] = [length, held]
+                bench.load("fpga.control", held, length)
                 reason = f"the data path has {found} bits, but the description gives 45"
                 self.assertEqual(bench.run(request), stopped(reason))
                 self.assertEqual((bench.control(), bench.pulses()[-1]), (held, "CAPTURE DR"))
