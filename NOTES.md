@@ -39,11 +39,9 @@
 - A description or a script is UTF-8, and its lines end with LF, CR LF or a lone CR. Each counts as
   one line in messages. The last line needs no ending, so a file that was cut short may still be
   accepted. It's read whole, with no limit on its size.
-- A register can't have the all-ones opcode, or two `id` lines. An opcode, an id or a mask that's
-  too wide is refused like any other value. A mask of 0 matches anything.
+- A register can't have the all-ones opcode, or two `id` lines. A mask of 0 matches anything.
 - Zeros after 0x or 0b don't make a value too wide. A negative value is refused. Text that's no
   number at all, such as `00ff`, is refused as that, and not for its leading zero.
-- A write prints the register's old value and the new one.
 - A set writes even if its fields already hold those values. It takes no whole VALUE.
 - A set whose nudge doesn't fit still shifts a whole data frame, with the register's captured value
   in it, and sends no update. It prints what came back, as for a wrong id.

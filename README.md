@@ -1,8 +1,78 @@
 # scanchain
 
-Reads or writes a register of one chip on a daisy-chained test line. It composes one shift frame for
-the whole chain, sends it through an adapter on a serial device, checks the identification values
-that come back, and prints each device's bits with their fields decoded.
+scanchain is a command for engineers who are bringing up a new board. It reads or writes a register
+in one of the board's chips, and prints the register's fields by name.
+
+It's for boards whose chips are daisy-chained on one test line, as with JTAG. That's called a
+*chain*. Bits go in at one end (TDI), pass through one register of each chip, and come out at the
+other end (TDO). So to reach one chip, you have to shift a *frame*, which has bits for all of them.
+A *capture* pulse first loads each register's value, so that it's shifted out, and an *update* pulse
+afterwards makes the chips act on what was shifted in.
+
+You describe the chain once, in a file. scanchain then composes the frames, sends them through an
+adapter on a serial device, and checks the chips' identification values, or *ids*. It never pulses
+update until the whole frame has been shifted. It has been tried on a simulator, and not on real
+hardware.
+
+## Try it
+You need no hardware for this. Build the program, and start a simulated adapter, which has the three
+chips of [examples/board.chain](examples/board.chain) behind it:
+
+    stet build
+    python3 examples/simulator.py tmp/adapter &
+
+Write 0xa53 to the register `control` of the chip `fpga`:
+
+    $ tmp/main examples/board.chain write fpga control 0xa53 --port tmp/adapter
+    cpu.idcode = 0x5ba00477 (id matches)
+      version  [31:28]  0x5         5
+      part     [27:12]  0xba00  47616
+      maker    [11:1]   0x23b     571
+    flash.(bypass) = 0x0
+    fpga.control was 0x125
+      divider  [11:4]  0x12  18
+      mode     [3:1]   0x2    2
+      enable   [0]     0x1    1
+    wrote 0xa53 to fpga.control
+      divider  [11:4]  0xa5  165
+      mode     [3:1]   0x1     1
+      enable   [0]     0x1     1
+
+The output shows what each chip returned, and then what was written. With `read fpga control` in
+place of `write fpga control 0xa53`, you can read the value back. When you're done, stop the
+simulator with `kill $!`.
+
+## Describing a chain
+A description lists the chips, or *devices*, in order, **starting with the one nearest TDO**. This
+one has a chip that's passed through, and a chip with two registers:
+
+    device flash ir 3 bypass
+    device fpga ir 6
+      register idcode length 32 opcode 0x09
+        id 0x0362d093
+      register control length 12 opcode 0x02
+        field divider 11:4
+        field mode 3:1
+        field enable 0
+
+| Line | Meaning |
+|-|-|
+| `device NAME ir LENGTH` | A chip, and the length of its instruction register |
+| `device NAME ir LENGTH bypass` | A chip that sits in one-bit bypass, and can't be addressed |
+| `register NAME length LENGTH opcode VALUE` | A data register of the device above, and the instruction that selects it |
+| `id VALUE` or `id VALUE mask VALUE` | The register above is a read-only identification register, which has to hold this in the mask's bits |
+| `field NAME HIGH:LOW` or `field NAME BIT` | Some bits of the register above. Bit 0 is the least significant |
+
+A length is from 1 to 128 bits. The instruction that's all ones selects bypass.
+
+A value is written as `165`, `0xa5` or `0b1010_0101`, here and in a command. One such as `0010`,
+with a leading zero and no `0x` or `0b`, is refused. So is one that's too wide for its place.
+
+Indentation is free. `#` starts a comment at the start of a line, or after a space or a tab. A line
+whose first `#` is anywhere else, as in `16#A5#`, is refused.
+
+## Commands
+Below, `scanchain` stands for the built program, and CHAIN for the description's file.
 
     scanchain CHAIN read DEVICE REGISTER                    --port PATH [--baud N]
     scanchain CHAIN write DEVICE REGISTER VALUE             --port PATH [--baud N]
@@ -12,42 +82,20 @@ that come back, and prints each device's bits with their fields decoded.
     scanchain CHAIN expect DEVICE REGISTER VALUE            --port PATH [--baud N]
     scanchain CHAIN run SCRIPT                              --port PATH [--baud N]
 
-With `--dry-run` it prints the frames and sends nothing, and needs no port. The speed is 115200 baud
-unless you give another. A value is written as `165`, `0xa5` or `0b1010_0101`. One such as `0010`,
-with a leading zero and no `0x` or `0b`, is refused, here and as an opcode, an id or a mask.
-[PROTOCOL.md](PROTOCOL.md) says what the adapter has to do. One that restarts when its port is
-opened may lose its input for up to 3 seconds. It's greeted again, which delays the run by 5 to 10
-seconds.
+`read` prints a register's value. `write` gives a register a new value, and prints the old one and
+the new one. An identification register can't be written or set.
 
-## Try it
-`stet build` writes the program to tmp/main. This needs no hardware:
+With `--dry-run`, any command prints its frames and sends nothing, and needs no port.
 
-    tmp/main examples/board.chain write fpga control 0xa53 --dry-run
+PATH is the adapter's serial device, and its speed is 115200 baud unless you give another.
+[PROTOCOL.md](PROTOCOL.md) says what the adapter has to do. An adapter that restarts when its port
+is opened may lose its input for up to 3 seconds. It's then greeted again, which delays the run by 5
+to 10 seconds.
 
-    python3 examples/simulator.py tmp/adapter &
-    sleep 1
-    tmp/main examples/board.chain write fpga control 0xa53 --port tmp/adapter
-    tmp/main examples/board.chain read fpga control --port tmp/adapter
-    tmp/main examples/board.chain run examples/bring-up.steps --port tmp/adapter
-    kill $!
-
-The read prints:
-
-    cpu.idcode = 0x5ba00477 (id matches)
-      version  [31:28]  0x5         5
-      part     [27:12]  0xba00  47616
-      maker    [11:1]   0x23b     571
-    flash.(bypass) = 0x0
-    fpga.control = 0xa53
-      divider  [11:4]  0xa5  165
-      mode     [3:1]   0x1     1
-      enable   [0]     0x1     1
-
-## Setting and checking fields
+### Setting and checking fields
 `set` changes the fields that it names, and keeps every other bit as its data frame captured it. It
-sends and prints just what a `write` of the resulting value would, with no extra capture. An
-identification register is refused. Its dry run has an `x` for each kept bit, as in
-`0bxxxxxxxx011x`.
+sends and prints just what a `write` of the resulting value would, with no extra capture. Its dry
+run has an `x` for each kept bit, as in `0bxxxxxxxx011x`.
 
 **Whatever came back is written back,** even a status bit, or one that was damaged on its way. If
 that would do harm, name that bit's field too, or use `write`.
@@ -57,12 +105,12 @@ first that does, in the order given. A wrong id outranks that.
 
     scanchain: fpga.control.mode is 0x2, expected 0x3; no data register was written
 
-Both refuse an unknown field, a value that's too wide for its field, two fields that share a bit, a
-field that's named twice, and a whole VALUE that's given with fields.
+Both commands refuse an unknown field, a value that's too wide for its field, two fields that share
+a bit, a field that's named twice, and a whole VALUE that's given with fields.
 
-## Nudging a field
-In a `set`, `FIELD+=N` and `FIELD-=N` give a field the value that the set's own data frame captured
-for it, plus or minus N. They can be mixed with each other and with `FIELD=VALUE`, in any order:
+### Nudging a field
+A *nudge* moves a field up or down from the value that the set's own data frame captured for it.
+It's written as `FIELD+=N` or `FIELD-=N`. A set can mix nudges and `FIELD=VALUE` in any order:
 
     scanchain board.chain set fpga control divider+=3 mode-=1 enable=1 --port PATH
 
@@ -78,11 +126,11 @@ outranks that.
 A field's name may end with `-`. If the register has a field named `trim-`, then `trim-=1` sets it
 to 1, and `trim--=1` nudges it down. A field named `trim` beside it can then only be nudged up.
 
-## Scripts
-`run` carries out a file's steps in order, and opens the port and greets the adapter once. A line is
-a `read`, `write`, `set` or `expect` without options, or `wait MS`, which pauses for at least that
-many milliseconds, from 1 to 60000 in decimal. Comments, spacing, blank lines and line endings are
-as in a description. This is [examples/bring-up.steps](examples/bring-up.steps):
+### Scripts
+`run` carries out a file's steps in order, and opens the port and greets the adapter once. A step is
+a `read`, `write`, `set` or `expect` without options. It can also be `wait MS`, which pauses for at
+least that many milliseconds, from 1 to 60000 in decimal. Comments, spacing, blank lines and line
+endings are as in a description. This is [examples/bring-up.steps](examples/bring-up.steps):
 
     # Bring up the fpga of board.chain.
     expect cpu idcode part=0xba00
@@ -105,39 +153,20 @@ as in a description. This is [examples/bring-up.steps](examples/bring-up.steps):
   With code 4 it says only that this step's register may or may not have been written, even if an
   earlier step wrote.
 
-## Describing a chain
-List the devices in order, **starting with the one nearest TDO**, as in
-[examples/board.chain](examples/board.chain). Indentation is free. `#` starts a comment at the start
-of a line, or after a space or a tab. A line whose first `#` is anywhere else, as in `16#A5#`, is
-refused.
-
-| Line | Meaning |
-|-|-|
-| `device NAME ir LENGTH` | A chip, and the length of its instruction register |
-| `device NAME ir LENGTH bypass` | A chip that sits in one-bit bypass, and can't be addressed |
-| `register NAME length LENGTH opcode VALUE` | A data register of the device above, and the instruction that selects it |
-| `id VALUE` or `id VALUE mask VALUE` | The register above is a read-only identification register, which has to hold this in the mask's bits |
-| `field NAME HIGH:LOW` or `field NAME BIT` | Some bits of the register above. Bit 0 is the least significant |
-
-A length is from 1 to 128 bits. The instruction that's all ones selects bypass.
-
-## What's sent
-An instruction frame comes first. It makes the addressed device select the named register. Every
-other device selects its first identification register, or bypass if it's marked so or has none.
-The data frame then goes through those registers, and is all zeros apart from a value that's being
-written. Frames are printed in the order that they're shifted: the first device first, and its
-least significant bit first.
-
+## What's sent and checked
 Here and below, a `set` counts as a write, and an `expect` as a read.
 
-The data frame is followed by an update only for a write, and only if every nudge fit and every
-identification value in it matched. The addressed device's own aren't in that frame, so a write
-begins by reading each of its identification registers, in the description's order and just as
-`read` would. At the first of those reads that has a wrong id, the run prints what the read would,
-and stops. A `read` or an `expect` checks only the ids in its own frame.
+A register is reached by two frames. The instruction frame makes the addressed device select it.
+Every other device selects its first identification register, or bypass if it's marked so or has
+none. The data frame then goes through those registers, and is all zeros apart from a value that's
+being written. Frames are printed in the order that they're shifted, which starts with the first
+device's least significant bit.
 
-A write isn't read back. "Wrote" means that the adapter confirmed the update, and not that a chip
-took the value.
+The data frame is followed by an update only for a write, and only if every nudge fit and every id
+in the frame matched. The addressed device's own ids aren't in that frame, so a write begins by
+reading each of them, in the description's order and just as `read` would. At the first of those
+reads that has a wrong id, the run prints what the read would, and stops. A `read` or an `expect`
+checks only the ids in its own frame.
 
 Ahead of each frame, test bits measure the path through the chips. They're no part of the frame, and
 a dry run doesn't show them. If the path isn't as long as the frame, that frame gets no update, and
@@ -148,6 +177,8 @@ these, of the instruction path or the data path. A line that's stuck at 0 or 1 g
     scanchain: no test bits came back through the instruction path; no data register was written
 
 These checks have limits:
+- **A write isn't read back.** "Wrote" means that the adapter confirmed the update, and not that a
+  chip took the value.
 - **A path that's more than 128 bits longer than described** isn't measured, and the run says that
   no test bits came back. But if its registers happen to hold the test bits themselves, it gets a
   wrong length, and can even pass.
@@ -156,10 +187,11 @@ These checks have limits:
 - **A chip with no id,** or one that's marked as bypassed, can't be told from another part with the
   same lengths. If the addressed chip has no id, that other part is written.
 
-| Exit code | Meaning |
+## Exit codes
+| Code | Meaning |
 |-|-|
-| 0 | Done |
-| 1 | An identification value or an expected value is wrong, a nudge's result doesn't fit its field, or a path isn't as long as its frame. No data register was written |
+| 0 | Everything was done |
+| 1 | An id or an expected value is wrong, a nudge's result doesn't fit its field, or a path isn't as long as its frame. No data register was written |
 | 2 | The command line, the description, the script or a value was refused. Nothing was sent |
 | 3 | The adapter failed. No data register was written |
 | 4 | The adapter didn't confirm a write's update, so the register may or may not have been written |
@@ -177,13 +209,19 @@ A run waits for a reader that has stopped reading, such as a pager, once the pip
 full. That delays its next step, but doesn't change what's sent.
 
 ## What's proved, and what's tested
-The rules below are proved for every chain, with two limits:
+Stet's compiler proves the main rules for every chain: a frame has the right length, each device's
+bits come out as they went in, update waits for the whole frame, and no value is ever truncated. It
+also proves that the exit code tells the truth about a write. Reading the files, what's printed and
+the serial port itself are only tested. The two lists below give the details.
+
+The proofs have two limits:
 - They're about what the tool sends, and what it makes of any replies. What happens in the chips
   relies on an adapter that follows PROTOCOL.md. Replies have no checksum, so a value that's damaged
   on its way back is taken as true.
 - The exit codes are for a run that isn't killed. One that is may exit with another code, even
   though it wrote.
 
+### Proved
 **The frames**
 - A frame's length is the sum of the selected registers' lengths, with one bit for each bypassed
   device.
@@ -262,8 +300,10 @@ No index, sum or `require` in this program's own code can fail. That leaves out 
 running out of memory. Three things are checked at run time, and would stop the run: that a port was
 given, that the adapter was connected before it's used, and that a wait wasn't cut short.
 
-Comments aside, the proofs start from the parsed command line, description and steps, and stop at
-whole lines of the protocol and at the values to print. So these are only tested:
+### Only tested
+Apart from the rule on comments, the proofs start from the parsed command line, description and
+steps. They stop at whole lines of the protocol, and at the values to print. So these are only
+tested:
 - Reading the command line, the description and the script, including that a good one is accepted,
   and that each of a script's lines becomes the step that it spells.
 - All that's printed, and that it appears as a run goes. That includes a dry run's frames, the value
@@ -279,5 +319,5 @@ whole lines of the protocol and at the values to print. So these are only tested
 - That an adapter which follows PROTOCOL.md is always understood. That's proved only of reading a
   shift's reply.
 
-The tests use models of the chips that shift one bit at a time, and a pseudo-terminal. It hasn't
-been tried on real hardware.
+The tests use models of the chips that shift one bit at a time, and a pseudo-terminal. To check
+everything, run `stet prove --thorough` and then `stet test --thorough --scripts`.

@@ -1,7 +1,9 @@
 #!/usr/bin/env python3
 """Runs single requests against the simulated board: its registers, ids, fields and paths."""
+import re
 import select
 import sys
+import textwrap
 import unittest
 from pathlib import Path
 
@@ -24,6 +26,12 @@ def stopped(reason):
 
 
 class Registers(unittest.TestCase):
+    def test_the_readmes_example_runs_as_shown(self):
+        readme = (EXAMPLES.parent / "README.md").read_text()
+        shown = r"\$ tmp/main examples/board.chain (.*) --port tmp/adapter\n((?:    .*\n)+)"
+        arguments, output = re.search(shown, readme).groups()
+        self.assertEqual(Bench().run(arguments), (0, textwrap.dedent(output), ""))
+
     def test_a_write_reads_back(self):
         bench = Bench()
         self.assertEqual(bench.run(f"write fpga key {KEY:#x}")[::2], (0, ""))
